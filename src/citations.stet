@@ -1,0 +1,103 @@
+// Reads a claim's parents from its own words, as in "of claim 2 or 3" and "of any of claims 1 to
+// 4".
+import ./tokens { Span, Token, word_at }
+
+// What links a number to the one before it. The first has `alternative`.
+type Joiner = comma | alternative | range
+
+data Cited { number: Int, joiner: Joiner, span: Span }
+
+// The word "claim" or "claims", and the numbers after it. It has none if they can't be read, as in
+// "any preceding claim".
+pub type Citation { pub readonly span: Span, cited: List<Cited> }
+
+pub fn Citation.is_unnumbered(self) -> Bool { @cited.is_empty() }
+
+pub fn find_citations(tokens: [Token]) -> List<Citation> {
+  var citations = List<Citation>()
+  for at, token in tokens {
+    word = word_at(tokens, at)
+    if word is not "claim" | "claims" { continue }
+    cited = read_numbers(tokens[at + 1..], is_plural: word == "claims")
+    end = cited.last()?.span.end else token.span.end
+    citations.push(Citation { span: Span { start: token.span.start, end }, cited })
+  }
+
+  citations
+}
+
+fn read_numbers(tokens: [Token], is_plural: Bool) -> List<Cited> {
+  var cited = List<Cited>(), end = 0
+  loop {
+    (joiner, size) = if cited.is_empty() {
+      (Joiner.alternative, 0)
+    } else {
+      leading_joiner(tokens[end..]) else break
+    }
+
+    token = tokens.get(end + size) else break
+    if token.kind is not :number { break }
+    number = token.text.to_int() else return []
+    cited.push(Cited { number, joiner, span: token.span })
+    end += size + 1
+  }
+
+  // "Of claim 1, 2 pins being" and "of claim 1, 2 to 5 mm thick" each cite one claim.
+  next = tokens.get(end)?.kind
+  may_be_a_count = next is :mark or (next is :word and not is_plural)
+  last = cited.find_last_where(each => each.joiner is not :range) else return cited
+  if may_be_a_count and cited[last].joiner is :comma { cited.truncate(last) }
+
+  cited
+}
+
+// Returns the joiner that these tokens start with, and how many tokens it takes.
+fn leading_joiner(tokens: [Token]) -> (Joiner, Size)? {
+  match tokens.first_items(3).map(token => if token.kind is :mark { "" } else { token.text[..] }) {
+    ["and", "/", "or"] => (:alternative, 3)
+    [",", "or" | "and", ..] => (:alternative, 2)
+    ["or" | "and", ..] => (:alternative, 1)
+    [",", ..] => (:comma, 1)
+    ["to" | "through" | "-" | "–" | "—", ..] => (:range, 1)
+    else => none
+  }
+}
+
+// Returns the numbers that this citation names, in order, in a draft of `count` claims. A range
+// that runs outside the draft is a slip, and names only its two ends.
+pub fn Citation.numbers(self, count: Size) -> List<Int> {
+  var numbers = List<Int>()
+  for at, each in @cited {
+    numbers.push(each.number)
+    if each.joiner is not :range { continue }
+    previous = @cited[at - 1].number
+    (low, high) = (min(previous, each.number), max(previous, each.number))
+    if 1 <= low and high <= count {
+      for number in low..high { numbers.push(number) }
+    }
+  }
+
+  sorted_once(numbers)
+}
+
+// Returns every number that the citations name, in order. Each is an alternative parent.
+pub fn parents(citations: [Citation], count: Size) -> List<Int> {
+  sorted_once(citations.flat_map(citation => citation.numbers(count)))
+}
+
+pub fn parents_in(text: Str, count: Size) -> List<Int> {
+  parents(find_citations(tokens.split(text)), count)
+}
+
+fn sorted_once(take numbers: List<Int>) -> List<Int> {
+  numbers.sort()
+  numbers.dedup()
+  numbers
+}
+
+// Returns a list such as "1, 2 or 4".
+pub fn spell_out(numbers: [Int], conjunction: Str) -> Text {
+  last = numbers.last() else return ""
+  others = numbers[..numbers.size - 1].map(number => "{number}").join(", ")
+  if others.is_empty() { "{last}" } else { "{others} {conjunction} {last}" }
+}
