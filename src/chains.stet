@@ -10,6 +10,26 @@ pub data Outline { parents: List<Int>, mentions: List<Mention> }
 // independent claim has one chain, which is empty.
 pub type Chain = List<Int>
 
+pub spec fn is_chain_to(claims: [Outline], number: Int, chain: [Int]) -> Bool {
+  if not 1 <= number <= claims.size { return false }
+  parents = claims[number - 1].parents
+  last = chain.last() else return parents.is_empty()
+  parents.has(last) and is_chain_to(claims, last, chain[..chain.size - 1])
+}
+
+// How many of these mentions introduce a part that a reference to `name` could mean.
+pub spec fn fitting(mentions: [Mention], name: [Text]) -> Int {
+  mentions.count(mention => mention.role is :introduction and fits(name, mention.name))
+}
+
+pub spec fn fitting_along(claims: [Outline], chain: [Int], name: [Text]) -> Int {
+  claim result >= 0
+
+  last = chain.last() else return 0
+  own = if 1 <= last <= claims.size { fitting(claims[last - 1].mentions, name) } else { 0 }
+  fitting_along(claims, chain[..chain.size - 1], name) + own
+}
+
 pub fn exists(claims: [Outline], number: Int) -> Bool { 1 <= number <= claims.size }
 
 // Returns every claim that this one builds on, each after its own parents. It's none if some chain
@@ -53,18 +73,40 @@ pub data Place { number: Int, mentions_before: Size }
 
 // Judges a reference to `name` at this place. `lineage` is what `ancestors` returned for the claim.
 pub fn judge(claims: [Outline], lineage: [Int], place: Place, name: [Text]) -> Verdict {
+  require exists(claims, place.number)
+  require place.mentions_before <= claims[place.number - 1].mentions.size
+  spec earlier = fitting(claims[place.number - 1].mentions[..place.mentions_before], name)
+
+  // No gap is overlooked, along any chain.
+  claim every chain: [Int] {
+    if is_chain_to(claims, place.number, chain) {
+      (result.missing_along is not none or fitting_along(claims, chain, name) + earlier >= 1)
+        and (result.ambiguous_along is not none
+          or fitting_along(claims, chain, name) + earlier <= 1)
+    }
+  }
+
+  // Every gap that's reported is real, along the chain that's given for it.
+  claim if result.missing_along is some(chain) {
+    is_chain_to(claims, place.number, chain) and fitting_along(claims, chain, name) + earlier == 0
+  }
+
+  claim if result.ambiguous_along is some(chain) {
+    is_chain_to(claims, place.number, chain) and fitting_along(claims, chain, name) + earlier >= 2
+  }
+
   own = count_fitting(claims[place.number - 1].mentions[..place.mentions_before], name)
-  fewest = best_links(claims, lineage, name, :fewest)
-  most = best_links(claims, lineage, name, :most)
-  low = best_link(claims, fewest, place.number, :fewest)
-  high = best_link(claims, most, place.number, :most)
+  fewest = best_chain(claims, lineage, place.number, name, :fewest)
+  most = best_chain(claims, lineage, place.number, name, :most)
   Verdict {
-    missing_along: if low.count + own == 0 { follow(fewest, low) } else { none },
-    ambiguous_along: if high.count + own >= 2 { follow(most, high) } else { none },
+    missing_along: if fewest.count + own == 0 { fewest.chain } else { none },
+    ambiguous_along: if most.count + own >= 2 { most.chain } else { none },
   }
 }
 
 fn count_fitting(mentions: [Mention], name: [Text]) -> Size {
+  claim result == fitting(mentions, name)
+
   mentions.count(mention => mention.role is :introduction and fits(name, mention.name))
 }
 
@@ -74,35 +116,125 @@ fn Goal.prefers(self, count: Int, other: Int) -> Bool {
   if self is :fewest { count < other } else { count > other }
 }
 
-// The best chain to some claim: the parent that it comes through, and how many fitting parts it
-// has.
-data Link { parent: Int?, count: Int }
+data CountedChain { chain: Chain, count: Int }
 
-// Returns the best chain to each claim in `lineage`. Each count includes that claim's own parts.
-fn best_links(claims: [Outline], lineage: [Int], name: [Text], goal: Goal) -> Map<Int, Link> {
-  var links = Map<Int, Link>()
-  for number in lineage {
-    link = best_link(claims, links, number, goal)
-    own = count_fitting(claims[number - 1].mentions, name)
-    links[number] = Link { parent: link.parent, count: link.count + own }
-  }
-
-  links
-}
-
-fn best_link(claims: [Outline], links: Map<Int, Link>, number: Int, goal: Goal) -> Link {
-  var best = Link { parent: none, count: 0 }
-  for parent in claims[number - 1].parents {
-    link = links.get(parent) else panic("a lineage has each claim after its parents")
-    if best.parent is none or goal.prefers(link.count, best.count) {
-      best = Link { parent, count: link.count }
+// Returns the chain to this claim that has the fewest, or the most, parts that fit `name`.
+fn best_chain(
+  claims: [Outline],
+  lineage: [Int],
+  number: Int,
+  name: [Text],
+  goal: Goal,
+) -> CountedChain {
+  claim is_chain_to(claims, number, result.chain)
+  claim result.count == fitting_along(claims, result.chain, name)
+  claim every chain: [Int] {
+    if is_chain_to(claims, number, chain) {
+      is_as_good(goal, result.count, fitting_along(claims, chain, name))
     }
   }
 
-  best
+  var search = Search { claims, name, goal, links: Map() }
+  for ancestor in lineage {
+    invariant search.claims == claims and search.name == name and search.goal == goal
+    invariant is_sound(search)
+
+    search.add(ancestor)
+  }
+
+  link = search.best_link(number)
+  prove every chain: [Int] {
+    if is_chain_to(claims, number, chain) {
+      is_as_good(goal, link.inherited, fitting_along(claims, chain, name))
+    }
+  } by {
+    no_chain_is_better(search, number, link, chain)
+  }
+
+  CountedChain { chain: search.follow(link, proof_only(number)), count: link.inherited }
 }
 
-fn follow(links: Map<Int, Link>, link: Link) -> Chain {
+// `links` has the last step of the best chain to each claim that has been added.
+type Search { claims: [Outline], name: [Text], goal: Goal, links: Map<Int, Link> }
+
+// The parent that a chain comes through, and how many fitting parts it brings. `total` adds those
+// of the claim that it leads to.
+data Link { parent: Int?, inherited: Int, total: Int }
+
+fn Search.add(edit self, number: Int) {
+  proved require is_sound(self)
+  claim is_sound(self)
+  claim @claims == old @claims and @name == old @name and @goal == old @goal
+
+  if @links.has(number) { panic("a lineage has each claim once") }
+  @links[number] = @best_link(number)
+}
+
+fn Search.best_link(self, number: Int) -> Link {
+  claim is_best_link(self, number, result)
+
+  var best: Int? = none, inherited = 0
+  parents = @claims[number - 1].parents
+  for at, parent in parents {
+    invariant if best is some(chosen) {
+      parents.has(chosen) and @links.has(chosen) and @links[chosen].total == inherited
+    } else {
+      at == 0 and inherited == 0
+    }
+
+    invariant every other in parents[..at] {
+      @links.has(other) and is_as_good(@goal, inherited, @links[other].total)
+    }
+
+    link = @links.get(parent) else panic("a lineage has each claim after its parents")
+    if best is none or @goal.prefers(link.total, inherited) {
+      (best, inherited) = (parent, link.total)
+    }
+  }
+
+  own = count_fitting(@claims[number - 1].mentions, @name)
+  Link { parent: best, inherited, total: inherited + own }
+}
+
+// Returns the chain that ends with `link`, which leads to claim `to`.
+fn Search.follow(self, link: Link, to: ProofOnly<Int>) -> Chain {
+  proved require is_sound(self) and is_best_link(self, to, link)
+  claim is_chain_to(@claims, to, result) and fitting_along(@claims, result, @name) == link.inherited
+
   parent = link.parent else return []
-  follow(links, links[parent]) + [parent]
+  @follow(@links[parent], proof_only(parent)) + [parent]
+}
+
+spec fn is_as_good(goal: Goal, count: Int, other: Int) -> Bool {
+  if goal is :fewest { count <= other } else { count >= other }
+}
+
+// Whether `link` picks the best of this claim's parents, going by their own links.
+spec fn is_best_link(search: Search, number: Int, link: Link) -> Bool {
+  if not 1 <= number <= search.claims.size { return false }
+  Outline { parents, mentions } = search.claims[number - 1]
+  if link.total != link.inherited + fitting(mentions, search.name) { return false }
+  chosen = link.parent else return parents.is_empty() and link.inherited == 0
+  parents.has(chosen)
+    and search.links.has(chosen)
+    and search.links[chosen].total == link.inherited
+    and every other in parents {
+      search.links.has(other) and is_as_good(search.goal, link.inherited, search.links[other].total)
+    }
+}
+
+spec fn is_sound(search: Search) -> Bool {
+  every number, link in search.links { is_best_link(search, number, link) }
+}
+
+// Choosing the best parent at each step gives the best chain, by induction on any other chain.
+proof fn no_chain_is_better(search: Search, number: Int, link: Link, chain: [Int]) {
+  require is_sound(search) and is_best_link(search, number, link)
+  claim if is_chain_to(search.claims, number, chain) {
+    is_as_good(search.goal, link.inherited, fitting_along(search.claims, chain, search.name))
+  }
+
+  if chain.last() is some(last) and search.links.has(last) {
+    no_chain_is_better(search, last, search.links[last], chain[..chain.size - 1])
+  }
 }
