@@ -101,3 +101,39 @@ pub fn spell_out(numbers: [Int], conjunction: Str) -> Text {
   others = numbers[..numbers.size - 1].map(number => "{number}").join(", ")
   if others.is_empty() { "{last}" } else { "{others} {conjunction} {last}" }
 }
+
+// Returns `text` with each number that it cites replaced by `new_number`'s. Nothing else changes.
+// `count` and `new_count` are the sizes of the draft before and after.
+pub fn renumber(text: Str, count: Size, new_count: Size, new_number: fn(Int) -> Int) -> Text {
+  var renumbered = "", copied_to = 0
+  for citation in find_citations(tokens.split(text)) {
+    wanted = sorted_once(citation.numbers(count).map(number => new_number(number)))
+    if citation.numbers(new_count) == wanted { continue }
+
+    // The user's own wording stays, unless the claims in a range have stopped being neighbors.
+    in_place = citation.with_numbers(citation.cited.map(each => new_number(each.number)).sorted())
+    replacements = if in_place.numbers(new_count) == wanted {
+      in_place.cited.map(each => (each.span, "{each.number}"))
+    } else {
+      [
+        (
+          Span { start: citation.cited[0].span.start, end: citation.span.end },
+          spell_out(wanted, "or"),
+        ),
+      ]
+    }
+
+    for (span, replacement) in replacements {
+      renumbered.add(text[copied_to..span.start])
+      renumbered.add(replacement)
+      copied_to = span.end
+    }
+  }
+
+  renumbered + text[copied_to..]
+}
+
+fn Citation.with_numbers(take self, numbers: [Int]) -> Citation {
+  for at, edit each in @cited { each.number = numbers[at] }
+  self
+}
