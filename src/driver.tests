@@ -1,0 +1,40 @@
+// Runs the view with no terminal, for the tests of the screen and its keys.
+import extra/term_ui as ui
+import extra/tui { Frame }
+import ./app { App }
+import ./draft { Draft }
+import ./view
+
+pub const up = "\x1b[A"
+pub const down = "\x1b[B"
+pub const right = "\x1b[C"
+pub const left = "\x1b[D"
+pub const home = "\x1b[H"
+pub const escape = "\x1b"
+pub const backspace = "\x7f"
+
+pub const clamp: List<Text> = [
+  "A [clamp] comprising a [frame] and a [fixed jaw] on the [frame].",
+  "The [clamp] of claim 1, with a [spring].",
+  "The [clamp] of claim 1, with a [movable jaw].",
+  "The [clamp] of claim 2 or 3, wherein the [spring] presses the [jaw].",
+]
+
+pub data Driver { app: App, session: ui.Session }
+
+pub fn Driver.new(texts: [Text], size: (Int, Int) = (80, 24)) -> Driver {
+  Driver { app: App.new(Draft.of(copy texts)), session: ui.Session.new(size) }
+}
+
+pub fn Driver.press(edit self, keys: Str) {
+  @session.send_keys(keys)
+  _ = @frame()
+}
+
+pub fn Driver.frame(edit self) -> Frame {
+  @session.render((edit provider) => with ui.View = edit provider { view.show(edit @app) })
+}
+
+pub fn Driver.shows(edit self, text: Str) -> Bool { @frame().text().contains(text) }
+
+pub fn Driver.texts(self) -> List<Text> { @app.draft.texts }
