@@ -1,5 +1,7 @@
 // The state of the editor, and what the user can do to it. This knows nothing about the screen.
 import extra/tui { Editor, Event }
+import ./chains
+import ./citations
 import ./draft { Draft }
 import ./gaps { Gap }
 import ./review { Review }
@@ -14,7 +16,13 @@ pub type App {
   pub readonly is_editing: Bool = false,
   // What the last key did, or why it couldn't.
   pub notice: Text = "",
+  past: List<Version> = [],
+  future: List<Version> = [],
+  // All that's typed in one visit to the editor is one step to undo.
+  has_typed: Bool = false,
 }
+
+data Version { draft: Frozen<Draft>, selected: Int }
 
 pub fn App.new(take draft: Draft) -> App {
   App {
@@ -37,7 +45,7 @@ pub fn App.select(edit self, number: Int) {
   @is_editing = false
 }
 
-pub fn App.start_editing(edit self) { @is_editing = true }
+pub fn App.start_editing(edit self) { (@is_editing, @has_typed) = (true, false) }
 
 pub fn App.stop_editing(edit self) { @is_editing = false }
 
@@ -46,9 +54,11 @@ pub fn App.send_to_editor(edit self, event: Event) -> Bool {
   if not @editor.handle_event(event) { return false }
   text = @editor.text()
   if text != @draft.text(@selected) {
+    if not @has_typed { @remember() }
+    @has_typed = true
     var changed = copy @draft.value
     changed.set_text(@selected, text)
-    @set_draft(changed)
+    @set_draft(Frozen.of(changed))
   }
 
   true
@@ -73,7 +83,109 @@ pub fn App.go_to_next_gap(edit self) {
   @editor.set_cursor(offset)
 }
 
-fn App.set_draft(edit self, take draft: Draft) {
-  @review = Frozen.of(Review.new(draft))
-  @draft = Frozen.of(draft)
+// Starts an empty claim after the selected one.
+pub fn App.add_claim(edit self) { @insert(@selected + 1, "") }
+
+// Starts a claim that builds on the selected one, after the others that do.
+pub fn App.add_dependent(edit self) {
+  var last = @selected
+  for number in @selected + 1..=@draft.count() {
+    if chains.ancestors(@review.outlines, number) is some(found) and found.has(@selected) {
+      last = number
+    }
+  }
+
+  mentions = @review.outlines[@selected - 1].mentions
+  subject = if mentions.first() is some(first) { "[{first.label}]" } else { "invention" }
+  @insert(last + 1, "The {subject} of claim {@selected}, wherein ")
+}
+
+fn App.insert(edit self, number: Int, text: Str) {
+  var changed = copy @draft.value
+  changed.insert(number)
+  changed.set_text(number, text)
+  @apply(changed, selected: number)
+  @start_editing()
+}
+
+pub fn App.move_claim(edit self, is_down: Bool) {
+  target = if is_down { @selected + 1 } else { @selected - 1 }
+  if not 1 <= target <= @draft.count() { return }
+  var changed = copy @draft.value
+  changed.move_down(min(@selected, target))
+  @apply(changed, selected: target)
+  @notice = @order_notice()
+}
+
+// A move can leave some other claim pointing forward, and that one's gaps aren't on the screen.
+fn App.order_notice(self) -> Text {
+  var numbers = List<Int>()
+  for at, found in @review.gaps {
+    if found.any(gap => gap.problem is :forward_parent(_)) { numbers.push(at + 1) }
+  }
+
+  if numbers.is_empty() { "" } else { "A parent now points forward in {claim_list(numbers)}." }
+}
+
+pub fn App.delete_claim(edit self) {
+  number = @selected
+  var changed = copy @draft.value
+  changed.remove(number) catch refusal {
+    @notice = match refusal {
+      :only_claim => "A draft needs at least one claim."
+      :has_dependents(others) => "Claim {number} stays, as it's a parent of {claim_list(others)}."
+    }
+
+    return
+  }
+
+  selected = min(number, changed.count())
+  @apply(changed, selected)
+  @notice = "Deleted claim {number}. Press u to bring it back."
+}
+
+fn claim_list(numbers: [Int]) -> Text {
+  "{if numbers.size == 1 { "claim" } else { "claims" }} {citations.spell_out(numbers, "and")}"
+}
+
+pub fn App.undo(edit self) {
+  version = @past.pop() else {
+    @notice = "There's nothing to undo."
+    return
+  }
+
+  @future.push(@version())
+  @restore(version)
+}
+
+pub fn App.redo(edit self) {
+  version = @future.pop() else {
+    @notice = "There's nothing to redo."
+    return
+  }
+
+  @past.push(@version())
+  @restore(version)
+}
+
+fn App.version(self) -> Version { Version { draft: @draft, selected: @selected } }
+
+fn App.remember(edit self) {
+  @past.push(@version())
+  @future.clear()
+}
+
+fn App.apply(edit self, take draft: Draft, selected: Int) {
+  @remember()
+  @restore(Version { draft: Frozen.of(draft), selected })
+}
+
+fn App.restore(edit self, version: Version) {
+  @set_draft(version.draft)
+  @select(version.selected)
+}
+
+fn App.set_draft(edit self, take draft: Frozen<Draft>) {
+  @review = Frozen.of(Review.new(draft.value))
+  @draft = draft
 }

@@ -3,7 +3,7 @@ import extra/term_ui as ui
 import extra/tui { Event }
 import ./app { App }
 
-pub const browsing_help = "Enter edit  Tab next gap  q quit"
+pub const browsing_help = "Enter edit  n new  d dependent  -/+ move  Tab gap  q quit"
 pub const editing_help = "Enter done  Tab next gap  Ctrl-J new line  Ctrl-Z undo typing"
 
 // Returns false for an event that's left to the widgets. `columns` is the editor's width.
@@ -40,6 +40,13 @@ fn handle_browsing(edit app: App, event: Event) -> Bool {
       return app.send_to_editor(event)
     }
     :key(:left | :right | :home | :end, _) => return app.send_to_editor(event)
+    :key(:char('n'), :plain) => app.add_claim()
+    :key(:char('d'), :plain) => app.add_dependent()
+    :key(:char('x'), :plain) => app.delete_claim()
+    :key(:char('-'), :plain) | :key(:up, :shift) => app.move_claim(is_down: false)
+    :key(:char('+' | '='), :plain) | :key(:down, :shift) => app.move_claim(is_down: true)
+    :key(:char('u'), :plain) | :key(:char('z'), :ctrl) => app.undo()
+    :key(:char('r'), :plain) => app.redo()
     :key(:char('q'), :plain) => ui.quit()
     else => return false
   }

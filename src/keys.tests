@@ -1,0 +1,98 @@
+import ./driver { Driver, clamp, down, left, up }
+import ./review { Review }
+
+test "d starts a dependent claim, after the others in its family" {
+  var editor = Driver.new(["A [clamp].", "Of claim 1.", "A [vise].", "Of claim 3."])
+  editor.press("dit is red.\r")
+  expect editor.texts() == [
+    "A [clamp].",
+    "Of claim 1.",
+    "The [clamp] of claim 1, wherein it is red.",
+    "A [vise].",
+    "Of claim 4.",
+  ]
+}
+
+test "n starts an empty claim after the selected one" {
+  var editor = Driver.new(["A", "B", "C of claim 2"])
+  editor.press("nNew\r")
+  expect editor.texts() == ["A", "New", "B", "C of claim 3"] and editor.app.selected == 2
+}
+
+test "a move says which claims now point forward" {
+  var editor = Driver.new(clamp)
+  editor.press("++")
+  expect editor.app.selected == 3 and editor.shows("A parent now points forward in claims 1 and 2.")
+  expect editor.texts()[3].starts_with("The [clamp] of claim 1 or 2,")
+  editor.press(up)
+  expect editor.shows("Its parent, claim 3, comes after it.")
+  editor.press("{down}---")
+  expect editor.texts() == clamp and not editor.shows("forward")
+}
+
+test "x deletes a claim, unless another builds on it" {
+  var editor = Driver.new(clamp)
+  editor.press("x")
+  expect editor.texts() == clamp
+    and editor.shows("Claim 1 stays, as it's a parent of claims 2 and 3.")
+  editor.press("{down.repeat(3)}xxxx")
+  expect editor.texts() == clamp[..1] and editor.shows("A draft needs at least one claim.")
+}
+
+test "each visit to the editor is one step to undo" {
+  var editor = Driver.new(["A"])
+  editor.press("\r b c\r\r d\ru")
+  expect editor.texts() == ["A b c"]
+  editor.press("uu")
+  expect editor.texts() == ["A"] and editor.shows("There's nothing to undo.")
+  editor.press("r\r!\rr")
+  expect editor.texts() == ["A b c!"] and editor.shows("There's nothing to redo.")
+}
+
+table Press | keys: Str {
+  enter     | "\r"
+  tab       | "\t"
+  go_up     | up
+  go_down   | down
+  go_left   | left
+  erase     | "\x7f"
+  new_line  | "\n"
+  new       | "n"
+  dependent | "d"
+  delete    | "x"
+  raise     | "-"
+  lower     | "+"
+  undo      | "u"
+  redo      | "r"
+  control_z | "\x1a"
+  digit     | "2"
+  bracket   | "["
+  accent    | "\u{301}"
+  cite      | "\x1b[200~ of claim 3\x1b[201~"
+  refer     | "\x1b[200~ the [é 顎]\x1b[201~"
+}
+
+type Side = Int where 0 <= it <= 90
+
+test "whatever is pressed, the screen is up to date, and undo goes back to the start" (
+  presses: List<Press>,
+  columns: Side,
+  rows: Side,
+) {
+  var editor = Driver.new(clamp, (columns, rows))
+  for press in presses {
+    editor.press(press.keys)
+    expect editor.app.editor.text() == editor.app.draft.text(editor.app.selected)
+    expect editor.app.review.gaps == Review.new(editor.app.draft.value).gaps
+  }
+
+  if editor.app.is_editing { editor.press("\r") }
+  editor.press("u".repeat(presses.size))
+  expect editor.texts() == clamp
+}
+
+test "the keys work on a screen of any size" {
+  var editor = Driver.new([], (each(0, 1, 3, 80), each(0, 1, 3, 8)))
+  editor.press("\rA{up}{down}\rq")
+  expect editor.texts() == ["A"] and editor.session.has_quit()
+}
