@@ -1,5 +1,5 @@
 // Checks a whole draft, and lists each claim's gaps.
-import ./chains { Outline, Place }
+import ./chains { Outline, Place, Verdict }
 import ./citations { Citation }
 import ./draft { Draft }
 import ./gaps { Gap, Part, Problem }
@@ -33,6 +33,29 @@ pub fn Review.new(draft: Draft) -> Review {
 }
 
 pub fn Review.gap_count(self) -> Int { @gaps.sum(found => found.size) }
+
+// What a place in a claim inherits. `lineage` is every claim that it builds on, each after its own
+// parents, and `parts` is what those introduce, followed by what this claim has so far.
+pub data Inheritance { place: Place, lineage: List<Int>, parts: List<Part> }
+
+// `caret` is an offset in the claim's text. It's none if one of the claim's chains is broken.
+pub fn Review.inherited(self, number: Int, caret: Size) -> Inheritance? {
+  lineage = try chains.ancestors(@outlines, number)
+  mentions_before = @outlines[number - 1].mentions.count(mention => mention.span.end <= caret)
+  place = Place { number, mentions_before }
+  Inheritance { place, lineage, parts: introduced(@outlines, lineage, place, _ => true) }
+}
+
+// Returns how "the [part]" would fare if it were written at that place.
+pub fn Review.verdict_on(self, inheritance: Inheritance, part: Part) -> Verdict {
+  chains.judge(@outlines, inheritance.lineage, inheritance.place, parts.name_of(part.label))
+}
+
+pub fn Review.reference_at(self, number: Int, caret: Size) -> read Mention? {
+  @outlines[number - 1].mentions.first_where(mention => {
+    mention.role is :reference and mention.span.start <= caret <= mention.span.end
+  })
+}
 
 fn wording_gaps(split: [tokens.Token], mentions: [Mention]) -> List<Gap> {
   if split.is_empty() {
@@ -74,7 +97,7 @@ fn reference_gaps(claims: [Outline], number: Int, cited: [Citation]) -> List<Gap
     }
 
     if verdict.ambiguous_along is some(chain) {
-      candidates = fitting_parts(claims, chain, place, name)
+      candidates = introduced(claims, chain, place, part => parts.fits(name, part.name))
       found.push(Gap { span, problem: :ambiguous(label, chain + [number], candidates) })
     }
   }
@@ -82,11 +105,18 @@ fn reference_gaps(claims: [Outline], number: Int, cited: [Citation]) -> List<Gap
   found
 }
 
-fn fitting_parts(claims: [Outline], chain: [Int], place: Place, name: [Text]) -> List<Part> {
+// Returns the wanted parts that the `ancestors` introduce, and then those before `place` in its
+// claim.
+fn introduced(
+  claims: [Outline],
+  ancestors: [Int],
+  place: Place,
+  is_wanted: fn(Mention) -> Bool,
+) -> List<Part> {
   var found = List<Part>()
-  for number in chain + [place.number] {
+  for number in ancestors + [place.number] {
     for mention in mentions_up_to(claims, number, place) {
-      if mention.role is :introduction and parts.fits(name, mention.name) {
+      if mention.role is :introduction and is_wanted(mention) {
         found.push(Part { label: mention.label, number })
       }
     }

@@ -2,8 +2,10 @@
 import extra/term_ui as ui
 import extra/tui { Run, Style, StyledRange }
 import ./app { App }
+import ./chains { Verdict }
 import ./keys
 import ./parts { Role }
+import ./review { Inheritance }
 
 const muted = Style { dim: true }
 const alarm = Style { color: :red, bold: true }
@@ -23,9 +25,16 @@ pub fn show(edit app: App) {
     false
   })
 
-  claim_list(edit app)
-  editor(edit app)
-  gap_list(app)
+  ui.row(height: :fill, () => {
+    ui.column(width: :weighted(5), () => {
+      claim_list(edit app)
+      editor(edit app)
+      gap_list(app)
+    })
+
+    ui.panel("Inherited at the caret", width: :weighted(3), () => inherited_list(app))
+  })
+
   status_line(app)
 }
 
@@ -92,6 +101,79 @@ fn gap_list(app: App) {
     nearest = found.find_where(gap => app.caret() <= gap.span.end) else found.size - 1
     if ui.has_changed("nearest gap", "{app.selected} {nearest}") { ui.scroll_to("gaps", nearest) }
   })
+}
+
+// The parts come first, and then the wording of each claim that they come from.
+fn inherited_list(app: App) {
+  inheritance = app.review.inherited(app.selected, app.caret()) else return ui.text(
+    "This can't be worked out until the chain of parents is mended.",
+    style: muted,
+  )
+
+  Inheritance { parts: found, lineage, .. } = inheritance
+  if found.is_empty() and lineage.is_empty() { return ui.label("Nothing yet.", style: muted) }
+  ui.component("claim {app.selected}", () => {
+    ui.scroll_list("inherited", found.size + lineage.size, takes_focus: false, at => {
+      if at < found.size {
+        part_row(app, inheritance, at)
+      } else {
+        wording(app, lineage[at - found.size])
+      }
+    })
+
+    ui.intercept_keys(event => {
+      :key(key, :plain) = event else return false
+      if key is not :page_up | :page_down { return false }
+      ui.scroll_by("inherited", if key is :page_up { -page_rows } else { page_rows })
+      true
+    })
+  })
+}
+
+const page_rows = 5
+
+fn part_row(app: App, inheritance: Inheritance, at: Size) {
+  part = inheritance.parts[at]
+  if at == 0 or inheritance.parts[at - 1].number != part.number {
+    ui.label(
+      if part.number == app.selected {
+        "Earlier in this claim"
+      } else {
+        "From claim {part.number}"
+      },
+      style: muted,
+    )
+  }
+
+  reference = app.review.reference_at(app.selected, app.caret())
+  is_meant = reference is some(mention) and parts.fits(mention.name, parts.name_of(part.label))
+  standing = standing_of(app.review.verdict_on(inheritance, part))
+  style = Style { color: standing.color }
+  ui.styled_text([
+    Run { text: "{if is_meant { "▸" } else { " " }}{standing.sign} ", style },
+    Run { text: part.label, style: Style { bold: is_meant } },
+    Run { text: standing.note, style },
+  ])
+}
+
+// How a reference to a part would fare at the caret.
+table Standing | sign: Str | note: Str                   | color: tui.Color {
+  safe         | "✓"       | ""                          | :green
+  partial      | "✗"       | " (some chains)"            | :yellow
+  ambiguous    | "✗"       | " (ambiguous)"              | :red
+  both         | "✗"       | " (some chains, ambiguous)" | :red
+}
+
+fn standing_of(verdict: Verdict) -> Standing {
+  if verdict.passes() { return :safe }
+  if verdict.ambiguous_along is none { return :partial }
+  if verdict.missing_along is none { :ambiguous } else { :both }
+}
+
+fn wording(app: App, number: Int) {
+  ui.label("")
+  heading: List<Run> = [Run { text: "{number}. ", style: muted }]
+  ui.styled_text(heading + tui.styled_runs(app.draft.text(number), highlights(app, number)))
 }
 
 fn status_line(app: App) {

@@ -1,4 +1,4 @@
-import ./driver { Driver, backspace, clamp, down, escape, left, up }
+import ./driver { Driver, backspace, clamp, down, escape, home, left, up }
 
 test "a gap appears as it's typed, and goes when it's mended" {
   var editor = Driver.new([])
@@ -53,4 +53,51 @@ test "the gap at the caret is in sight, however many come before it" {
     expect editor.shows("'the part{i}' hasn't")
     editor.press("\t")
   }
+}
+
+// Returns the rows of the panel on the right, without the blank ones.
+fn inherited(edit editor: Driver) -> List<Text> {
+  rows = editor.frame().text().lines().filter(line => line.ends_with("│"))
+  cells = rows.map(row => row.trim_suffix("│").split_text("│").last() else panic("it has a border"))
+  cells.filter(cell => not cell.is_blank()).map(cell => Text(cell.trim()))
+}
+
+test "the panel shows each inherited part, how a reference to it would fare, and the wording" {
+  var editor = Driver.new(clamp, (200, 24))
+  editor.press("\t")
+  expect inherited(edit editor) == [
+    "From claim 1",
+    "✓ clamp",
+    "✓ frame",
+    "✓ fixed jaw",
+    "From claim 2",
+    "▸✗ spring (some chains)",
+    "From claim 3",
+    "✗ movable jaw (some chains)",
+    "1. {clamp[0]}",
+    "2. {clamp[1]}",
+    "3. {clamp[2]}",
+  ]
+}
+
+test "the panel follows the caret within a claim" {
+  var editor = Driver.new(["A [jaw] and a [fixed jaw]"])
+  expect inherited(edit editor) == ["Earlier in this claim", "✗ jaw (ambiguous)", "✓ fixed jaw"]
+  editor.press(left)
+  expect inherited(edit editor) == ["Earlier in this claim", "✓ jaw"]
+  editor.press(home)
+  expect inherited(edit editor) == ["Nothing yet."]
+}
+
+test "the panel pages through a long inheritance" {
+  var editor = Driver.new([List.filled_by(40, i => "a [part{i}]").join(" "), "Of claim 1"])
+  editor.press(down)
+  expect not editor.shows("✓ part39")
+  editor.press("\x1b[6~".repeat(5))
+  expect editor.shows("✓ part39") and editor.app.selected == 2
+}
+
+test "the panel doesn't guess through a broken chain" {
+  var editor = Driver.new(["A [jaw] of claim 7"])
+  expect editor.shows("can't be worked out") and not editor.shows("✓")
 }
