@@ -16,6 +16,8 @@ pub type App {
   pub readonly is_editing: Bool = false,
   // What the last key did, or why it couldn't.
   pub notice: Text = "",
+  // Why the draft isn't in its file, for as long as that lasts.
+  pub save_trouble: Text? = none,
   past: List<Version> = [],
   future: List<Version> = [],
   // All that's typed in one visit to the editor is one step to undo.

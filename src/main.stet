@@ -1,6 +1,6 @@
-// program
+// claims FILE
 //
-// Shows a screen on the terminal until the user quits.
+// Edits the patent claims in FILE, and saves them as they change.
 import cli
 import io
 import screen_io { ScreenIo }
@@ -8,19 +8,39 @@ import terminal
 import extra/term_ui as ui
 import ./app { App }
 import ./draft { Draft }
+import ./draft_file
+import ./storage { Storage }
 import ./view
 
-// Edits patent claims.
-data Options is cli.Cli {}
+// Edits patent claims, and finds parts that are called "the" before they're introduced.
+data Options {
+  file: cli.File,  // the draft, which is created if it's missing
+}
+
+Options is cli.Cli { file as "FILE" }
 
 // How long the program has to finish after a signal such as SIGTERM.
 const time_to_stop = 5s
+const save_interval = 500ms
+
+type State { app: App, storage: Storage }
+type Failure { message: LogLine }
+
+// Editing goes on after a save fails, and the save is tried again.
+fn autosave(path: Path, edit state: State) {
+  if state.storage.holds(state.app.draft.value) {
+    state.app.save_trouble = none
+  } else if ui.every("save", save_interval) {
+    state.storage.save_changes(path, state.app.draft) catch e { state.app.save_trouble = "{e}" }
+  }
+}
 
 // Takes over the terminal, runs the view until it ends, and then puts the terminal back.
-fn run_on_screen(edit app: App) -> ui.Ending {
+fn run_on_screen(path: Path, edit state: State) -> ui.Ending {
   (ending, received) = terminal.full_screen(time_to_stop, screen => with ScreenIo = screen.io() {
-    ui.run(edit app, (edit draft, edit provider) => with ui.View = edit provider {
-      view.show(edit draft)
+    ui.run(edit state, (edit next, edit provider) => with ui.View = edit provider {
+      autosave(path, edit next)
+      view.show(edit next.app)
     })
   })
 
@@ -29,14 +49,38 @@ fn run_on_screen(edit app: App) -> ui.Ending {
   ending
 }
 
-fn main() -> u8 {
-  _ = cli.read<Options>("program") catch e { return cli.report(e) }
-  var app = App.new(Draft.new())
-  ending = run_on_screen(edit app) catch e {
-    return io.report(1, "program: can't use the terminal: {e}")
+// Puts a draft that couldn't be saved somewhere else, and says where.
+fn rescue(draft: Draft) -> LogLine {
+  contents = draft_file.write(draft)
+  io.save_new("unsaved-claims.txt", contents) catch _ {
+    Console.print(contents)
+    return "printed above"
   }
 
-  // Save the user's work however it ended, but act on what they chose only after a quit.
+  "in unsaved-claims.txt"
+}
+
+fn run(options: Options) -> ui.Ending {
+  path = options.file.path()
+  (draft, opened) = storage.open(path) catch e {
+    fail Failure { message: "can't read the draft: {e}" }
+  }
+
+  var state = State { app: App.new(draft), storage: opened }
+  ending = run_on_screen(path, edit state) catch e {
+    fail Failure { message: "can't use the terminal: {e}" }
+  }
+
+  state.storage.save_changes(path, state.app.draft) catch e {
+    fail Failure { message: "can't save the draft, so it's {rescue(state.app.draft.value)}: {e}" }
+  }
+
+  ending
+}
+
+fn main() -> u8 {
+  options = cli.read<Options>("claims") catch e { return cli.report(e) }
+  ending = run(options) catch failure { return io.report(1, "claims: {failure.message}") }
   match ending {
     :quit => 0
     :interrupted => 130  // as a shell reports Ctrl-C

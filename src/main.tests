@@ -1,38 +1,122 @@
-// These tests run the real main on a fake terminal. Time is simulated, so waiting takes no time.
-import sockets { FakeSignals }
-import system { FakeEnv, FakeLog, FakeStdin, FakeStdout }
-import unix { FakeTerminal }
-
-with Env = FakeEnv.new(),
-  Log = FakeLog.new(),
-  Signals = FakeSignals.new(),
-  Stdin = FakeStdin { input: [], stays_open: true },
-  Stdout, Console = FakeStdout.new(),
-  Terminal = FakeTerminal.new()
-
-test "q quits, and the terminal is put back" {
-  // If the q were lost, the program would rightly keep running.
-  run_as_written()
-  Stdin.after(1s, "\rA [clamp]\r")
-  Stdin.after(2s, "q")
-  expect main() == 0 and Terminal.mode is :normal
-  expect Stdout.out.contains("no gaps")
+// These tests run the real main on a simulated machine, where waiting takes no time.
+import extra/tui
+import server/scenarios {
+  HostProcess, becomes_true, main_host, read_file, run_command, start_command, wait, write_file,
 }
 
-test "Ctrl-C isn't a success" {
-  run_as_written()
-  Stdin.after(1s, "\x03")
-  expect main() == 130
+const first_draft = "1. A [clamp]\n"
+
+fn with_draft(scene: fn()) {
+  scenarios.run(main, autostart: false, files: [("clamp.txt", first_draft)], scene)
 }
 
-test "the terminal is put back after SIGTERM" {
-  run_as_written()  // If the signal were lost, the program would rightly keep running.
-  Signals.after(1s, :term)
-  _ = main()
-  expect Terminal.mode is :normal and Signals.exit_signal == :term
+fn screen(editor: HostProcess) -> Text {
+  var pane = tui.Pane.new(80, 24, 0)
+  _ = pane.push(editor.terminal_output().bytes)
+  pane.frame(0).text()
 }
 
-test "it says so if there's no terminal" {
-  Terminal.attached = false
-  expect main() == 1 and Log.lines.any(line => line.contains("can't use the terminal"))
+// Types the keys, and waits for the screen to show the text.
+fn press(editor: HostProcess, keys: Str, expected: Str) {
+  editor.type_text(keys)
+  expect becomes_true(2s, () => screen(editor).contains(expected))
+}
+
+fn start(arguments: Str) -> HostProcess {
+  editor = start_command(arguments, has_terminal: true)
+  expect becomes_true(1s, () => screen(editor).contains("Claim 1"))
+  editor
+}
+
+test "a new draft is saved as it's typed, and is there the next time" with scenarios {
+  with_draft(() => {
+    editor = start("new.txt")
+    press(editor, "\rA [vise]", "no gaps")
+    wait(1s)
+    editor.signal(:kill)
+    expect read_file("new.txt") == "1. A [vise]\n"
+    expect screen(start("new.txt")).contains("1. A [vise]")
+  })
+}
+
+test "the last keys are saved, however the program is ended" with scenarios {
+  with_draft(() => {
+    editor = start("clamp.txt")
+    press(editor, "\r!\r", "[clamp]!")
+    exit_code = each(0, 130, 143, 129)
+    match exit_code {
+      0 => editor.type_text("q")
+      130 => editor.type_text("\x03")
+      143 => editor.signal(:term)
+      else => editor.signal(:hup)
+    }
+
+    expect editor.wait_for_exit(1s) == exit_code and read_file("clamp.txt") == "1. A [clamp]!\n"
+    expect editor.terminal_output().contains("\x1b[?1049l")  // The terminal is put back.
+  })
+}
+
+test "when two editors change one file, neither's work is lost" with scenarios {
+  with_draft(() => {
+    editors = [start("clamp.txt"), start("clamp.txt")]
+    for at, editor in editors { editor.type_text("\r {at}\r") }
+    wait(2s)
+    expect editors.count(editor => screen(editor).contains("NOT SAVED")) == 1
+    for editor in editors { editor.type_text("q") }
+    expect editors.filter_map(editor => editor.wait_for_exit(1s)).sorted() == [0, 1]
+    expect ["clamp.txt", "unsaved-claims.txt"].filter_map(name => read_file(name)).sorted()
+      == ["1. A [clamp] 0\n", "1. A [clamp] 1\n"]
+  })
+}
+
+test "a draft that can't be saved is printed, if the rescue file is taken" with scenarios {
+  with_draft(() => {
+    write_file("unsaved-claims.txt", "earlier")
+    editor = start("clamp.txt")
+    write_file("clamp.txt", "1. Theirs\n")
+    press(editor, "\r!\r", "another program has changed the file")
+    press(editor, "q", "printed above")
+    expect editor.wait_for_exit(1s) == 1 and screen(editor).contains("1. A [clamp]!")
+    expect read_file("unsaved-claims.txt") == "earlier"
+  })
+}
+
+test "a full disk is reported until there's room again" with scenarios {
+  with_draft(() => {
+    editor = start("clamp.txt")
+    main_host().edit_disk(disk => disk.free_bytes = 0)
+    press(editor, "\r!", "NOT SAVED")
+    main_host().edit_disk(disk => disk.free_bytes = 1 << 20)
+    expect becomes_true(2s, () => not screen(editor).contains("NOT SAVED"))
+    expect read_file("clamp.txt") == "1. A [clamp]!\n"
+  })
+}
+
+test "after a crash or a failing disk, the file has the old draft or the new one" with scenarios {
+  with_draft(() => {
+    editor = start("clamp.txt")
+    simulate(() => {
+      editor.type_text("\r!\rq")
+      _ = editor.wait_for_exit(1m)
+    })
+
+    saved = read_file("clamp.txt")
+    expect saved == "1. A [clamp]!\n" or (saved == first_draft and editor.exit_code() != 0)
+  })
+}
+
+test "a file that isn't a draft is left alone" with scenarios {
+  with_draft(() => {
+    write_file("list.txt", "milk")
+    result = run_command("list.txt")
+    expect result.exit_code == 1 and read_file("list.txt") == "milk"
+    expect result.stderr == "claims: can't read the draft: line 1 should start claim 1\n"
+  })
+}
+
+test "it says so if there's no terminal" with scenarios {
+  with_draft(() => {
+    result = run_command("clamp.txt")
+    expect result.exit_code == 1 and result.stderr.contains("can't use the terminal")
+  })
 }

@@ -177,6 +177,7 @@ fn wording(app: App, number: Int) {
 }
 
 fn status_line(app: App) {
+  if app.save_trouble is some(reason) { ui.text("NOT SAVED: {reason}", style: alarm) }
   if not app.notice.is_empty() { return ui.label(app.notice, style: Style { color: :yellow }) }
   ui.label(if app.is_editing { keys.editing_help } else { keys.browsing_help }, style: muted)
 }

@@ -1,0 +1,32 @@
+import system { FakeDisk }
+
+with Fs, Disk, FileInfo, FileControl = FakeDisk.new()
+
+fn one_claim(text: Str) -> Frozen<Draft> { Frozen.of(Draft.of([text])) }
+
+test "a file is left as it was until the draft changes" {
+  io.save("claims", "\u{feff}1. A\r\n\r\n")
+  (draft, opened) = open("claims")
+  var storage = opened
+  storage.save_changes("claims", Frozen.of(draft))
+  expect io.read("claims") == "\u{feff}1. A\r\n\r\n".bytes
+  storage.save_changes("claims", one_claim("B"))
+  expect io.read_text("claims") == "1. B\n"
+}
+
+test "another program's change is never overwritten" {
+  var storage = open("claims").1
+  if each(true, false) { storage.save_changes("claims", one_claim("A")) }
+  io.save("claims", "1. Theirs\n")
+  expect storage.save_changes("claims", one_claim("B")) fails ChangedElsewhere {}
+  expect io.read_text("claims") == "1. Theirs\n"
+}
+
+test "saving recovers from a failure at any step" {
+  io.save("claims", "1. A\n")
+  var storage = open("claims").1
+  simulate(() => storage.save_changes("claims", one_claim("B")) catch _ {})
+  next = each("A", "B", "C")
+  storage.save_changes("claims", one_claim(next))
+  expect io.read_text("claims") == "1. {next}\n"
+}
