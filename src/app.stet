@@ -18,6 +18,8 @@ pub type App {
   pub notice: Text = "",
   // Why the draft isn't in its file, for as long as that lasts.
   pub save_trouble: Text? = none,
+  // The user has asked for an export, which main hasn't written yet.
+  pub wants_export: Bool = false,
   past: List<Version> = [],
   future: List<Version> = [],
   // All that's typed in one visit to the editor is one step to undo.

@@ -3,7 +3,7 @@ import extra/term_ui as ui
 import extra/tui { Event }
 import ./app { App }
 
-pub const browsing_help = "Enter edit  n new  d dependent  -/+ move  Tab gap  q quit"
+pub const browsing_help = "Enter edit  n new  d dependent  -/+ move  Tab gap  e export  q quit"
 pub const editing_help = "Enter done  Tab next gap  Ctrl-J new line  Ctrl-Z undo typing"
 
 // Returns false for an event that's left to the widgets. `columns` is the editor's width.
@@ -47,6 +47,7 @@ fn handle_browsing(edit app: App, event: Event) -> Bool {
     :key(:char('+' | '='), :plain) | :key(:down, :shift) => app.move_claim(is_down: true)
     :key(:char('u'), :plain) | :key(:char('z'), :ctrl) => app.undo()
     :key(:char('r'), :plain) => app.redo()
+    :key(:char('e'), :plain) => app.wants_export = true
     :key(:char('q'), :plain) => ui.quit()
     else => return false
   }

@@ -1,4 +1,4 @@
-// claims FILE
+// claims FILE [--export FILE]
 //
 // Edits the patent claims in FILE, and saves them as they change.
 import cli
@@ -9,15 +9,17 @@ import extra/term_ui as ui
 import ./app { App }
 import ./draft { Draft }
 import ./draft_file
+import ./report
 import ./storage { Storage }
 import ./view
 
 // Edits patent claims, and finds parts that are called "the" before they're introduced.
 data Options {
-  file: cli.File,  // the draft, which is created if it's missing
+  file: cli.File,     // the draft, which is created if it's missing
+  export: cli.File?,  // where e writes the claim tree (default: claim-tree.txt)
 }
 
-Options is cli.Cli { file as "FILE" }
+Options is cli.Cli { file as "FILE", export as "--export FILE" }
 
 // How long the program has to finish after a signal such as SIGTERM.
 const time_to_stop = 5s
@@ -35,11 +37,30 @@ fn autosave(path: Path, edit state: State) {
   }
 }
 
+// Returns what to tell the user.
+fn export_tree(options: Options, edit state: State) -> Text {
+  draft_path = options.file.path()
+  path: Path = if options.export is some(file) { file.path() } else { "claim-tree.txt" }
+
+  // Two paths can only be compared once the file is there.
+  if not io.exists(draft_path) { state.storage.save(draft_path, state.app.draft) }
+  if io.is_same_file(path, draft_path) {
+    return "Not exported, as that would overwrite the draft. Start again with --export FILE."
+  }
+
+  io.save(path, report.write(state.app.draft.value))
+  "Exported {state.app.review.summary()}, to {path.display()}."
+}
+
 // Takes over the terminal, runs the view until it ends, and then puts the terminal back.
-fn run_on_screen(path: Path, edit state: State) -> ui.Ending {
+fn run_on_screen(options: Options, edit state: State) -> ui.Ending {
   (ending, received) = terminal.full_screen(time_to_stop, screen => with ScreenIo = screen.io() {
     ui.run(edit state, (edit next, edit provider) => with ui.View = edit provider {
-      autosave(path, edit next)
+      autosave(options.file.path(), edit next)
+      if replace(edit next.app.wants_export, false) {
+        next.app.notice = export_tree(options, edit next) catch e { "Not exported: {e}" }
+      }
+
       view.show(edit next.app)
     })
   })
@@ -67,7 +88,7 @@ fn run(options: Options) -> ui.Ending {
   }
 
   var state = State { app: App.new(draft), storage: opened }
-  ending = run_on_screen(path, edit state) catch e {
+  ending = run_on_screen(options, edit state) catch e {
     fail Failure { message: "can't use the terminal: {e}" }
   }
 

@@ -105,6 +105,24 @@ test "after a crash or a failing disk, the file has the old draft or the new one
   })
 }
 
+test "e exports the draft as it stands" with scenarios {
+  with_draft(() => {
+    (arguments, name) = each(("clamp.txt", "claim-tree.txt"), ("clamp.txt --export out", "out"))
+    press(start(arguments), "\r on the [bench]\re", "Exported 1 claim, 1 gap, to {name}.")
+    expect read_file(name) is some(text) and text.contains("Claim 1: 'the bench' hasn't been")
+  })
+}
+
+test "an export never overwrites the draft, and says if it fails" with scenarios {
+  with_draft(() => {
+    arguments =
+      each("clamp.txt --export ./clamp.txt", "claim-tree.txt", "clamp.txt --export nowhere/out")
+    press(start(arguments), "e", "Not exported")
+    expect read_file("clamp.txt") == first_draft
+      and read_file("claim-tree.txt") == if arguments == "claim-tree.txt" { "1. \n" } else { none }
+  })
+}
+
 test "a file that isn't a draft is left alone" with scenarios {
   with_draft(() => {
     write_file("list.txt", "milk")

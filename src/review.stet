@@ -32,7 +32,11 @@ pub fn Review.new(draft: Draft) -> Review {
   Review { outlines, citations: cited, gaps: found }
 }
 
-pub fn Review.gap_count(self) -> Int { @gaps.sum(found => found.size) }
+// Returns a phrase such as "4 claims, 2 gaps".
+pub fn Review.summary(self) -> Text {
+  total = @gaps.sum(found => found.size)
+  "{@gaps.size.with_noun("claim", "claims")}, {if total == 0 { "no gaps" } else { total.with_noun("gap", "gaps") }}"
+}
 
 // What a place in a claim inherits. `lineage` is every claim that it builds on, each after its own
 // parents, and `parts` is what those introduce, followed by what this claim has so far.

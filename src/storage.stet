@@ -29,7 +29,10 @@ ChangedElsewhere is Shown {
 }
 
 pub fn Storage.save_changes(edit self, path: Path, draft: Frozen<Draft>) {
-  if @holds(draft.value) { return }
+  if not @holds(draft.value) { @save(path, draft) }
+}
+
+pub fn Storage.save(edit self, path: Path, draft: Frozen<Draft>) {
   current = file_changes.snapshot(path)
   if current.bytes is some(found) {
     if not @own_contents.any(own => own.value == found) { fail ChangedElsewhere {} }

@@ -39,15 +39,10 @@ pub fn show(edit app: App) {
 }
 
 fn claim_list(edit app: App) {
-  title = "{app.draft.count().with_noun("claim", "claims")}, {gap_total(app.review.gap_count())}"
-  ui.panel(title, height: :fill, () => {
+  ui.panel(app.review.summary(), height: :fill, () => {
     at = ui.list("claims", app.draft.count(), app.selected - 1, row => claim_row(app, row + 1))
     if at + 1 != app.selected { app.select(at + 1) }
   })
-}
-
-fn gap_total(count: Int) -> Text {
-  if count == 0 { "no gaps" } else { count.with_noun("gap", "gaps") }
 }
 
 fn claim_row(app: App, number: Int) {

@@ -1,0 +1,91 @@
+// The export: the claim tree, the gaps, and the claims as they'd be read, with no brackets.
+import unicode
+import ./chains
+import ./draft { Draft }
+import ./draft_file
+import ./parts { Mention }
+import ./review { Review }
+
+const excerpt_columns = 60
+
+pub fn write(draft: Draft) -> Text {
+  checked = Review.new(draft)
+  texts = List.filled_by(
+    draft.count(),
+    at => without_marks(draft.texts[at], checked.outlines[at].mentions),
+  )
+  sections = [
+    "{checked.summary()}. Only the parts that the draft marks were checked.\n",
+    "CLAIM TREE\n\n{tree(checked, texts)}",
+    "GAPS\n\n{gap_list(checked)}",
+    "CLAIMS\n\n{draft_file.write(Draft.of(texts))}",
+  ]
+  sections.join("\n")
+}
+
+fn without_marks(text: Str, mentions: [Mention]) -> Text {
+  var plain = "", copied_to = 0
+  for mention in mentions {
+    plain += text[copied_to..mention.span.start] + mention.label
+    copied_to = mention.span.end
+  }
+
+  plain + text[copied_to..]
+}
+
+fn gap_list(checked: Review) -> Text {
+  var lines = ""
+  for at, found in checked.gaps {
+    for gap in found { lines.add("Claim {at + 1}: {gap.problem.message()}\n") }
+  }
+
+  if lines.is_empty() { "None.\n" } else { lines }
+}
+
+// `titles` and `dependents` have an item for each claim.
+type Tree {
+  titles: List<Text>,
+  dependents: List<List<Int>>,
+  drawn: Set<Int> = Set(),
+  lines: Text = "",
+}
+
+fn tree(checked: Review, texts: [Text]) -> Text {
+  var tree = Tree {
+    titles: List.filled_by(texts.size, at => title(texts[at], checked.gaps[at].size)),
+    dependents: List.filled(texts.size, List<Int>()),
+  }
+
+  for at, outline in checked.outlines {
+    for parent in outline.parents {
+      if chains.exists(checked.outlines, parent) { tree.dependents[parent - 1].push(at + 1) }
+    }
+  }
+
+  for at, outline in checked.outlines {
+    if outline.parents.is_empty() { tree.draw(at + 1, branch: "", indent: "") }
+  }
+
+  if tree.drawn.size < texts.size { tree.lines.add("Not connected to an independent claim:\n") }
+  for number in 1..=texts.size {
+    if not tree.drawn.has(number) { tree.draw(number, branch: "", indent: "") }
+  }
+
+  tree.lines
+}
+
+fn title(text: Str, gap_count: Size) -> Text {
+  excerpt = unicode.truncate(unicode.words(text).join(" "), excerpt_columns)
+  if gap_count == 0 { excerpt } else { "{excerpt}  ✗ {gap_count.with_noun("gap", "gaps")}" }
+}
+
+// A claim appears under each of its parents, but its own dependents only the first time.
+fn Tree.draw(edit self, number: Int, branch: Str, indent: Str) {
+  if not @drawn.add(number) { return @lines.add("{branch}{number}. (see above)\n") }
+  @lines.add("{branch}{number}. {@titles[number - 1]}\n")
+  dependents = copy @dependents[number - 1]
+  for at, dependent in dependents {
+    (fork, trunk) = if at + 1 < dependents.size { ("├─ ", "│  ") } else { ("└─ ", "   ") }
+    @draw(dependent, branch: indent + fork, indent: indent + trunk)
+  }
+}
