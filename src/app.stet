@@ -14,6 +14,7 @@ pub type App {
   pub readonly selected: Int,
   pub readonly editor: Editor,
   pub readonly is_editing: Bool = false,
+  pub shows_help: Bool = false,
   // What the last key did, or why it couldn't.
   pub notice: Text = "",
   // Why the draft isn't in its file, for as long as that lasts.

@@ -3,11 +3,41 @@ import extra/term_ui as ui
 import extra/tui { Event }
 import ./app { App }
 
-pub const browsing_help = "Enter edit  n new  d dependent  -/+ move  Tab gap  e export  q quit"
+pub const browsing_help =
+  "Enter edit  n new  d dependent  -/+ move  Tab gap  e export  ? help  q quit"
+
 pub const editing_help = "Enter done  Tab next gap  Ctrl-J new line  Ctrl-Z undo typing"
+
+pub const guide: List<(Text, Text)> = [
+  ("a [fixed jaw]", "introduces a part, as do 'two' and 'a pair of'"),
+  ("[+grease]", "introduces a part that takes no article"),
+  ("the [jaw]", "refers to a part whose name ends in 'jaw'"),
+  ("of claim 2 or 3", "names the parents, as does 'claims 1 to 3'"),
+  ("", ""),
+  ("Up, Down", "choose a claim"),
+  ("Left, Right", "move the caret"),
+  ("Enter", "start or finish editing the claim"),
+  ("n, d", "add a new claim, or one that depends on this one"),
+  ("-, +", "move the claim up or down, keeping all parents"),
+  ("x", "delete the claim"),
+  ("u, r", "undo, redo"),
+  ("Tab", "go to the next gap"),
+  ("PgUp, PgDn", "scroll what's inherited"),
+  ("e", "export the claim tree and its gaps"),
+  ("q", "quit. The draft is saved as you type"),
+]
 
 // Returns false for an event that's left to the widgets. `columns` is the editor's width.
 pub fn handle(edit app: App, event: Event, columns: Size) -> Bool {
+  if app.shows_help {
+    if event is :key(:escape | :enter | :char('?' | 'q'), :plain) {
+      app.shows_help = false
+      return true
+    }
+
+    return false
+  }
+
   if event is :key(:tab, :plain) {
     app.go_to_next_gap()
     return true
@@ -48,6 +78,7 @@ fn handle_browsing(edit app: App, event: Event) -> Bool {
     :key(:char('u'), :plain) | :key(:char('z'), :ctrl) => app.undo()
     :key(:char('r'), :plain) => app.redo()
     :key(:char('e'), :plain) => app.wants_export = true
+    :key(:char('?'), :plain) => app.shows_help = true
     :key(:char('q'), :plain) => ui.quit()
     else => return false
   }

@@ -49,6 +49,15 @@ test "each visit to the editor is one step to undo" {
   expect editor.texts() == ["A b c!"] and editor.shows("There's nothing to redo.")
 }
 
+test "the help covers the keys until it's closed" {
+  var editor = Driver.new(["A", "B"])
+  editor.press("?x{down}")
+  expect editor.shows("introduces a part") and editor.texts() == ["A", "B"]
+  editor.press("q")
+  expect not editor.shows("introduces a part") and not editor.session.has_quit()
+  expect editor.app.selected == 1
+}
+
 table Press | keys: Str {
   enter     | "\r"
   tab       | "\t"

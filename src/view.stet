@@ -36,6 +36,18 @@ pub fn show(edit app: App) {
   })
 
   status_line(app)
+  if app.shows_help { help() }
+}
+
+fn help() {
+  ui.dialog("help", "Help (Esc closes it)", width: :fixed(72), () => {
+    for (subject, meaning) in keys.guide {
+      ui.row(() => {
+        ui.label(subject, style: Style { bold: true }, width: :fixed(18))
+        ui.text(meaning, width: :fill)
+      })
+    }
+  })
 }
 
 fn claim_list(edit app: App) {
@@ -116,6 +128,7 @@ fn inherited_list(app: App) {
       }
     })
 
+    if app.shows_help { return }
     ui.intercept_keys(event => {
       :key(key, :plain) = event else return false
       if key is not :page_up | :page_down { return false }
