@@ -23,7 +23,7 @@ pub const clamp: List<Text> = [
 pub data Driver { app: App, session: ui.Session }
 
 pub fn Driver.new(texts: [Text], size: (Int, Int) = (80, 24)) -> Driver {
-  Driver { app: App.new(Draft.of(copy texts)), session: ui.Session.new(size) }
+  Driver { app: App.new(Draft.of(copy texts)), session: ui.Session.new(size, view.theme) }
 }
 
 pub fn Driver.press(edit self, keys: Str) {

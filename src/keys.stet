@@ -14,7 +14,7 @@ pub const guide: List<(Text, Text)> = [
   ("the [jaw]", "refers to a part whose name ends in 'jaw'"),
   ("of claim 2 or 3", "names the parents, as does 'claims 1 to 3'"),
   ("", ""),
-  ("Up, Down", "choose a claim"),
+  ("Up, Down", "choose a claim, as do Home and End"),
   ("Left, Right", "move the caret"),
   ("Enter", "start or finish editing the claim"),
   ("n, d", "add a new claim, or one that depends on this one"),
@@ -27,6 +27,8 @@ pub const guide: List<(Text, Text)> = [
   ("q", "quit. The draft is saved as you type"),
 ]
 
+const page_rows = 5
+
 // Returns false for an event that's left to the widgets. `columns` is the editor's width.
 pub fn handle(edit app: App, event: Event, columns: Size) -> Bool {
   if app.shows_help {
@@ -38,16 +40,15 @@ pub fn handle(edit app: App, event: Event, columns: Size) -> Bool {
     return false
   }
 
-  if event is :key(:tab, :plain) {
-    app.go_to_next_gap()
-    return true
+  match event {
+    :key(:tab, :plain) => app.go_to_next_gap()
+    :key(:page_up, :plain) => ui.scroll_by("inherited", -page_rows)
+    :key(:page_down, :plain) => ui.scroll_by("inherited", page_rows)
+    _ if app.is_editing => return handle_editing(edit app, event, columns)
+    else => return handle_browsing(edit app, event)
   }
 
-  if app.is_editing {
-    handle_editing(edit app, event, columns)
-  } else {
-    handle_browsing(edit app, event)
-  }
+  true
 }
 
 fn handle_editing(edit app: App, event: Event, columns: Size) -> Bool {
@@ -69,7 +70,7 @@ fn handle_browsing(edit app: App, event: Event) -> Bool {
       app.start_editing()
       return app.send_to_editor(event)
     }
-    :key(:left | :right | :home | :end, _) => return app.send_to_editor(event)
+    :key(:left | :right, _) => return app.send_to_editor(event)
     :key(:char('n'), :plain) => app.add_claim()
     :key(:char('d'), :plain) => app.add_dependent()
     :key(:char('x'), :plain) => app.delete_claim()

@@ -58,6 +58,15 @@ test "the help covers the keys until it's closed" {
   expect editor.app.selected == 1
 }
 
+test "only a click on another claim takes the user away from editing" {
+  var editor = Driver.new(["A", "B", "C"])
+  (page_down, wheel_down, click) = ("\x1b[6~", "\x1b[<65;9;3M", "\x1b[<0;9;4M\x1b[<0;9;4m")
+  editor.press("\r{page_down}{wheel_down}x")
+  expect editor.texts() == ["Ax", "B", "C"]
+  editor.press(click)
+  expect editor.app.selected == 3 and not editor.app.is_editing
+}
+
 table Press | keys: Str {
   enter     | "\r"
   tab       | "\t"

@@ -55,14 +55,18 @@ fn export_tree(options: Options, edit state: State) -> Text {
 // Takes over the terminal, runs the view until it ends, and then puts the terminal back.
 fn run_on_screen(options: Options, edit state: State) -> ui.Ending {
   (ending, received) = terminal.full_screen(time_to_stop, screen => with ScreenIo = screen.io() {
-    ui.run(edit state, (edit next, edit provider) => with ui.View = edit provider {
-      autosave(options.file.path(), edit next)
-      if replace(edit next.app.wants_export, false) {
-        next.app.notice = export_tree(options, edit next) catch e { "Not exported: {e}" }
-      }
+    ui.run(
+      edit state,
+      ui.Options { theme: view.theme },
+      (edit next, edit provider) => with ui.View = edit provider {
+        autosave(options.file.path(), edit next)
+        if replace(edit next.app.wants_export, false) {
+          next.app.notice = export_tree(options, edit next) catch e { "Not exported: {e}" }
+        }
 
-      view.show(edit next.app)
-    })
+        view.show(edit next.app)
+      },
+    )
   })
 
   // If a signal stopped the program, it exits by that signal once main has returned.

@@ -10,7 +10,14 @@ import ./review { Inheritance }
 const muted = Style { dim: true }
 const alarm = Style { color: :red, bold: true }
 const gap_style = Style { color: :red, bold: true, underline: true }
-const active_border = Style { color: :cyan, bold: true }
+
+// The list keeps the widgets' focus even while a claim is edited, so `border` marks the active
+// panel.
+pub const theme = ui.Theme { focus: Style {} }
+
+fn border(is_active: Bool) -> Style {
+  if is_active { Style { color: :cyan, bold: true } } else { Style {} }
+}
 
 table mention_style(role: Role) -> Style {
   :introduction => Style { color: :green, bold: true }
@@ -51,9 +58,15 @@ fn help() {
 }
 
 fn claim_list(edit app: App) {
-  ui.panel(app.review.summary(), height: :fill, () => {
-    at = ui.list("claims", app.draft.count(), app.selected - 1, row => claim_row(app, row + 1))
-    if at + 1 != app.selected { app.select(at + 1) }
+  ui.panel(app.review.summary(), height: :fill, border_style: border(not app.is_editing), () => {
+    before = app.selected - 1
+    at = ui.list("claims", app.draft.count(), before, row => ui.row(() => {
+      claim_row(app, row + 1)
+      if ui.is_clicked() { app.select(row + 1) }
+    }))
+
+    // A nudge of the wheel mustn't end the editing, or the next letters would be taken as commands.
+    if at != before and not app.is_editing { app.select(at + 1) }
   })
 }
 
@@ -79,18 +92,22 @@ fn highlights(app: App, number: Int) -> List<StyledRange> {
 
 fn editor(edit app: App) {
   title = "{if app.is_editing { "Editing claim" } else { "Claim" }} {app.selected}"
-  border_style = if app.is_editing { active_border } else { Style {} }
-  ui.panel(title, height: :fill, border_style: border_style, () => ui.with_size((columns, rows) => {
-    ui.intercept_keys(event => keys.handle(edit app, event, columns))
-    hint = if app.draft.text(app.selected).is_empty() { example } else { "" }
-    (lines, caret) = app.editor.visible_rows(columns, rows, highlights(app, app.selected), [
-      Run { text: hint, style: muted },
-    ])
-    ui.canvas((edit frame) => {
-      for row, line in lines { frame.put_row(0, row, line) }
-      frame.cursor = caret
-    })
-  }))
+  ui.panel(
+    title,
+    height: :fill,
+    border_style: border(app.is_editing),
+    () => ui.with_size((columns, rows) => {
+      ui.intercept_keys(event => keys.handle(edit app, event, columns))
+      hint = if app.draft.text(app.selected).is_empty() { example } else { "" }
+      (lines, caret) = app.editor.visible_rows(columns, rows, highlights(app, app.selected), [
+        Run { text: hint, style: muted },
+      ])
+      ui.canvas((edit frame) => {
+        for row, line in lines { frame.put_row(0, row, line) }
+        frame.cursor = caret
+      })
+    }),
+  )
 }
 
 const example = "Put part names in brackets: A [clamp] with a [jaw], the [jaw] being flat."
@@ -127,18 +144,8 @@ fn inherited_list(app: App) {
         wording(app, lineage[at - found.size])
       }
     })
-
-    if app.shows_help { return }
-    ui.intercept_keys(event => {
-      :key(key, :plain) = event else return false
-      if key is not :page_up | :page_down { return false }
-      ui.scroll_by("inherited", if key is :page_up { -page_rows } else { page_rows })
-      true
-    })
   })
 }
-
-const page_rows = 5
 
 fn part_row(app: App, inheritance: Inheritance, at: Size) {
   part = inheritance.parts[at]

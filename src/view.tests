@@ -85,7 +85,7 @@ test "the panel follows the caret within a claim" {
   expect inherited(edit editor) == ["Earlier in this claim", "✗ jaw (ambiguous)", "✓ fixed jaw"]
   editor.press(left)
   expect inherited(edit editor) == ["Earlier in this claim", "✓ jaw"]
-  editor.press(home)
+  editor.press("\r{home}")
   expect inherited(edit editor) == ["Nothing yet."]
 }
 
@@ -100,4 +100,17 @@ test "the panel pages through a long inheritance" {
 test "the panel doesn't guess through a broken chain" {
   var editor = Driver.new(["A [jaw] of claim 7"])
   expect editor.shows("can't be worked out") and not editor.shows("✓")
+}
+
+fn has_lit_border(edit editor: Driver, title: Str) -> Bool {
+  editor.frame()
+    .runs()
+    .any(row => row.any(run => run.text.contains(title) and run.style.color is :cyan))
+}
+
+test "only the panel that takes the keys has a lit border" {
+  var editor = Driver.new(clamp)
+  expect has_lit_border(edit editor, "4 claims") and not has_lit_border(edit editor, "Claim 1")
+  editor.press("\r")
+  expect has_lit_border(edit editor, "Editing") and not has_lit_border(edit editor, "4 claims")
 }
