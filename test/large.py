@@ -1,0 +1,63 @@
+#!/usr/bin/env python3
+"""Edits, reorders and exports drafts far larger than real ones, in the built program."""
+import fcntl
+import os
+import pty
+import select
+import struct
+import termios
+import time
+
+PATIENCE_SECONDS = 120
+
+
+def draft(count, parents_of):
+    claims = ["1. A [clamp] with a [part 1]."]
+    for n in range(2, count + 1):
+        claims.append(
+            f"{n}. The [clamp] of claim {parents_of(n)}, wherein a [part {n}] and a [pin {n}] hold"
+            f" the [part 1], the [pin {n}] passing through the [part {n}]."
+        )
+    return "\n\n".join(claims) + "\n"
+
+
+def wait_for(terminal, text):
+    started, seen = time.monotonic(), b""
+    while text.encode() not in seen:
+        assert select.select([terminal], [], [], PATIENCE_SECONDS)[0], f"no {text!r} on the screen"
+        seen += os.read(terminal, 1 << 16)
+    return time.monotonic() - started
+
+
+def check(name, count, parents_of, gaps_after_move):
+    with open("large.txt", "w") as file:
+        file.write(draft(count, parents_of))
+    pid, terminal = pty.fork()
+    if pid == 0:
+        fcntl.ioctl(0, termios.TIOCSWINSZ, struct.pack("HHHH", 24, 80, 0, 0))
+        os.execve(os.environ["PROGRAM"], ["claims", "large.txt"], {"TERM": "xterm"})
+
+    wait_for(terminal, f"{count:,} claims, no gaps")
+    typed = " the [lost]"
+    os.write(terminal, f"\x1b[F\r{typed}\r".encode())
+    seconds = wait_for(terminal, "'the lost'")
+    os.write(terminal, b"-e")
+    wait_for(terminal, "Exported")
+    os.write(terminal, b"q")
+    try:
+        while os.read(terminal, 1 << 16):
+            pass
+    except OSError:  # The program has closed the terminal.
+        pass
+    assert os.waitpid(pid, 0)[1] == 0
+
+    with open("claim-tree.txt") as file:
+        exported = file.read()
+    assert exported.count("'the lost' hasn't been introduced") == 1
+    assert exported.startswith(f"{count:,} claims, {gaps_after_move}.")
+    print(f"{name}: {seconds / len(typed) * 1000:.0f} ms for each key")
+
+
+check("1,000 claims in a tree", 1000, lambda n: n // 2, "1 gap")
+check("300 claims in one chain", 300, lambda n: n - 1, "2 gaps")
+check("100 claims, each on all those before", 100, lambda n: f"1 to {n - 1}", "2 gaps")
