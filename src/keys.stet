@@ -56,7 +56,7 @@ fn handle_editing(edit app: App, event: Event, columns: Size) -> Bool {
     :key(:enter | :escape, :plain) => app.stop_editing()
     :key(:up, :plain) => app.move_caret_by_row(is_down: false, columns: columns)
     :key(:down, :plain) => app.move_caret_by_row(is_down: true, columns: columns)
-    :key(:char('z'), :ctrl) => return app.send_to_editor(:key(:char('_'), :ctrl))
+    :key(:char('z'), :ctrl) => _ = app.send_to_editor(:key(:char('_'), :ctrl))
     else => return app.send_to_editor(event)
   }
 
