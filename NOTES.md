@@ -19,3 +19,24 @@
 5. Every parent that points forward is flagged.
 6. The export has every claim and every gap.
 7. My draft is never lost, and never overwrites somebody else's changes.
+
+## Other rules that a user would notice
+- Case and spacing don't count in a name, but singular and plural are different names.
+- Introducing the same name twice along a chain makes two parts, so a reference to it is ambiguous.
+- A mark that has no article or count right before it, as in "the upper [jaw]", is a gap of its own,
+  and neither introduces nor refers. So is "the other two [pins]", which only looks like a new part.
+- An empty claim, and a bracket with no partner or no name, are gaps.
+- Every number after "claim" or "claims" is an alternative parent, even if they're joined by "and".
+  But in "claim 1, 2 pins", the 2 is a count.
+- "Claim" with no number, as in "any preceding claim", is a gap and names no parent.
+- If a chain loops, or reaches a claim that doesn't exist, the references in the claims on it aren't
+  judged. Each of those claims gets a gap that says so.
+- A range whose claims stop being neighbors is spelled out, so "1 to 3" may become "1, 2 or 4".
+- A claim that's another's parent can't be deleted.
+- A new claim goes after the selected one. A new dependent goes after those that already build on it.
+- One visit to the editor is one step to undo. Undo doesn't outlast the program.
+- The file's claims have to be numbered 1, 2, 3 and so on, or it's refused and left alone.
+- If a save fails, or another program has changed the file, the screen says NOT SAVED and editing
+  goes on. If that lasts until the end, the draft goes to unsaved-claims.txt in the working folder,
+  or is printed if that name is taken or can't be written, and the exit code is 1.
+- An export replaces the last one, but never the draft.
