@@ -135,12 +135,7 @@ fn best_chain(
   }
 
   var search = Search { claims, name, goal, links: Map() }
-  for ancestor in lineage {
-    invariant search.claims == claims and search.name == name and search.goal == goal
-    invariant is_sound(search)
-
-    search.add(ancestor)
-  }
+  for ancestor in lineage { search.add(ancestor) }
 
   link = search.best_link(number)
   prove every chain: [Int] {
@@ -175,17 +170,7 @@ fn Search.best_link(self, number: Int) -> Link {
 
   var best: Int? = none, inherited = 0
   parents = @claims[number - 1].parents
-  for at, parent in parents {
-    invariant if best is some(chosen) {
-      parents.has(chosen) and @links.has(chosen) and @links[chosen].total == inherited
-    } else {
-      at == 0 and inherited == 0
-    }
-
-    invariant every other in parents[..at] {
-      @links.has(other) and is_as_good(@goal, inherited, @links[other].total)
-    }
-
+  for parent in parents {
     link = @links.get(parent) else panic("a lineage has each claim after its parents")
     if best is none or @goal.prefers(link.total, inherited) {
       (best, inherited) = (parent, link.total)

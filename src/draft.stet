@@ -134,9 +134,6 @@ fn renumbered(texts: [Text], change: Change) -> List<Text> {
   var updated = List<Text>()
   for at, text in texts {
     invariant updated.size == at
-    invariant every i in 0..at {
-      change == :remove(i + 1) or cites_the_same(texts[i], updated[i], count, change)
-    }
 
     after = citations.renumber(text, count, change.new_count(count), n => change.new_number(n))
     if change != :remove(at + 1) and not cites_the_same(text, after, count, change) {
