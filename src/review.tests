@@ -1,3 +1,5 @@
+import ./model { Model, Plan }
+
 fn messages(texts: List<Text>) -> List<Text> {
   var lines = List<Text>()
   for at, found in Review.new(Draft.of(texts)).gaps {
@@ -65,78 +67,61 @@ test "any text can be reviewed, and its gaps are inside it" (texts: List<Text>) 
   }
 }
 
-// The model below lists every chain, straight from the spec's words.
-
-table Noun | label: Str {
-  jaw      | "jaw"
-  fixed    | "fixed jaw"
-  movable  | "movable jaw"
-  pin      | "pin"
+test "an ambiguous reference lists only the parts on the chain that it names" {
+  expect messages([
+    "A [clamp] with a [fixed jaw].",
+    "The [clamp] of claim 1, with a [movable jaw] and a [soft jaw].",
+    "The [clamp] of claim 1, with a [spare jaw].",
+    "The [clamp] of claim 2 or 3, the [jaw] facing a [second jaw].",
+  ])
+    == [
+      "4: 'the jaw' is ambiguous along claims 1 → 2 → 4: fixed jaw (claim 1) or movable jaw (claim 2) or soft jaw (claim 2).",
+    ]
 }
 
-type Said { noun: Noun, is_new: Bool }
-
-// Each claim may build on any of those before it, and the draft is shuffled afterward.
-type Sketch { builds_on: [Bool; 5], said: List<Said> }
-
-fn every_chain(sketches: [Sketch], at: Size) -> List<List<Said>> {
-  var all = List<List<Said>>()
-  for parent in 0..at {
-    if not sketches[at].builds_on[parent] { continue }
-    for chain in every_chain(sketches, parent) { all.push(chain + sketches[parent].said) }
-  }
-
-  if all.is_empty() { [[]] } else { all }
-}
-
-fn could_mean(reference: Noun, part: Noun) -> Bool {
-  reference == part or (reference is :jaw and part is :fixed | :movable)
-}
-
-fn model_gaps(sketches: [Sketch], numbers: [Int], at: Size) -> List<Text> {
-  var found = List<Text>()
-  for parent in 0..at {
-    if sketches[at].builds_on[parent] and numbers[parent] > numbers[at] {
-      found.push("forward {numbers[parent]}")
-    }
-  }
-
-  found.sort()
-  for position, said in sketches[at].said {
+fn model_gaps(model: Model, number: Int) -> List<Text> {
+  own = model.claims[number - 1]
+  var found = own.parents.filter(parent => parent > number).map(parent => "forward {parent}")
+  for position, said in own.said {
     if said.is_new { continue }
-    counts = every_chain(sketches, at).map(chain => {
-      (chain + sketches[at].said[..position]).count(e => e.is_new and could_mean(said.noun, e.noun))
-    })
-
-    if counts.any(count => count == 0) { found.push("missing {said.noun.label}") }
-    if counts.any(count => count > 1) { found.push("ambiguous {said.noun.label}") }
+    counts = model.counts(number, position, said.noun)
+    end = own.text_before(position + 1).size
+    if counts.any(count => count == 0) { found.push("missing {said.noun.label} at {end}") }
+    if counts.any(count => count > 1) { found.push("ambiguous {said.noun.label} at {end}") }
   }
 
   found
 }
 
-test "the gaps are those of a model that lists every chain" (
-  sketches: [Sketch; 6],
-  ranks: [u8; 6],
-) {
-  order = List.filled_by(6, at => at).sorted_by(at => ranks[at])
-  numbers = List.filled_by(6, at => (order.find(at) else panic("it's a shuffle")) + 1)
-  texts = order.map(at => {
-    cited = List.filled_by(at, parent => parent).filter(parent => sketches[at].builds_on[parent])
-    opening = if cited.is_empty() { "" } else { " of claim " }
-    said = sketches[at].said.map(e => ", {if e.is_new { "a" } else { "the" }} [{e.noun.label}]")
-    "Device{opening}{cited.map(parent => "{numbers[parent]}").join(" or ")}{said.join("")}."
-  })
-
-  review = Review.new(Draft.of(texts))
-  for at in 0..6 {
-    found = review.gaps[numbers[at] - 1].map(gap => match gap.problem {
+test "the gaps are those of a model that lists every chain" (plan: Plan) {
+  model = Model.of(plan)
+  for at, found in Review.new(Draft.of(model.texts())).gaps {
+    described = found.map(gap => match gap.problem {
       :forward_parent(parent) => "forward {parent}"
-      :missing(label, _) => "missing {label}"
-      :ambiguous(label, _, candidates) if candidates.size >= 2 => "ambiguous {label}"
+      :missing(label, _) => "missing {label} at {gap.span.end}"
+      :ambiguous(label, _, candidates) if candidates.size >= 2 =>
+        "ambiguous {label} at {gap.span.end}"
       else => gap.problem.message()
     })
 
-    expect found == model_gaps(sketches, numbers, at)
+    expect described == model_gaps(model, at + 1)
+  }
+}
+
+test "each gap names a real chain, and exactly the fitting parts along it" (plan: Plan) {
+  model = Model.of(plan)
+  for at, found in Review.new(Draft.of(model.texts())).gaps {
+    own = model.claims[at]
+    for gap in found {
+      (chain, listed) = match gap.problem {
+        :missing(_, chain) => (chain, List<Part>())
+        :ambiguous(_, chain, candidates) => (chain, candidates)
+        else => continue
+      }
+
+      position = own.text()[..gap.span.start].count("[")
+      expect model.chains(at + 1).has(chain)
+      expect listed == model.parts(chain, position, own.said[position].noun)
+    }
   }
 }
