@@ -19,6 +19,9 @@
 5. Every parent that points forward is flagged.
 6. The export has every claim and every gap.
 7. My draft is never lost, and never overwrites somebody else's changes.
+8. The panel shows everything that's inherited at the caret, and nothing else: the wording and the
+   parts of every claim on any chain, and this claim's parts before the caret. A part has a tick
+   only if calling it "the" there would pass.
 
 ## Other rules that a user would notice
 - Case and spacing don't count in a name, but singular and plural are different names.

@@ -74,3 +74,9 @@ pub fn Model.parts(self, numbers: [Int], position: Size, reference: Noun? = none
 pub fn Model.counts(self, number: Int, position: Size, noun: Noun) -> List<Int> {
   @chains(number).map(chain => @parts(chain, position, noun).size)
 }
+
+// Returns every claim that's on a chain before this one, in order of number.
+pub fn Model.ancestors(self, number: Int) -> List<Int> {
+  on_a_chain = Set.of(@chains(number).flat_map(chain => chain))
+  on_a_chain.keys().filter(other => other != number).sorted()
+}

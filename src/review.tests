@@ -125,3 +125,26 @@ test "each gap names a real chain, and exactly the fitting parts along it" (plan
     }
   }
 }
+
+test "wherever the caret is, all that's on any chain is inherited, and nothing else" (plan: Plan) {
+  model = Model.of(plan)
+  review = Review.new(Draft.of(model.texts()))
+  for at, own in model.claims {
+    ancestors = model.ancestors(at + 1)
+    for position in 0..=own.said.size {
+      // A part counts from its closing bracket, until just inside the next one's.
+      first = own.text_before(position).size
+      last = if position < own.said.size {
+        own.text_before(position + 1).size - 1
+      } else {
+        first + 1
+      }
+
+      for caret in [first, last] {
+        found = review.inherited(at + 1, caret) else panic("the chains are whole")
+        expect found.lineage.sorted() == ancestors
+        expect found.parts == model.parts(found.lineage + [at + 1], position)
+      }
+    }
+  }
+}

@@ -1,4 +1,5 @@
 import ./driver { Driver, backspace, clamp, down, escape, home, left, up }
+import ./model { Model, Noun, Plan }
 
 test "a gap appears as it's typed, and goes when it's mended" {
   var editor = Driver.new([])
@@ -80,6 +81,49 @@ test "the panel shows each inherited part, how a reference to it would fare, and
   ]
 }
 
+// Returns the rows for the parts that claim `source` gives to the end of claim `number`.
+fn model_rows(model: Model, number: Int, source: Int) -> List<Text> {
+  end = model.claims[number - 1].said.size
+  rows = model.claims[source - 1].said.filter(said => said.is_new).map(said => {
+    counts = model.counts(number, end, said.noun)
+    match (counts.has(0), counts.any(count => count > 1)) {
+      (false, false) => "✓ {said.noun.label}"
+      (true, false) => "✗ {said.noun.label} (some chains)"
+      (false, true) => "✗ {said.noun.label} (ambiguous)"
+      (true, true) => "✗ {said.noun.label} (some chains, ambiguous)"
+    }
+  })
+
+  heading = if source == number { "Earlier in this claim" } else { "From claim {source}" }
+  if rows.is_empty() { [] } else { [heading] + rows }
+}
+
+test "the panel shows all that the model inherits, and ticks only what would pass" (plan: Plan) {
+  model = Model.of(plan)
+  number = (model.claims.find_max_by(each => each.parents.size) else panic("it has claims")) + 1
+  texts = model.texts()
+  widest = texts.map(text => text.size).max() else panic("it has claims")
+  var editor = Driver.new(texts, (3 * widest + 150, model.claims.sum(each => each.said.size) + 30))
+  editor.press(down.repeat(number - 1))
+
+  // The rules leave the order of the claims open, so it's taken from the wording that's shown.
+  shown = inherited(edit editor)
+  order = shown.filter_map(row => row.cut('.').0.to_int())
+  expect order.sorted() == model.ancestors(number)
+  expected = (order + [number]).flat_map(source => model_rows(model, number, source))
+    + order.map(source => "{source}. {texts[source - 1]}")
+  expect shown == if expected.is_empty() { ["Nothing yet."] } else { expected }
+}
+
+test "the panel has every part and every claim of a long chain" {
+  texts = List.filled_by(40, i => "A [part{i + 1}]{if i == 0 { "" } else { " of claim {i}" }}")
+  var editor = Driver.new(texts + ["Of claim 40"], (120, 170))
+  editor.press(down.repeat(40))
+  expect inherited(edit editor)
+    == List.filled_by(40, i => i + 1).flat_map(n => ["From claim {n}", "✓ part{n}"])
+      + List.filled_by(40, i => "{i + 1}. {texts[i]}")
+}
+
 test "the panel follows the caret within a claim" {
   var editor = Driver.new(["A [jaw] and a [fixed jaw]"])
   expect inherited(edit editor) == ["Earlier in this claim", "✗ jaw (ambiguous)", "✓ fixed jaw"]
@@ -95,6 +139,8 @@ test "the panel pages through a long inheritance" {
   expect not editor.shows("✓ part39")
   editor.press("\x1b[6~".repeat(5))
   expect editor.shows("✓ part39") and editor.app.selected == 2
+  editor.press("\x1b[5~".repeat(5))
+  expect editor.shows("✓ part0") and not editor.shows("✓ part39")
 }
 
 test "the panel doesn't guess through a broken chain" {
