@@ -17,7 +17,7 @@
 4. Moving, adding or deleting a claim never changes which claims the others build on, or any of my
    other words.
 5. Every parent that points forward is flagged.
-6. The export has every claim and every gap.
+6. The export has every claim, under each of its parents, and every gap.
 7. My draft is never lost, and never overwrites somebody else's changes.
 8. The panel shows everything that's inherited at the caret, and nothing else: the wording and the
    parts of every claim on any chain, and this claim's parts before the caret. A part has a tick

@@ -62,3 +62,71 @@ test "whatever the parents are, the export has every claim and every gap" (
     expect exported.contains("\n{at + 1}. {draft.texts[at].replace("[pin]", "pin")}\n")
   }
 }
+
+// Returns what's between two headings of an export.
+fn section(exported: Str, heading: Str, next: Str) -> Str {
+  rest = exported.cut_text("\n{heading}\n\n").1 else panic("it has that heading")
+  rest.cut_text("\n{next}\n\n").0
+}
+
+// Reads the drawing as a person would, and returns each claim that hangs under another, with that
+// other. One at the left edge that isn't set apart hangs under 0.
+fn drawn_links(drawing: Str) -> List<(Int, Int)> {
+  var links = List<(Int, Int)>(), path = List<Int>(), is_set_apart = false
+  for line in drawing.lines() {
+    if line.starts_with("Not connected") {
+      is_set_apart = true
+      continue
+    }
+
+    start = line.cut('.').0
+    digits = start.cut_last(' ').1 else start
+    number = digits.to_int() else panic("each line has a number")
+    path.truncate((start.char_count() - digits.size) / 3)
+    if not (path.is_empty() and is_set_apart) { links.push((number, path.last() else 0)) }
+    path.push(number)
+  }
+
+  links.sorted()
+}
+
+fn expect_whole_export(parents: [List<Int>]) {
+  texts = List.filled_by(parents.size, at => {
+    "Number{at + 1}, the [pin]{parents[at].map(parent => " of claim {parent}").join("")}"
+  })
+
+  exported = write(Draft.of(texts))
+  var links = List<(Int, Int)>(), gap_lines = List<Text>()
+  for at, found in Review.new(Draft.of(texts)).gaps {
+    if parents[at].is_empty() { links.push((at + 1, 0)) }
+    for parent in 1..=parents.size {
+      if parents[at].has(parent) { links.push((at + 1, parent)) }
+    }
+
+    gap_lines += found.map(gap => "Claim {at + 1}: {gap.problem.message()}\n")
+  }
+
+  expect drawn_links(section(exported, "CLAIM TREE", "GAPS")) == links
+  expect section(exported, "GAPS", "CLAIMS") == gap_lines.join("")
+  expect exported.starts_with("{parents.size} claims, {gap_lines.size.with_commas()} gaps.")
+  expect draft_file.read(section(exported, "CLAIMS", "nothing")).texts
+    == texts.map(text => text.replace("[pin]", "pin"))
+}
+
+test "each claim hangs under each of its parents and no others, and each gap is listed once" (
+  parents: [List<Parent>; 6],
+) {
+  expect_whole_export(List.filled_by(6, at => parents[at].map(parent => Int(parent))))
+}
+
+test "nothing is left out of a wide tree, a deep one, or one with every link" {
+  shape = each("wide", "deep", "full")
+  expect_whole_export(List.filled_by(40, at => {
+    earlier = List.filled_by(at, i => i + 1)
+    match shape {
+      "wide" => copy earlier.first_items(1)
+      "deep" => copy earlier.last_items(1)
+      else => earlier
+    }
+  }))
+}
