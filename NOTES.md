@@ -28,6 +28,8 @@
 - Introducing the same name twice along a chain makes two parts, so a reference to it is ambiguous.
 - A mark that has no article or count right before it, as in "the upper [jaw]", is a gap of its own,
   and neither introduces nor refers. So is "the other two [pins]", which only looks like a new part.
+- A count can have a bound, a range or a group, as in "the at most two [pins]", "the 2 to 4 [pins]"
+  and "the set of two [pins]". Each of those is a reference, and so is "the [+grease]".
 - An empty claim, and a bracket with no partner or no name, are gaps.
 - Every number after "claim" or "claims" is an alternative parent, even if they're joined by "and".
   But in "claim 1, 2 pins", the 2 is a count.

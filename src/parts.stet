@@ -27,7 +27,7 @@ pub fn find_mentions(tokens: [Token]) -> List<Mention> {
     if token.kind is not :mark { continue }
     label = unicode.words(without_plus(token.text)).join(" ")
     if label.is_empty() { continue }
-    role = if has_plus(token.text) { Role.introduction } else { role_after(tokens[..at]) }
+    role = role_of(token.text, tokens[..at])
     mentions.push(Mention { role, name: name_of(label), label, span: token.span })
   }
 
@@ -60,19 +60,26 @@ const number_words: List<Text> = [
 
 const group_words: List<Text> = ["plurality", "pair", "set", "series"]
 
+// A plus never hides a reference, as it would if "[+grease]" were copied to after "the".
+fn role_of(marked: Str, before: [Token]) -> Role {
+  role = role_after(before)
+  if has_plus(marked) and role is not :reference { :introduction } else { role }
+}
+
 // Returns the role of a mark that comes straight after these tokens.
 fn role_after(before: [Token]) -> Role {
-  group_size = if ends_with_group(before) { 2 } else { 0 }
-  rest = before[..before.size - group_size]
-  count_size = count_phrase_size(rest)
-  last = rest.size - count_size - 1
-  article = article_role(word_at(rest, last))
+  // A count can be on either side of a group, as in "one set of [pins]" and "a set of two [pins]".
+  group_end = count_start(before)
+  group_start = if ends_with_group(before[..group_end]) { group_end - 2 } else { group_end }
+  quantity = if group_start < group_end { count_start(before[..group_start]) } else { group_end }
+  has_count = group_end < before.size or quantity < group_start
+  article = article_role(word_at(before, quantity - 1))
   if article is :reference { return :reference }
-  if article is none and count_size == 0 { return :unclear }
+  if article is none and not has_count { return :unclear }
 
-  // "The other two [pins]" and "the grade A [bolt]" only look like introductions.
-  start = if article is none { last + 1 } else { last }
-  follows_the = word_at(rest, start - 2) is "the" | "said" and word_at(rest, start - 1) != ""
+  // "The other two [pins]", "the #2 [screw]" and "the grade A [bolt]" only look like introductions.
+  start = if article is none { quantity } else { quantity - 1 }
+  follows_the = word_at(before, start - 2) is "the" | "said" and before[start - 1].kind is not :mark
   if follows_the { :unclear } else { :introduction }
 }
 
@@ -80,11 +87,30 @@ fn ends_with_group(before: [Token]) -> Bool {
   word_at(before, before.size - 1) == "of" and group_words.has(word_at(before, before.size - 2))
 }
 
-// Returns how many of the last tokens are a count, such as "two", "at least one" or "one or more".
-fn count_phrase_size(before: [Token]) -> Size {
-  if ends_with_words(before, "or", "more") and is_count(before, before.size - 3) { return 3 }
-  if not is_count(before, before.size - 1) { return 0 }
-  if ends_with_words(before[..before.size - 1], "at", "least") { 3 } else { 1 }
+// Returns where the count that ends these tokens starts, or their size if there's none. A count is
+// a phrase such as "two", "at least one", "one or more" or "2 to 4".
+fn count_start(before: [Token]) -> Size {
+  var start = before.size - if ends_with_words(before, "or", "more") { 3 } else { 1 }
+  if not is_count(before, start) { return before.size }
+  while is_count(before, start - 2) and links_counts(before[start - 1], before[start]) {
+    start -= 2
+  }
+
+  if is_bound(word_at(before, start - 2), word_at(before, start - 1)) { start - 2 } else { start }
+}
+
+// The comma of "1,000" is inside a count, but not that of "claim 1, 2 [pins]".
+fn links_counts(link: Token, next: Token) -> Bool {
+  if link.kind is :mark { return false }
+  link.text is "or" | "to" | "-" | "–" | "/"
+    or (link.text == "," and link.span.end == next.span.start)
+}
+
+table is_bound(first: Str, second: Str) -> Bool {
+  "at"                        | "least" or "most" => true
+  "more" or "fewer" or "less" | "than"            => true
+  "up"                        | "to"              => true
+  _                           | _                 => false
 }
 
 fn ends_with_words(before: [Token], first: Str, second: Str) -> Bool {

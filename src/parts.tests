@@ -81,3 +81,89 @@ test "empty and unpaired brackets are broken, and aren't mentions" {
   expect broken(text) == ["[]", "[ ]", "[+]", "[", "]"]
   expect roles(text) == [:reference]
 }
+
+// The tests below build each wording from its pieces, so they know its role without reading it.
+
+const counts: List<Text> = [
+  "one", "two", "three", "four", "five", "six", "seven", "eight", "nine", "ten", "eleven", "twelve",
+  "1", "40", "1,000", "1/2", "one or two", "2 to 4", "2-4", "2–4", "2 or 3 or 4",
+]
+
+fn quantities() -> List<Text> {
+  bounds = ["", "at least ", "at most ", "more than ", "fewer than ", "less than ", "up to "]
+  bounded = bounds.flat_map(bound => {
+    counts.flat_map(count => [Text(bound) + count, "{bound}{count} or more"])
+  })
+
+  bounded + ["one pair of", "at least one set of", "set of two", "plurality of at least 3"]
+}
+
+const groups: List<Text> = ["plurality of", "pair of", "set of", "series of"]
+
+fn expect_role(lead: Str, mark: Str, role: Role) {
+  for spelling in [Text(lead), lead.upper_ascii(), lead.replace(" ", "\n\u{a0}")] {
+    expect (spelling, roles("{spelling}{mark}").last()) == (spelling, role)
+  }
+}
+
+fn any_opening() -> Str {
+  each("", "wherein ", "the [jaw] ", "of claim 1, ", "the base has ", "(")
+}
+
+test "whatever count or group comes between, a part that's called 'the' is a reference" {
+  lead = "{any_opening()}{each("the", "said", "each")} "
+  for between in [Text("")] + groups + quantities() {
+    expect_role("{lead}{between} ", "[pins]", :reference)
+  }
+}
+
+test "any count, or an article with any group, introduces a part" {
+  opening = any_opening()
+  for quantity in quantities() { expect_role("{opening}{quantity} ", "[pins]", :introduction) }
+  for group in [Text("")] + groups {
+    for article in ["a", "an", "another"] {
+      expect_role("{opening}{article} {group} ", "[pins]", :introduction)
+    }
+  }
+}
+
+test "one more word or sign after 'the' never makes a part look new" {
+  lead = "{each("the", "said")} {each("other ", "remaining ", "no ", "#", "(")}"
+  for between in groups + quantities() + ["a", "a pair of"] {
+    expect_role("{lead}{between} ", "[pins]", :unclear)
+  }
+}
+
+test "a word that's no article and no count leaves a mark unclear" {
+  word = each("any", "its", "this", "these", "both", "every", "some", "of", "and", "or", "more")
+  expect_role("{any_opening()}{word} ", "[pins]", :unclear)
+  for group in groups { expect_role("{word} {group} ", "[pins]", :unclear) }
+}
+
+test "a plus doesn't hide a reference" {
+  expect_role(each("the ", "said ", "each ", "the two "), "[+grease]", :reference)
+}
+
+test "after any text at all, 'the' refers and 'a' introduces" (opening: Text) {
+  expect roles("{opening} the [pin]").last() == :reference
+  expect roles("{opening} with a [pin] on a [pad]").last() == :introduction
+}
+
+table Scrap | text: Str {
+  open      | "["
+  close     | "]"
+  plus      | "+"
+  space     | " "
+  wide      | "\u{3000}"
+  invisible | "\u{200b}"
+  name      | "jaw"
+}
+
+test "every bracket belongs to one mention or to one broken mark" (scraps: List<Scrap>) {
+  text = scraps.map(scrap => scrap.text).join("")
+  split = tokens.split(text)
+  spans = find_mentions(split).map(mention => mention.span) + find_broken_marks(split)
+  for at, byte in text.bytes {
+    if byte is '[' | ']' { expect spans.count(span => span.start <= at < span.end) == 1 }
+  }
+}
