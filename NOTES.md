@@ -9,6 +9,11 @@
   since each chain has just one.
 - **When does a part "fit" a reference?** Here, when its name ends with the reference's words. "The
   jaw" fits "a jaw" and "a fixed jaw", and an exact match doesn't win over a longer name.
+- **Is a number that could be a count a parent?** No reading is always right. Here the 4 is a parent
+  in "claim 1 and 4 pins" and "claims 1, 4 pins", so a move would renumber it, and it's a count in
+  "claim 1, 4 arranged to". What was read as a citation is colored on the screen.
+- **How far back can "the" be from a count?** Here, one word. So "the other two [pins]" is a gap, but
+  "the very same two [pins]" introduces a part, since it has the form of "the base has two [pins]".
 
 ## Rules that must always hold
 1. A part that I call "the" passes only if it's introduced earlier along every chain of parents.
@@ -32,7 +37,9 @@
   and "the set of two [pins]". Each of those is a reference, and so is "the [+grease]".
 - An empty claim, and a bracket with no partner or no name, are gaps.
 - Every number after "claim" or "claims" is an alternative parent, even if they're joined by "and".
-  But in "claim 1, 2 pins", the 2 is a count.
+  But in "claim 1, 2 pins", "claims 1 to 3, 2 pins" and "claim 1 and 2 [pins]", the 2 is a count.
+  Before a word such as "wherein" or "or claim", it's a parent.
+- "Claim 1 to claim 3" is a range, as is one with any kind of dash. "&" and "/" join alternatives.
 - "Claim" with no number, as in "any preceding claim", is a gap and names no parent.
 - If a chain loops, or reaches a claim that doesn't exist, the references in the claims on it aren't
   judged. Each of those claims gets a gap that says so.

@@ -2,10 +2,11 @@
 // 4".
 import ./tokens { Span, Token, word_at }
 
-// What links a number to the one before it. The first has `alternative`.
-type Joiner = comma | alternative | range
+// What links a number to the one before it. The first has `alternative`. `addition` is "and".
+type Joiner = comma | alternative | addition | range
 
-data Cited { number: Int, joiner: Joiner, span: Span }
+// `is_named` is whether the word "claim" comes right before it, so that it can't be a count.
+data Cited { number: Int, joiner: Joiner, is_named: Bool, span: Span }
 
 // The word "claim" or "claims", and the numbers after it. It has none if they can't be read, as in
 // "any preceding claim".
@@ -18,6 +19,9 @@ pub fn find_citations(tokens: [Token]) -> List<Citation> {
   for at, token in tokens {
     word = word_at(tokens, at)
     if word is not "claim" | "claims" { continue }
+
+    // "Claim 1 to claim 3" is one citation.
+    if citations.last() is some(previous) and token.span.start < previous.span.end { continue }
     cited = read_numbers(tokens[at + 1..], is_plural: word == "claims")
     end = cited.last()?.span.end else token.span.end
     citations.push(Citation { span: Span { start: token.span.start, end }, cited })
@@ -35,33 +39,69 @@ fn read_numbers(tokens: [Token], is_plural: Bool) -> List<Cited> {
       leading_joiner(tokens[end..]) else break
     }
 
-    token = tokens.get(end + size) else break
+    repeats_claim = joiner is :range and word_at(tokens, end + size) == "claim"
+    at = end + size + if repeats_claim { 1 } else { 0 }
+    token = tokens.get(at) else break
     if token.kind is not :number { break }
     number = token.text.to_int() else return []
-    cited.push(Cited { number, joiner, span: token.span })
-    end += size + 1
+    cited.push(Cited {
+      number,
+      joiner,
+      is_named: cited.is_empty() or repeats_claim,
+      span: token.span,
+    })
+
+    end = at + 1
   }
 
-  // "Of claim 1, 2 pins being" and "of claim 1, 2 to 5 mm thick" each cite one claim.
-  next = tokens.get(end)?.kind
-  may_be_a_count = next is :mark or (next is :word and not is_plural)
-  last = cited.find_last_where(each => each.joiner is not :range) else return cited
-  if may_be_a_count and cited[last].joiner is :comma { cited.truncate(last) }
+  last = cited.find_last_where(each => each.is_named or each.joiner is not :range) else return cited
+  is_complete =
+    not is_plural or (last > 0 and cited[1..last].any(each => each.joiner is not :comma))
+  if is_count(cited[last].joiner, tokens[end..], is_complete) { cited.truncate(last) }
 
   cited
 }
 
+// Whether the last number or range counts what's `after` it, as in "of claim 1, 2 pins being" and
+// "of claim 1, 2 to 5 mm thick". `is_complete` is whether the citation could have ended before it,
+// which "claims 1, 2" couldn't.
+fn is_count(joiner: Joiner, after: [Token], is_complete: Bool) -> Bool {
+  match (joiner, after.first()?.kind) {
+    (:comma, some(:mark)) => true
+    (:addition, some(:mark)) => is_complete
+    (:comma, some(:word)) => is_complete and can_be_counted(word_at(after, 0), word_at(after, 1))
+    else => false
+  }
+}
+
+table can_be_counted(word: Str, next: Str) -> Bool {
+  "or"                                    | "more" or "fewer" or "less" => true
+  "or" or "and" or "with" or "further"    | _                           => false
+  "wherein" or "where" or "whereby" or "which" | _                      => false
+  "comprising" or "having" or "including" | _                           => false
+  "characterized" or "characterised"      | _                           => false
+  "in"                                    | "which"                     => false
+  _                                       | _                           => true
+}
+
 // Returns the joiner that these tokens start with, and how many tokens it takes.
 fn leading_joiner(tokens: [Token]) -> (Joiner, Size)? {
-  match tokens.first_items(3).map(token => if token.kind is :mark { "" } else { token.text[..] }) {
-    ["and", "/", "or"] => (:alternative, 3)
-    [",", "or" | "and", ..] => (:alternative, 2)
-    ["or" | "and", ..] => (:alternative, 1)
+  match tokens.first_items(4).map(token => if token.kind is :mark { "" } else { token.text[..] }) {
+    [",", "and", "/", "or"] => (:alternative, 4)
+    ["and", "/", "or", ..] => (:alternative, 3)
+    [",", "or", ..] => (:alternative, 2)
+    [",", "and" | "&", ..] => (:addition, 2)
+    ["or" | "/", ..] => (:alternative, 1)
+    ["and" | "&", ..] => (:addition, 1)
     [",", ..] => (:comma, 1)
-    ["to" | "through" | "-" | "–" | "—", ..] => (:range, 1)
+    ["to" | "through" | "thru", ..] => (:range, 1)
+    [dash, ..] if dashes.has(dash) => (:range, 1)
     else => none
   }
 }
+
+// A word processor may have put any of these where a hyphen was typed.
+const dashes: List<Text> = ["-", "–", "—", "\u{2010}", "\u{2011}", "\u{2012}", "\u{2212}"]
 
 // Returns the numbers that this citation names, in order, in a draft of `count` claims. A range
 // that runs outside the draft is a slip, and names only its two ends.

@@ -1,3 +1,5 @@
+import ./wordings { Ending, Link, Wording }
+
 fn parents_of(text: Str) -> List<Int> { parents_in(text, count: 9) }
 
 test "a claim that cites none is independent" {
@@ -37,4 +39,58 @@ test "a citation with no number that can be read is unnumbered" {
 
 test "numbers are spelled out as a list" {
   expect spell_out([4], "or") == "4" and spell_out([1, 2, 4], "or") == "1, 2 or 4"
+}
+
+test "a range can repeat the word 'claim'" {
+  expect parents_of("of any one of claim 1 to claim 3") == [1, 2, 3]
+  expect parents_of("of claim 1, 3 to claim 5 arranged to") == [1, 3, 4, 5]
+  expect parents_of("fixing the clamp of claim 1 to the bench of claim 3") == [1, 3]
+}
+
+test "a number after a comma is a parent if what follows can't be counted" {
+  expect parents_of("of claim 1, 2 or claim 3") == [1, 2, 3]
+  expect parents_of("of claim 1, 2 wherein") == [1, 2]
+}
+
+test "a count after a list or a range isn't a parent" {
+  expect parents_of("of claims 1 or 2, 4 pins being") == [1, 2]
+  expect parents_of("of any of claims 1 to 2, 4 pins being") == [1, 2]
+  expect parents_of("the clamp of claim 1 and 3 [pins]") == [1]
+}
+
+// NOTES.md has these among its open questions.
+test "where a number could be a count or a parent, the reading doesn't drift" {
+  expect parents_of("of claims 1, 2, 4 arranged to") == [1, 2, 4]
+  expect parents_of("of claims 1 and 4 [pins]") == [1, 4]
+  expect parents_of("of claims 1, 4 [pins]") == [1]
+  expect parents_of("of claim 1 and 4 pins") == [1, 4]
+  expect parents_of("of claim 1 or 4 arranged to") == [1, 4]
+  expect parents_of("of claim 1, 4 arranged to") == [1]
+}
+
+fn expect_read(wording: Wording) {
+  text = "The 2 [jaws] {wording.text()}"
+  for spelling in [text, text.upper_ascii(), text.replace(" ", "\n\u{a0}")] {
+    expect (spelling, parents_in(spelling, wordings.claim_count)) == (spelling, wording.parents())
+  }
+}
+
+test "every pair of links, before every ending, names the parents that were meant" {
+  (first, is_plural) = (each(Link.all), each(false, true))
+  for ending in Ending.all {
+    expect_read(Wording { is_plural, first: 2, more: [], ending })
+    expect_read(Wording { is_plural, first: 2, more: [(first, 5)], ending })
+    for second in Link.all {
+      expect_read(Wording { is_plural, first: 2, more: [(first, 5), (second, 11)], ending })
+    }
+  }
+}
+
+test "a citation of any length names the parents that were meant" (wording: Wording) {
+  expect_read(wording)
+}
+
+test "a citation of twelve claims names them all" {
+  more = List.filled_by(11, i => (Link.or_, wordings.Number(i + 2)))
+  expect_read(Wording { is_plural: false, first: 1, more, ending: :stop })
 }

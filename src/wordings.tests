@@ -1,0 +1,82 @@
+// Builds citations from their pieces, so a test knows which claims are meant without reading them.
+
+pub const claim_count = 12
+
+pub type Number = Int where 1 <= it <= claim_count
+
+pub table Link | text: Str       | is_range: Bool {
+  comma        | ", "            | false
+  tight_comma  | ","             | false
+  or_          | " or "          | false
+  comma_or     | ", or "         | false
+  and_         | " and "         | false
+  comma_and    | ", and "        | false
+  and_or       | " and/or "      | false
+  comma_and_or | ", and/or "     | false
+  ampersand    | " & "           | false
+  slash        | "/"             | false
+  comma_claim  | ", claim "      | false
+  or_claim     | " or claim "    | false
+  or_of_claim  | " or of claim " | false
+  to           | " to "          | true
+  through      | " through "     | true
+  thru         | " thru "        | true
+  to_claim     | " to claim "    | true
+  hyphen       | "-"             | true
+  en_dash      | "–"             | true
+  em_dash      | " — "           | true
+  true_hyphen  | "\u{2010}"      | true
+  hard_hyphen  | "\u{2011}"      | true
+  figure_dash  | "\u{2012}"      | true
+  minus        | "\u{2212}"      | true
+}
+
+// None of these cites a claim.
+pub table Ending | text: Str {
+  nothing        | ""
+  stop           | ". 7 pins"
+  semicolon      | "; 7 pins"
+  comma          | ", wherein 7 pins"
+  wherein        | " wherein 7 pins"
+  in_which       | " in which 7 pins"
+  further        | " further comprising 7 pins"
+  with_          | " with 7 or 8 pins"
+  and_           | " and a [claim 7] form"
+  count          | ", 7 pins being"
+  marked_count   | ", 7 [pins] being"
+  added_count    | " and 7 [pins]"
+  open_count     | ", 7 or more pins being"
+  range_count    | ", 7 to 9 mm thick"
+  inches         | ", 7 in long"
+  decimal        | ", 7.5 mm thick"
+  compound       | ", 7-jaw"
+}
+
+pub data Wording { is_plural: Bool, first: Number, more: List<(Link, Number)>, ending: Ending }
+
+pub fn Wording.text(self) -> Text {
+  // After "claims 1" or "claims 1, 2", nobody could tell a count from one more claim.
+  can_be_plural = @more.first() is some((link, _))
+    and link is not :comma | :tight_comma
+    and not link.text.contains("claim")
+  word = if @is_plural and can_be_plural { "claims" } else { "claim" }
+  links = @more.map(((link, number)) => "{link.text}{number}").join("")
+  "of {word} {@first}{links}{@ending.text}"
+}
+
+pub fn Wording.parents(self) -> List<Int> {
+  List.filled_by(claim_count, i => i + 1).filter(number => @names(number))
+}
+
+fn Wording.names(self, number: Int) -> Bool {
+  var previous = @first
+  for (link, next) in @more {
+    if number == next or (link.is_range and (number - previous) * (number - next) < 0) {
+      return true
+    }
+
+    previous = next
+  }
+
+  number == @first
+}
