@@ -1,3 +1,5 @@
+import ./wordings
+
 test "moving a claim keeps each claim's parents" {
   var draft = Draft.of(["A", "B of claim 1", "C of claim 2, with 2 pins", "D of claim 1 or 3"])
   draft.move_down(2)
@@ -100,5 +102,129 @@ test "whatever is moved, added or removed, each claim keeps its parents and its 
 
     expect family(draft) == expected
     expect draft.texts.all(text => text.contains(": 3 jaws ") and text.ends_with(" just 4 pins"))
+  }
+}
+
+// The test above reads the parents as the code does. This one knows them from how each claim was
+// built, and compares every byte outside its citations.
+
+const rich_words = " 3 Pins, the  [pins] and\n2.5 é jaws or 4 to 6 springs, "
+
+// A claim as it was first written. `words` go before, between and after its citations.
+type Written { citations: [wordings.Wording; 2], words: [Text; 3] }
+
+// The sign § sets the citations apart, and can't be taken for a part of one.
+fn Written.text(self) -> Text {
+  plain = @words.map(words => {
+    cleaned = words.replace("§", "").replace("[", "")
+    rich_words + if cleaned.lower_ascii().contains("claim") { "" } else { cleaned }
+  })
+
+  [plain[0], @citations[0].text(), plain[1], @citations[1].text(), plain[2]].join("§")
+}
+
+fn without_digits(text: Str) -> List<u8> { text.bytes.filter(byte => not byte.is_digit()) }
+
+// `order` has each claim's first number, or 0 for a new one.
+fn expect_only_renumbered(written: Written, text: Str, order: [Int]) {
+  (before, after) = (written.text(), text.split_text("§").list())
+  expect after.size == 5
+  for at, piece in before.split_text("§").list() {
+    if at % 2 == 0 {
+      expect after[at] == piece
+      continue
+    }
+
+    wording = written.citations[at / 2]
+    moved = wording.parents().map(parent => (order.find(parent) else panic("it's cited")) + 1)
+    expect parents_in(after[at], order.size) == moved.sorted()
+    expect after[at].starts_with("of claim") and after[at].ends_with(wording.ending.text)
+    if not wording.more.any(((link, _)) => link.is_range) {
+      expect without_digits(after[at]) == without_digits(piece)
+    }
+  }
+}
+
+type Steps = List<Step> where it.size <= 8
+
+test "renumbering changes the cited numbers, and not a byte of the other words" (
+  claims: [Written; 3],
+  steps: Steps,
+) {
+  spare = List.filled_by(wordings.claim_count - claims.size, i => "Spare {i + claims.size + 1}")
+  var draft = Draft.of(claims.map(each => each.text()) + spare)
+  var order = List.filled_by(wordings.claim_count, i => i + 1)
+  for step in steps {
+    match step {
+      :insert(choice) => {
+        at = choice % (order.size + 1)
+        draft.insert(at + 1)
+        order.insert(at, 0)
+      }
+      :move_down(choice) => {
+        at = choice % (order.size - 1)
+        draft.move_down(at + 1)
+        order.swap(at, at + 1)
+      }
+      :remove(choice) => {
+        at = choice % order.size
+        if 1 <= order[at] <= claims.size { continue }
+        if claims.any(each => each.citations.any(cited => cited.parents().has(order[at]))) {
+          expect draft.remove(at + 1) fails :has_dependents(_)
+        } else {
+          draft.remove(at + 1)
+          _ = order.remove(at)
+        }
+      }
+    }
+
+    expect draft.count() == order.size
+    for at, first in order {
+      if 1 <= first <= claims.size {
+        expect_only_renumbered(claims[first - 1], draft.texts[at], order)
+      } else {
+        expect draft.texts[at] == if first == 0 { "" } else { "Spare {first}" }
+      }
+    }
+  }
+}
+
+test "a citation whose claims stay the same is left as it was written" {
+  var draft = Draft.of(["A", "B", "C", "D of Claims 02  AND 1", "E of claims 3-1"])
+  draft.move_down(1)
+  expect draft.texts == ["B", "A", "C", "D of Claims 02  AND 1", "E of claims 3-1"]
+}
+
+test "a range that repeats 'claim' is renumbered as one citation" {
+  var draft = Draft.of(["A", "B", "C", "D", "E of claim 1 to claim 3, 2 pins being"])
+  draft.insert(1)
+  expect draft.text(6) == "E of claim 2 to claim 4, 2 pins being"
+  draft.move_down(4)
+  expect draft.text(6) == "E of claim 2, 3 or 5, 2 pins being"
+}
+
+table Scrap | text: Str {
+  singular  | " claim 1"
+  plural    | " claims 2"
+  comma     | ", 3"
+  or_       | " or 4"
+  and_      | " and 2"
+  to        | " to 4"
+  to_claim  | " to claim 3"
+  past_end  | "-6"
+  word      | " pins"
+  mark      | " [pins]"
+  or_more   | " or more"
+}
+
+// The check on each change panics if the new wording reads differently, so the key would be
+// refused.
+test "no jumble of numbers and counts stops a move or an addition" (scraps: List<Scrap>) {
+  texts: List<Text> = ["A", "B", "C", "D", scraps.map(scrap => scrap.text).join("")]
+  for number in 1..=4 {
+    var moved = Draft.of(texts), added = Draft.of(texts)
+    moved.move_down(number)
+    added.insert(number)
+    expect added.text(6).count("pins") == texts[4].count("pins")
   }
 }
