@@ -3,6 +3,8 @@
 // nothing here lists them.
 import ./parts { Mention, fits }
 
+part chains_walk
+
 // What the check needs to know about a claim. Claim number n is at index n - 1 of a list of these.
 pub data Outline { parents: List<Int>, mentions: List<Mention> }
 
@@ -32,13 +34,58 @@ pub spec fn fitting_along(claims: [Outline], chain: [Int], name: [Text]) -> Int 
 
 pub fn exists(claims: [Outline], number: Int) -> Bool { 1 <= number <= claims.size }
 
+pub spec fn parents_of(claims: [Outline], number: Int) -> [Int] {
+  if 1 <= number <= claims.size { claims[number - 1].parents } else { [] }
+}
+
+// Whether these are real claims, each listed once and after all of its parents. No such list has a
+// claim whose chains loop, or reach a claim that doesn't exist.
+pub spec fn is_in_order(claims: [Outline], numbers: [Int]) -> Bool {
+  every i in 0..numbers.size {
+    1 <= numbers[i] <= claims.size
+      and not numbers[..i].has(numbers[i])
+      and every parent in parents_of(claims, numbers[i]) { numbers[..i].has(parent) }
+  }
+}
+
+// Whether `order` has all that claim `number` builds on.
+pub spec fn leads_up_to(claims: [Outline], number: Int, order: [Int]) -> Bool {
+  is_in_order(claims, order)
+    and not order.has(number)
+    and every parent in parents_of(claims, number) { order.has(parent) }
+}
+
+pub spec fn has_whole_chains(claims: [Outline], number: Int) -> Bool {
+  any order: [Int] { leads_up_to(claims, number, order) }
+}
+
+// Whether `lineage` is all that claim `number` builds on, and nothing else.
+pub spec fn is_lineage(claims: [Outline], number: Int, lineage: [Int]) -> Bool {
+  leads_up_to(claims, number, lineage) and every ancestor in lineage {
+    parents_of(claims, number).has(ancestor)
+      or any child in lineage { parents_of(claims, child).has(ancestor) }
+  }
+}
+
 // Returns every claim that this one builds on, each after its own parents. It's none if some chain
 // goes round in a circle, or comes to a claim that doesn't exist.
 pub fn ancestors(claims: [Outline], number: Int) -> List<Int>? {
+  require exists(claims, number)
+  claim if result is some(lineage) { is_lineage(claims, number, lineage) }
+  claim (result is not none) == has_whole_chains(claims, number)
+
   var visits = List.filled(claims.size, Visit.unseen), found = List<Int>()
   var path: List<(Int, Size)> = [(number, 0)]
   visits[number - 1] = :on_path
   while path.pop() is some((current, parents_done)) {
+    invariant visits.size == claims.size and is_in_order(claims, found)
+    invariant marks_agree(number, visits, path, found)
+    invariant has_skipped_no_parent(claims, number, path, found)
+    invariant has_met_only_ancestors(claims, number, visits)
+    invariant every order: [Int] {
+      if leads_up_to(claims, number, order) { goes_back_through(order, number, path) }
+    }
+
     parent = claims[current - 1].parents.get(parents_done) else {
       visits[current - 1] = :finished
       if current != number { found.push(current) }
@@ -57,10 +104,23 @@ pub fn ancestors(claims: [Outline], number: Int) -> List<Int>? {
     }
   }
 
+  prove leads_up_to(claims, number, found)
   found
 }
 
 type Visit = unseen | on_path | finished
+
+// A lineage leaves out no claim of any chain.
+pub proof fn lineage_has_every_chain(claims: [Outline], number: Int, lineage: [Int], chain: [Int]) {
+  require is_in_order(claims, lineage)
+  require every parent in parents_of(claims, number) { lineage.has(parent) }
+  require is_chain_to(claims, number, chain)
+  claim every ancestor in chain { lineage.has(ancestor) }
+
+  if chain.last() is some(last) {
+    lineage_has_every_chain(claims, last, lineage, chain[..chain.size - 1])
+  }
+}
 
 // What's wrong with a reference, if anything. It can be missing along one chain and ambiguous along
 // another.
