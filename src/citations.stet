@@ -103,11 +103,31 @@ fn leading_joiner(tokens: [Token]) -> (Joiner, Size)? {
 // A word processor may have put any of these where a hyphen was typed.
 const dashes: List<Text> = ["-", "–", "—", "\u{2010}", "\u{2011}", "\u{2012}", "\u{2212}"]
 
-// Returns the numbers that this citation names, in order, in a draft of `count` claims. A range
-// that runs outside the draft is a slip, and names only its two ends.
+// Whether a citation names this number, in a draft of `count` claims. A range that runs outside the
+// draft is a slip, and names only its two ends.
+pub spec fn Citation.names(self, number: Int, count: Int) -> Bool {
+  any at in 0..@cited.size { is_named_at(@cited, at, number, count) }
+}
+
+spec fn is_named_at(cited: [Cited], at: Int, number: Int, count: Int) -> Bool {
+  end = cited.get(at) else return false
+  if end.number == number { return true }
+  start = cited.get(at - 1) else return false
+  end.joiner is :range
+    and (1 <= start.number <= number <= end.number <= count
+      or 1 <= end.number <= number <= start.number <= count)
+}
+
+// Returns the numbers that this citation names, in order.
 pub fn Citation.numbers(self, count: Size) -> List<Int> {
+  claim every number: Int { result.has(number) == @names(number, count) }
+
   var numbers = List<Int>()
   for at, each in @cited {
+    invariant every number: Int {
+      numbers.has(number) == any earlier in 0..at { is_named_at(@cited, earlier, number, count) }
+    }
+
     numbers.push(each.number)
     if each.joiner is not :range { continue }
     previous = @cited[at - 1].number
@@ -122,6 +142,10 @@ pub fn Citation.numbers(self, count: Size) -> List<Int> {
 
 // Returns every number that the citations name, in order. Each is an alternative parent.
 pub fn parents(citations: [Citation], count: Size) -> List<Int> {
+  claim every number: Int {
+    result.has(number) == any citation in citations { citation.names(number, count) }
+  }
+
   sorted_once(citations.flat_map(citation => citation.numbers(count)))
 }
 
@@ -130,6 +154,8 @@ pub fn parents_in(text: Str, count: Size) -> List<Int> {
 }
 
 fn sorted_once(take numbers: List<Int>) -> List<Int> {
+  claim every number: Int { result.has(number) == (old numbers).has(number) }
+
   numbers.sort()
   numbers.dedup()
   numbers

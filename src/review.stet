@@ -4,6 +4,7 @@ import ./citations { Citation }
 import ./draft { Draft }
 import ./gaps { Gap, Part, Problem }
 import ./parts { Mention }
+import ./rules
 import ./tokens { Span }
 
 // Each list has an item for each claim, in order. A claim's gaps are in the order of its text.
@@ -12,8 +13,18 @@ pub type Review {
   pub readonly citations: List<List<Citation>>,
   pub readonly gaps: List<List<Gap>>,
 }
+  // No gap is overlooked, and each that's listed is real.
+  claim @gaps.size == @outlines.size
+  claim every at in 0..@gaps.size { rules.are_right(@outlines, at + 1, @gaps[at]) }
 
 pub fn Review.new(draft: Draft) -> Review {
+  // Each claim is judged by its own words.
+  claim result.outlines.size == draft.texts.size
+  claim every at, text in draft.texts {
+    result.outlines[at].parents == citations.parents_in(text, draft.texts.size)
+      and result.outlines[at].mentions == parts.find_mentions(tokens.split(text))
+  }
+
   split = draft.texts.map(text => tokens.split(text))
   cited = split.map(each => citations.find_citations(each))
   outlines = List.filled_by(draft.count(), at => Outline {
@@ -21,14 +32,7 @@ pub fn Review.new(draft: Draft) -> Review {
     mentions: parts.find_mentions(split[at]),
   })
 
-  found = List.filled_by(draft.count(), at => {
-    var all = wording_gaps(split[at], outlines[at].mentions)
-    all += parent_gaps(cited[at], at + 1, draft.count())
-    all += reference_gaps(outlines, at + 1, cited[at])
-    all.sort_by(gap => gap.span.start)
-    all
-  })
-
+  found = List.filled_by(draft.count(), at => claim_gaps(outlines, at + 1, split[at], cited[at]))
   Review { outlines, citations: cited, gaps: found }
 }
 
@@ -44,10 +48,22 @@ pub data Inheritance { place: Place, lineage: List<Int>, parts: List<Part> }
 
 // `caret` is an offset in the claim's text. It's none if one of the claim's chains is broken.
 pub fn Review.inherited(self, number: Int, caret: Size) -> Inheritance? {
+  require 1 <= number <= @outlines.size
+  spec own = @outlines[number - 1].mentions
+  claim (result is not none) == chains.has_whole_chains(@outlines, number)
+  claim if result is some(found) {
+    found.place
+        == Place { number, mentions_before: own.count(mention => mention.span.end <= caret) }
+      and chains.is_lineage(@outlines, number, found.lineage)
+      and found.parts
+        == rules.parts_along(@outlines, found.lineage, [])
+          + rules.parts_in(own[..found.place.mentions_before], number, [])
+  }
+
   lineage = try chains.ancestors(@outlines, number)
   mentions_before = @outlines[number - 1].mentions.count(mention => mention.span.end <= caret)
   place = Place { number, mentions_before }
-  Inheritance { place, lineage, parts: introduced(@outlines, lineage, place, _ => true) }
+  Inheritance { place, lineage, parts: introduced(@outlines, lineage, place, name: []) }
 }
 
 // Returns how "the [part]" would fare if it were written at that place.
@@ -61,8 +77,46 @@ pub fn Review.reference_at(self, number: Int, caret: Size) -> read Mention? {
   })
 }
 
+fn claim_gaps(
+  claims: [Outline],
+  number: Int,
+  split: [tokens.Token],
+  cited: [Citation],
+) -> List<Gap> {
+  require chains.exists(claims, number)
+  proved require every parent: Int {
+    claims[number - 1].parents.has(parent)
+      == any citation in cited { citation.names(parent, claims.size) }
+  }
+
+  claim rules.are_right(claims, number, result)
+
+  on_parents = cited.flat_map(citation => parent_gaps(citation, number, claims.size))
+  prove every citation in cited {
+    every parent: Int {
+      if number < parent <= claims.size and citation.names(parent, claims.size) {
+        any gap in on_parents { gap.problem == :forward_parent(parent) }
+      }
+    }
+  }
+
+  prove rules.flags_forward_parents(claims, number, on_parents)
+  prove every gap in on_parents { rules.is_real(claims, number, gap) }
+
+  var all = wording_gaps(split, claims[number - 1].mentions)
+  all += on_parents
+  all += reference_gaps(claims, number, cited)
+  prove every gap in all { rules.is_real(claims, number, gap) }
+  prove rules.flags_forward_parents(claims, number, all)
+  all.sort_by(gap => gap.span.start)
+  all
+}
+
 fn wording_gaps(split: [tokens.Token], mentions: [Mention]) -> List<Gap> {
-  if split.is_empty() {
+  claim rules.flags_unclear_marks(mentions, result)
+  claim every gap in result { gap.problem is :blank | :broken_mark | :unclear(_) }
+
+  if split.is_empty() and mentions.is_empty() {
     return [Gap { span: Span { start: 0, end: 0 }, problem: :blank }]
   }
 
@@ -71,66 +125,101 @@ fn wording_gaps(split: [tokens.Token], mentions: [Mention]) -> List<Gap> {
   broken + unclear.map(mention => Gap { span: mention.span, problem: :unclear(mention.label) })
 }
 
-fn parent_gaps(cited: [Citation], number: Int, count: Size) -> List<Gap> {
-  var found = List<Gap>()
-  for citation in cited {
-    span = citation.span
-    if citation.is_unnumbered() { found.push(Gap { span, problem: :unnumbered_parent }) }
-    for parent in citation.numbers(count) {
-      if gaps.parent_problem(number, parent, count) is some(problem) {
-        found.push(Gap { span, problem })
-      }
-    }
+fn parent_gaps(citation: Citation, number: Int, count: Size) -> List<Gap> {
+  require 1 <= number <= count
+  claim every gap in result {
+    gap.problem is :unnumbered_parent | :forward_parent(_) | :own_parent | :unknown_parent(_)
   }
 
-  found
+  claim every parent: Int {
+    (any gap in result { gap.problem == :forward_parent(parent) })
+      == (number < parent <= count and citation.names(parent, count))
+  }
+
+  span = citation.span
+  if citation.is_unnumbered() { return [Gap { span, problem: :unnumbered_parent }] }
+  problems =
+    citation.numbers(count).filter_map(parent => gaps.parent_problem(number, parent, count))
+  problems.map(problem => Gap { span, problem })
 }
 
 fn reference_gaps(claims: [Outline], number: Int, cited: [Citation]) -> List<Gap> {
+  require chains.exists(claims, number)
+  claim rules.flags_references(claims, number, result)
+  claim every gap in result { rules.is_real(claims, number, gap) }
+
   lineage = chains.ancestors(claims, number)
     else return [Gap { span: cited[0].span, problem: :broken_chain }]
 
   var found = List<Gap>()
-  for at, mention in claims[number - 1].mentions {
-    if mention.role is not :reference { continue }
-    Mention { label, name, span, .. } = mention
-    place = Place { number, mentions_before: at }
-    verdict = chains.judge(claims, lineage, place, name)
-    if verdict.missing_along is some(chain) {
-      found.push(Gap { span, problem: :missing(label, chain + [number]) })
-    }
+  for at in 0..claims[number - 1].mentions.size {
+    invariant every earlier in 0..at { rules.flags_reference(claims, number, earlier, found) }
+    invariant every gap in found { rules.is_real(claims, number, gap) }
 
-    if verdict.ambiguous_along is some(chain) {
-      candidates = introduced(claims, chain, place, part => parts.fits(name, part.name))
-      found.push(Gap { span, problem: :ambiguous(label, chain + [number], candidates) })
-    }
+    found += gaps_at(claims, lineage, Place { number, mentions_before: at })
   }
 
   found
 }
 
-// Returns the wanted parts that the `ancestors` introduce, and then those before `place` in its
-// claim.
-fn introduced(
-  claims: [Outline],
-  ancestors: [Int],
-  place: Place,
-  is_wanted: fn(Mention) -> Bool,
-) -> List<Part> {
+// Returns the gaps of the mention that comes right after this place.
+fn gaps_at(claims: [Outline], lineage: [Int], place: Place) -> List<Gap> {
+  require chains.exists(claims, place.number)
+  require place.mentions_before < claims[place.number - 1].mentions.size
+  claim rules.flags_reference(claims, place.number, place.mentions_before, result)
+  claim every gap in result {
+    rules.is_real_at(claims, place.number, place.mentions_before, gap)
+  }
+
+  Mention { role, label, name, span } = claims[place.number - 1].mentions[place.mentions_before]
+  if role is not :reference { return [] }
+  var found = List<Gap>()
+  verdict = chains.judge(claims, lineage, place, name)
+  if verdict.missing_along is some(chain) {
+    found.push(Gap { span, problem: :missing(label, chain + [place.number]) })
+  }
+
+  if verdict.ambiguous_along is some(chain) {
+    candidates = introduced(claims, chain, place, name)
+    found.push(Gap { span, problem: :ambiguous(label, chain + [place.number], candidates) })
+  }
+
+  found
+}
+
+// Returns the parts that fit `name`: those that the `ancestors` introduce, and then those before
+// `place` in its claim.
+fn introduced(claims: [Outline], ancestors: [Int], place: Place, name: [Text]) -> List<Part> {
+  require chains.exists(claims, place.number)
+  require place.mentions_before <= claims[place.number - 1].mentions.size
+  spec earlier = claims[place.number - 1].mentions[..place.mentions_before]
+  claim result
+    == rules.parts_along(claims, ancestors, name) + rules.parts_in(earlier, place.number, name)
+
   var found = List<Part>()
-  for number in ancestors + [place.number] {
-    for mention in mentions_up_to(claims, number, place) {
-      if mention.role is :introduction and is_wanted(mention) {
-        found.push(Part { label: mention.label, number })
-      }
-    }
+  for at, number in ancestors {
+    invariant found == rules.parts_along(claims, ancestors[..at], name)
+
+    add_parts(edit found, claims[number - 1].mentions, number, name)
   }
 
+  add_parts(
+    edit found,
+    claims[place.number - 1].mentions[..place.mentions_before],
+    place.number,
+    name,
+  )
   found
 }
 
-// Returns a claim's mentions, without those that come after `place` if that's in this claim.
-fn mentions_up_to(claims: [Outline], number: Int, place: Place) -> [Mention] {
-  mentions = claims[number - 1].mentions[..]
-  if number == place.number { mentions[..place.mentions_before] } else { mentions }
+fn add_parts(edit found: List<Part>, mentions: [Mention], number: Int, name: [Text]) {
+  claim found == old found + rules.parts_in(mentions, number, name)
+
+  for at, mention in mentions {
+    invariant found == old found + rules.parts_in(mentions[..at], number, name)
+
+    if mention.role is :introduction and parts.fits(name, mention.name) {
+      found.push(Part { label: mention.label, number })
+    }
+  }
 }
