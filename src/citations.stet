@@ -1,5 +1,6 @@
 // Reads a claim's parents from its own words, as in "of claim 2 or 3" and "of any of claims 1 to
 // 4".
+import ./edits { Edit }
 import ./tokens { Span, Token, word_at }
 
 // What links a number to the one before it. The first has `alternative`. `addition` is "and".
@@ -15,6 +16,8 @@ pub type Citation { pub readonly span: Span, cited: List<Cited> }
 pub fn Citation.is_unnumbered(self) -> Bool { @cited.is_empty() }
 
 pub fn find_citations(tokens: [Token]) -> List<Citation> {
+  claim every citation in result { are_written(citation.cited, tokens) }
+
   var citations = List<Citation>()
   for at, token in tokens {
     word = word_at(tokens, at)
@@ -30,7 +33,18 @@ pub fn find_citations(tokens: [Token]) -> List<Citation> {
   citations
 }
 
+// Whether each of these is one of the text's own numbers, and has its value.
+spec fn are_written(cited: [Cited], tokens: [Token]) -> Bool {
+  every each in cited {
+    any token in tokens {
+      token.kind is :number and token.span == each.span and token.text.to_int() == each.number
+    }
+  }
+}
+
 fn read_numbers(tokens: [Token], is_plural: Bool) -> List<Cited> {
+  claim are_written(result, tokens)
+
   var cited = List<Cited>(), end = 0
   loop {
     (joiner, size) = if cited.is_empty() {
@@ -171,32 +185,54 @@ pub fn spell_out(numbers: [Int], conjunction: Str) -> Text {
 // Returns `text` with each number that it cites replaced by `new_number`'s. Nothing else changes.
 // `count` and `new_count` are the sizes of the draft before and after.
 pub fn renumber(text: Str, count: Size, new_count: Size, new_number: fn(Int) -> Int) -> Text {
-  var renumbered = "", copied_to = 0
-  for citation in find_citations(tokens.split(text)) {
-    wanted = sorted_once(citation.numbers(count).map(number => new_number(number)))
-    if citation.numbers(new_count) == wanted { continue }
+  claim changes_only_citations(text, result)
 
-    // The user's own wording stays, unless the claims in a range have stopped being neighbors.
-    in_place = citation.with_numbers(citation.cited.map(each => new_number(each.number)).sorted())
-    replacements = if in_place.numbers(new_count) == wanted {
-      in_place.cited.map(each => (each.span, "{each.number}"))
-    } else {
-      [
-        (
-          Span { start: citation.cited[0].span.start, end: citation.span.end },
-          spell_out(wanted, "or"),
-        ),
-      ]
-    }
+  found = find_citations(tokens.split(text))
+  changes = found.flat_map(citation => citation.renumbering(count, new_count, new_number))
+  prove are_inside(changes, found)
+  edits.apply(text, changes)
+}
 
-    for (span, replacement) in replacements {
-      renumbered.add(text[copied_to..span.start])
-      renumbered.add(replacement)
-      copied_to = span.end
-    }
+// Whether every byte that's outside a citation is the same in `after`.
+pub spec fn changes_only_citations(before: Str, after: Str) -> Bool {
+  any changes: [Edit] {
+    are_inside(changes, find_citations(tokens.split(before)))
+      and edits.are_in_order(before, changes)
+      and after.bytes == edits.applied(before, changes)
+  }
+}
+
+spec fn are_inside(changes: [Edit], citations: [Citation]) -> Bool {
+  every change in changes {
+    any citation in citations { citation.covers(change.span) }
+  }
+}
+
+// Whether this span runs from one of the cited numbers to another, or the same one.
+spec fn Citation.covers(self, span: Span) -> Bool {
+  (any each in @cited { each.span.start == span.start })
+    and any each in @cited { each.span.end == span.end }
+}
+
+fn Citation.renumbering(
+  self,
+  count: Size,
+  new_count: Size,
+  new_number: fn(Int) -> Int,
+) -> List<Edit> {
+  claim every change in result { @covers(change.span) }
+
+  wanted = sorted_once(@numbers(count).map(number => new_number(number)))
+  if @numbers(new_count) == wanted { return [] }
+
+  // The user's own wording stays, unless the claims in a range have stopped being neighbors.
+  numbers = @cited.map(each => new_number(each.number)).sorted()
+  if @with_numbers(numbers).numbers(new_count) == wanted {
+    return List.filled_by(@cited.size, at => Edit { span: @cited[at].span, text: "{numbers[at]}" })
   }
 
-  renumbered + text[copied_to..]
+  span = Span { start: @cited[0].span.start, end: @cited[@cited.size - 1].span.end }
+  [Edit { span, text: spell_out(wanted, "or") }]
 }
 
 fn Citation.with_numbers(take self, numbers: [Int]) -> Citation {

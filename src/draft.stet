@@ -1,5 +1,5 @@
 // The claims that the user is writing, and the changes that renumber them.
-import ./citations { parents_in }
+import ./citations { changes_only_citations, parents_in }
 
 // Claim number n is at index n - 1. Its parents are whichever claims its text cites.
 pub type Draft { pub readonly texts: List<Text> }
@@ -24,6 +24,7 @@ pub fn Draft.insert(edit self, number: Int) {
   require 1 <= number <= @texts.size + 1
   claim @texts.size == old @texts.size + 1 and @texts[number - 1] == ""
   claim keeps_parents(old @texts, @texts, :insert(number))
+  claim keeps_words(old @texts, @texts, :insert(number))
 
   var texts = renumbered(@texts, :insert(number))
   texts.insert(number - 1, "")
@@ -35,6 +36,7 @@ pub fn Draft.move_down(edit self, number: Int) {
   require 1 <= number < @texts.size
   claim @texts.size == old @texts.size
   claim keeps_parents(old @texts, @texts, :swap(number))
+  claim keeps_words(old @texts, @texts, :swap(number))
 
   var texts = renumbered(@texts, :swap(number))
   texts.swap(number - 1, number)
@@ -53,6 +55,8 @@ pub fn Draft.remove(edit self, number: Int) {
   } else {
     @texts.size == old @texts.size - 1 and keeps_parents(old @texts, @texts, :remove(number))
   }
+
+  claim if succeeds { keeps_words(old @texts, @texts, :remove(number)) }
 
   if @texts.size == 1 { fail Refusal.only_claim }
   dependents = @dependents(number)
@@ -123,9 +127,18 @@ spec fn keeps_parents(before: List<Text>, after: List<Text>, change: Change) -> 
   }
 }
 
+// Whether each claim is at its new number, with only its cited numbers rewritten.
+spec fn keeps_words(before: List<Text>, after: List<Text>, change: Change) -> Bool {
+  every number in 1..=before.size {
+    change == :remove(number)
+      or changes_only_citations(before[number - 1], after[change.new_number(number) - 1])
+  }
+}
+
 // Returns the texts in their old order, with the numbers that they cite brought up to date.
 fn renumbered(texts: [Text], change: Change) -> List<Text> {
   claim result.size == texts.size
+  claim every i in 0..texts.size { changes_only_citations(texts[i], result[i]) }
   claim every i in 0..texts.size {
     change == :remove(i + 1) or cites_the_same(texts[i], result[i], texts.size, change)
   }

@@ -3,6 +3,7 @@ import unicode
 import ./chains
 import ./draft { Draft }
 import ./draft_file
+import ./edits { Edit }
 import ./parts { Mention }
 import ./review { Review }
 
@@ -24,13 +25,7 @@ pub fn write(draft: Draft) -> Text {
 }
 
 fn without_marks(text: Str, mentions: [Mention]) -> Text {
-  var plain = "", copied_to = 0
-  for mention in mentions {
-    plain += text[copied_to..mention.span.start] + mention.label
-    copied_to = mention.span.end
-  }
-
-  plain + text[copied_to..]
+  edits.apply(text, mentions.map(mention => Edit { span: mention.span, text: mention.label }))
 }
 
 fn gap_list(checked: Review) -> Text {

@@ -21,7 +21,8 @@ pub fn Review.new(draft: Draft) -> Review {
   // Each claim is judged by its own words.
   claim result.outlines.size == draft.texts.size
   claim every at, text in draft.texts {
-    result.outlines[at].parents == citations.parents_in(text, draft.texts.size)
+    result.outlines[at].parents
+        == citations.parents(citations.find_citations(tokens.split(text)), draft.texts.size)
       and result.outlines[at].mentions == parts.find_mentions(tokens.split(text))
   }
 

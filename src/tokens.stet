@@ -2,7 +2,7 @@
 import unicode
 
 // A range of bytes in a claim's text.
-pub data Span { start: Size, end: Size }
+pub data Span { start: Size, end: Size } where start <= end
 
 pub fn Span.of(self, text: Str) -> Str { text[@start..@end] }
 
