@@ -51,4 +51,5 @@
 - If a save fails, or another program has changed the file, the screen says NOT SAVED and editing
   goes on. If that lasts until the end, the draft goes to unsaved-claims.txt in the working folder,
   or is printed if that name is taken or can't be written, and the exit code is 1.
+- Another program's change is noticed at the next save. With nothing to save, its version stays.
 - An export replaces the last one, but never the draft.

@@ -21,6 +21,9 @@ data Options {
 
 Options is cli.Cli { file as "FILE", export as "--export FILE" }
 
+// Files are written in just three places, and each has claims of its own.
+claim never uses files except [files.read, Storage.save, export_tree, rescue]
+
 // How long the program has to finish after a signal such as SIGTERM.
 const time_to_stop = 5s
 const save_interval = 500ms
@@ -39,6 +42,15 @@ fn autosave(path: Path, edit state: State) {
 
 // Returns what to tell the user.
 fn export_tree(options: Options, edit state: State) -> Text {
+  // An export is written only to a path that was just found not to be the draft's.
+  claim before io.save(target, _, _) {
+    last io.is_same_file(first, second) returned false
+      and first == target
+      and second == options.file.path()
+  }
+
+  claim never uses files except [files.read, Storage.save, io.save]
+
   draft_path = options.file.path()
   path: Path = if options.export is some(file) { file.path() } else { "claim-tree.txt" }
 
@@ -76,6 +88,10 @@ fn run_on_screen(options: Options, edit state: State) -> ui.Ending {
 
 // Puts a draft that couldn't be saved somewhere else, and says where.
 fn rescue(draft: Draft) -> LogLine {
+  claim never uses files except [io.save_new]
+  claim (any io.save_new(_, saved) returned _ { saved == draft_file.write(draft).bytes })
+    or Console.print(draft_file.write(draft)) called
+
   contents = draft_file.write(draft)
   io.save_new("unsaved-claims.txt", contents) catch _ {
     Console.print(contents)
@@ -85,7 +101,23 @@ fn rescue(draft: Draft) -> LogLine {
   "in unsaved-claims.txt"
 }
 
+fn save_or_rescue(path: Path, edit state: State) {
+  claim if succeeds {
+    state.storage.holds((old state).app.draft.value)
+  } else {
+    rescue(draft: (old state).app.draft.value) called
+  }
+
+  state.storage.save_changes(path, state.app.draft) catch e {
+    fail Failure { message: "can't save the draft, so it's {rescue(state.app.draft.value)}: {e}" }
+  }
+}
+
 fn run(options: Options) -> ui.Ending {
+  // However the screen ends, the last keys are saved.
+  claim after run_on_screen(_, _) returned _ { save_or_rescue called }
+  claim after run_on_screen(_, _) failed _ { save_or_rescue called }
+
   path = options.file.path()
   (draft, opened) = storage.open(path) catch e {
     fail Failure { message: "can't read the draft: {e}" }
@@ -93,13 +125,11 @@ fn run(options: Options) -> ui.Ending {
 
   var state = State { app: App.new(draft), storage: opened }
   ending = run_on_screen(options, edit state) catch e {
+    save_or_rescue(path, edit state)
     fail Failure { message: "can't use the terminal: {e}" }
   }
 
-  state.storage.save_changes(path, state.app.draft) catch e {
-    fail Failure { message: "can't save the draft, so it's {rescue(state.app.draft.value)}: {e}" }
-  }
-
+  save_or_rescue(path, edit state)
   ending
 }
 

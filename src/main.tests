@@ -132,9 +132,39 @@ test "a file that isn't a draft is left alone" with scenarios {
   })
 }
 
+test "a file that can't be read as text isn't taken for a new draft" with scenarios {
+  with_draft(() => {
+    write_file("old.txt", concat(["1. A [b", [0xe9], "ton]\n"]))
+    editor = start_command("old.txt", has_terminal: true)
+    expect editor.wait_for_exit(1s) == 1 and screen(editor).contains("can't read the draft")
+  })
+}
+
 test "it says so if there's no terminal" with scenarios {
   with_draft(() => {
     result = run_command("clamp.txt")
     expect result.exit_code == 1 and result.stderr.contains("can't use the terminal")
+  })
+}
+
+test "a draft that can't be saved is rescued, however the program is ended" with scenarios {
+  with_draft(() => {
+    editor = start("clamp.txt")
+    write_file("clamp.txt", "1. Theirs\n")
+    press(editor, "\r!\r", "another program has changed the file")
+    match each("q", "\x03", "term", "hup", "no input", "no output") {
+      "term" => editor.signal(:term)
+      "hup" => editor.signal(:hup)
+      "no input" => editor.close_input()
+      "no output" => {
+        editor.close_output()
+        editor.type_text("?qq")
+      }
+      keys => editor.type_text(keys)
+    }
+
+    expect editor.wait_for_exit(10s) is some(exit_code) and exit_code != 0
+    expect read_file("clamp.txt") == "1. Theirs\n"
+    expect read_file("unsaved-claims.txt") == "1. A [clamp]!\n"
   })
 }

@@ -29,10 +29,37 @@ ChangedElsewhere is Shown {
 }
 
 pub fn Storage.save_changes(edit self, path: Path, draft: Frozen<Draft>) {
+  claim if succeeds { @holds(draft.value) }
+
   if not @holds(draft.value) { @save(path, draft) }
 }
 
 pub fn Storage.save(edit self, path: Path, draft: Frozen<Draft>) {
+  claim never uses files except [file_changes.snapshot, file_changes.Snapshot.replace_if_unchanged]
+
+  // Only a missing file or our own contents are replaced, and only by this draft.
+  claim before file_changes.Snapshot.replace_if_unchanged(seen, target, bytes, _) {
+    target == path
+      and bytes == draft_file.write(draft.value).bytes
+      and (seen.bytes is not some(found) or (old @own_contents).any(own => own.value == found))
+  }
+
+  // Another program's contents never come to count as our own.
+  claim every own in @own_contents {
+    (old @own_contents).any(earlier => earlier.value == own.value)
+      or own.value == draft_file.write(draft.value).bytes
+  }
+
+  // A draft counts as saved only once it has been written, and after a failed write none does.
+  claim if succeeds {
+    file_changes.Snapshot.replace_if_unchanged returned _ and @holds(draft.value)
+  }
+
+  claim if fails {
+    @saved is none
+      or (file_changes.Snapshot.replace_if_unchanged never called and identical(@saved, old @saved))
+  }
+
   current = file_changes.snapshot(path)
   if current.bytes is some(found) {
     if not @own_contents.any(own => own.value == found) { fail ChangedElsewhere {} }
