@@ -26,6 +26,8 @@ pub type App {
   // All that's typed in one visit to the editor is one step to undo.
   has_typed: Bool = false,
 }
+  // The gaps on the screen are never those of an earlier draft.
+  claim identical(@review.value, Review.new(@draft.value))
 
 data Version { draft: Frozen<Draft>, selected: Int }
 

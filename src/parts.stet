@@ -22,10 +22,19 @@ pub fn fits(reference: [Text], part: [Text]) -> Bool {
 }
 
 pub fn find_mentions(tokens: [Token]) -> List<Mention> {
+  // A name in brackets straight after "the" is always a reference, so it's always judged.
+  claim every at, token in tokens {
+    if token.kind is :mark
+        and not label_of(token.text).is_empty()
+        and word_at(tokens, at - 1) is "the" | "said" | "each" {
+      any mention in result { mention.span == token.span and mention.role is :reference }
+    }
+  }
+
   var mentions = List<Mention>()
   for at, token in tokens {
     if token.kind is not :mark { continue }
-    label = unicode.words(without_plus(token.text)).join(" ")
+    label = label_of(token.text)
     if label.is_empty() { continue }
     role = role_of(token.text, tokens[..at])
     mentions.push(Mention { role, name: name_of(label), label, span: token.span })
@@ -33,6 +42,8 @@ pub fn find_mentions(tokens: [Token]) -> List<Mention> {
 
   mentions
 }
+
+fn label_of(marked: Str) -> Text { unicode.words(without_plus(marked)).join(" ") }
 
 // Returns the brackets that have no partner, or no name between them.
 pub fn find_broken_marks(tokens: [Token]) -> List<Span> {
@@ -62,6 +73,8 @@ const group_words: List<Text> = ["plurality", "pair", "set", "series"]
 
 // A plus never hides a reference, as it would if "[+grease]" were copied to after "the".
 fn role_of(marked: Str, before: [Token]) -> Role {
+  claim if word_at(before, before.size - 1) is "the" | "said" | "each" { result is :reference }
+
   role = role_after(before)
   if has_plus(marked) and role is not :reference { :introduction } else { role }
 }

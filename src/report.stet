@@ -1,6 +1,6 @@
 // The export: the claim tree, the gaps, and the claims as they'd be read, with no brackets.
 import unicode
-import ./chains
+import ./chains { Outline }
 import ./draft { Draft }
 import ./draft_file
 import ./edits { Edit }
@@ -48,13 +48,7 @@ type Tree {
 fn tree(checked: Review, texts: [Text]) -> Text {
   var tree = Tree {
     titles: List.filled_by(texts.size, at => title(texts[at], checked.gaps[at].size)),
-    dependents: List.filled(texts.size, List<Int>()),
-  }
-
-  for at, outline in checked.outlines {
-    for parent in outline.parents {
-      if chains.exists(checked.outlines, parent) { tree.dependents[parent - 1].push(at + 1) }
-    }
+    dependents: dependents_of(checked.outlines),
   }
 
   for at, outline in checked.outlines {
@@ -67,6 +61,42 @@ fn tree(checked: Review, texts: [Text]) -> Text {
   }
 
   tree.lines
+}
+
+// Returns the claims that hang under each claim.
+fn dependents_of(claims: [Outline]) -> List<List<Int>> {
+  claim result.size == claims.size
+  claim every parent in 1..=claims.size {
+    every number: Int {
+      result[parent - 1].has(number) == chains.parents_of(claims, number).has(parent)
+    }
+  }
+
+  var dependents = List.filled(claims.size, List<Int>())
+  for at, outline in claims {
+    invariant dependents.size == claims.size
+    invariant every parent in 1..=claims.size {
+      every number: Int {
+        dependents[parent - 1].has(number)
+          == (number <= at and chains.parents_of(claims, number).has(parent))
+      }
+    }
+
+    for done, parent in outline.parents {
+      invariant dependents.size == claims.size
+      invariant every other in 1..=claims.size {
+        every number: Int {
+          dependents[other - 1].has(number)
+            == ((number <= at and chains.parents_of(claims, number).has(other))
+              or (number == at + 1 and outline.parents[..done].has(other)))
+        }
+      }
+
+      if chains.exists(claims, parent) { dependents[parent - 1].push(at + 1) }
+    }
+  }
+
+  dependents
 }
 
 fn title(text: Str, gap_count: Size) -> Text {
