@@ -94,3 +94,31 @@ test "a citation of twelve claims names them all" {
   more = List.filled_by(11, i => (Link.or_, wordings.Number(i + 2)))
   expect_read(Wording { is_plural: false, first: 1, more, ending: :stop })
 }
+
+test "no word that carries a claim on is taken for something counted" {
+  word = each(
+    "wherein",
+    "where",
+    "whereby",
+    "which",
+    "in which",
+    "with",
+    "further",
+    "comprising",
+    "having",
+    "including",
+    "characterized",
+    "characterised",
+    "and",
+    "or",
+  )
+  expect parents_of("of claim 1, 2 {word} the [jaw]") == [1, 2]
+  expect parents_of("of claim 1, 2 or {each("more", "fewer", "less")} pins") == [1]
+}
+
+test "only the word 'claim' cites a claim" (other: Text) {
+  for word in [other, "figure", "step", "item", "claimed", "disclaim", "sub-claim"] {
+    if word == other and word.lower_ascii().contains("claim") { continue }
+    expect parents_of("as in {word} 2 or 3") == []
+  }
+}

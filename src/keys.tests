@@ -30,6 +30,12 @@ test "a move says which claims now point forward" {
   expect editor.texts() == clamp and not editor.shows("forward")
 }
 
+test "a move names a claim that points forward, whatever other gaps it has" {
+  var editor = Driver.new(["A", "The [lost] of claim 1"])
+  editor.press("+")
+  expect editor.shows("A parent now points forward in claim 1.")
+}
+
 test "x deletes a claim, unless another builds on it" {
   var editor = Driver.new(clamp)
   editor.press("x")

@@ -148,3 +148,32 @@ test "wherever the caret is, all that's on any chain is inherited, and nothing e
     }
   }
 }
+
+test "a message shows the whole of a long chain, and every part that fits" {
+  chain = List.filled_by(30, i => i + 1)
+  texts = chain.map(n => "A [no{n} jaw]{if n == 1 { "" } else { " of claim {n - 1}" }}")
+  along = "along claims {(chain + [31]).map(n => "{n}").join(" → ")}"
+  expect messages(texts + ["The [pin] and the [jaw] of claim 30"]) == [
+    "31: 'the pin' hasn't been introduced {along}.",
+    "31: 'the jaw' is ambiguous {along}: {chain.map(n => "no{n} jaw (claim {n})").join(" or ")}.",
+  ]
+}
+
+test "singular and plural are different names" {
+  expect messages(["A [jaw] and two [pins], the [jaws] holding the [pin]."])
+    == ["1: 'the jaws' hasn't been introduced.", "1: 'the pin' hasn't been introduced."]
+}
+
+test "each citation of a claim is checked, wherever it stands" {
+  expect messages([
+    "As in any claim, or claim 2 or 3.",
+    "A [jaw].",
+    "Of claim 2 or the last claim.",
+  ])
+    == [
+      "1: Name the parents by number, as in 'claim 1 or 2'.",
+      "1: Its parent, claim 2, comes after it.",
+      "1: Its parent, claim 3, comes after it.",
+      "3: Name the parents by number, as in 'claim 1 or 2'.",
+    ]
+}

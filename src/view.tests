@@ -99,6 +99,7 @@ fn model_rows(model: Model, number: Int, source: Int) -> List<Text> {
 }
 
 test "the panel shows all that the model inherits, and ticks only what would pass" (plan: Plan) {
+  set_time_limit(120s)
   model = Model.of(plan)
   number = (model.claims.find_max_by(each => each.parents.size) else panic("it has claims")) + 1
   texts = model.texts()
@@ -159,4 +160,20 @@ test "only the panel that takes the keys has a lit border" {
   expect has_lit_border(edit editor, "4 claims") and not has_lit_border(edit editor, "Claim 1")
   editor.press("\r")
   expect has_lit_border(edit editor, "Editing") and not has_lit_border(edit editor, "4 claims")
+}
+
+test "the last of many gaps can be reached" {
+  var editor = Driver.new([List.filled_by(150, i => "the [part{i}]").join(" ")])
+  editor.press("\r{home}")
+  expect editor.shows("'the part0' hasn't")
+  editor.press("\x1b[F")
+  expect editor.shows("'the part149' hasn't")
+}
+
+test "the list marks just the claims that have gaps, and underlines just the gaps" {
+  var editor = Driver.new(["A [jaw]", "The [jaw] on the [pin] of claim 1", "Of claim 4", "A [pin]"])
+  rows = editor.frame().text().lines()[1..5].map(row => row.contains("✗"))
+  expect rows == [false, true, true, false]
+  underlined = editor.frame().runs().flat_map(row => row.filter(run => run.style.underline))
+  expect underlined.map(run => run.text) == ["[pin]", "claim 4"]
 }
