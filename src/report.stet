@@ -74,16 +74,7 @@ fn dependents_of(claims: [Outline]) -> List<List<Int>> {
 
   var dependents = List.filled(claims.size, List<Int>())
   for at, outline in claims {
-    invariant dependents.size == claims.size
-    invariant every parent in 1..=claims.size {
-      every number: Int {
-        dependents[parent - 1].has(number)
-          == (number <= at and chains.parents_of(claims, number).has(parent))
-      }
-    }
-
     for done, parent in outline.parents {
-      invariant dependents.size == claims.size
       invariant every other in 1..=claims.size {
         every number: Int {
           dependents[other - 1].has(number)

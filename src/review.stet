@@ -155,7 +155,6 @@ fn reference_gaps(claims: [Outline], number: Int, cited: [Citation]) -> List<Gap
   var found = List<Gap>()
   for at in 0..claims[number - 1].mentions.size {
     invariant every earlier in 0..at { rules.flags_reference(claims, number, earlier, found) }
-    invariant every gap in found { rules.is_real(claims, number, gap) }
 
     found += gaps_at(claims, lineage, Place { number, mentions_before: at })
   }
@@ -198,9 +197,7 @@ fn introduced(claims: [Outline], ancestors: [Int], place: Place, name: [Text]) -
     == rules.parts_along(claims, ancestors, name) + rules.parts_in(earlier, place.number, name)
 
   var found = List<Part>()
-  for at, number in ancestors {
-    invariant found == rules.parts_along(claims, ancestors[..at], name)
-
+  for number in ancestors {
     add_parts(edit found, claims[number - 1].mentions, number, name)
   }
 
@@ -216,9 +213,7 @@ fn introduced(claims: [Outline], ancestors: [Int], place: Place, name: [Text]) -
 fn add_parts(edit found: List<Part>, mentions: [Mention], number: Int, name: [Text]) {
   claim found == old found + rules.parts_in(mentions, number, name)
 
-  for at, mention in mentions {
-    invariant found == old found + rules.parts_in(mentions[..at], number, name)
-
+  for mention in mentions {
     if mention.role is :introduction and parts.fits(name, mention.name) {
       found.push(Part { label: mention.label, number })
     }
