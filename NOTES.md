@@ -12,8 +12,9 @@
 - **Is a number that could be a count a parent?** No reading is always right. Here the 4 is a parent
   in "claim 1 and 4 pins" and "claims 1, 4 pins", so a move would renumber it, and it's a count in
   "claim 1, 4 arranged to". What was read as a citation is colored on the screen.
-- **How far back can "the" be from a count?** Here, one word. So "the other two [pins]" is a gap, but
-  "the very same two [pins]" introduces a part, since it has the form of "the base has two [pins]".
+- **How far back can "the" be from a count?** Here, one word. So "the other two [pins]" is a gap,
+  but "the very same two [pins]" introduces a part, as "the base has two [pins]" does. So does
+  "these two [pins]".
 
 ## Rules that must always hold
 1. A part that I call "the" passes only if it's introduced earlier along every chain of parents.
@@ -40,6 +41,7 @@
   But in "claim 1, 2 pins", "claims 1 to 3, 2 pins" and "claim 1 and 2 [pins]", the 2 is a count.
   Before a word such as "wherein" or "or claim", it's a parent.
 - "Claim 1 to claim 3" is a range, as is one with any kind of dash. "&" and "/" join alternatives.
+  Anything else, such as the semicolon in "claims 1; 2", ends the citation.
 - "Claim" with no number, as in "any preceding claim", is a gap and names no parent.
 - If a chain loops, or reaches a claim that doesn't exist, the references in the claims on it aren't
   judged. Each of those claims gets a gap that says so.

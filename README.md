@@ -50,17 +50,48 @@ Tab then takes you to claim 4, which has two gaps:
 | e, ?, q | export, help, quit |
 
 ## How sure it is
-**Proved,** given each claim's parents and marked parts:
-- A reference passes only if exactly one fitting part is introduced before it along every chain.
-- When one is judged missing or ambiguous, the chain that's named is a real one, and has no fitting
-  part or several.
-- A parent is judged to point forward exactly when it's a later claim.
+**Proved, given the parents and the marked parts that were read from each claim:**
+- A reference has no gap only if exactly one fitting part is introduced before it along every chain.
+  The exception is a claim with a chain that loops or reaches a missing claim. Exactly those claims
+  get a gap that says that they weren't checked.
+- A gap that calls a part missing or ambiguous is on that reference, and names a real chain, which
+  has no fitting part or several. The parts that it lists are just the fitting ones on that chain.
+- A parent is flagged as pointing forward exactly when it's a later claim.
+- A mark that's neither an introduction nor a reference is flagged.
+- The editor's list of gaps is always that of the draft as it stands.
+- What's given to the inherited panel is every claim on any chain and no other, with all the parts
+  that those introduce.
+- What's given to the exported tree has each claim under each parent that exists, and no other.
 - Deleting is refused exactly when another claim cites the claim, or it's the only one.
+- A move, an addition or a deletion puts each claim that stays at its new number. It changes no text
+  but a citation's numbers, and the words between them.
+
+**Proved of reading,** once the text is split into words: a name in brackets straight after "the",
+"said" or "each" is a reference, each cited number is one that's written in the text, and a range
+within the draft names all that's between its ends.
+
+**Proved of files:**
+- A save replaces only a file that's missing, or that holds what the editor remembers reading or
+  writing. It writes only the draft, and counts as done only if the write succeeded.
+- An export is written only to a path that was just found not to be the draft's, and the rescue file
+  never replaces a file. Nothing else writes one.
+- When the screen closes, a draft that doesn't count as saved is saved, put in the rescue file or
+  printed.
+
+These stop at the calls to the system. Another program's write in the instant between the last check
+and the save could still be lost. And no proof says that the program never panics.
 
 **Checked on every move, addition and deletion:** each claim still cites the same claims, by their
-new numbers. If that check ever failed, the change wouldn't be made.
+new numbers. If that check ever failed, the change wouldn't be made. It reads both texts as the rest
+of the program does, so it can't notice a misreading.
 
-**Only tested:** reading parents and parts from the text, finding loops, collecting the verdicts
-into the list of gaps (against a model that lists every chain), that renumbering leaves your other
-words alone, the inherited panel, the export, undo, the screen, and saving, including crashes, a
-full disk and two editors on one file.
+**Only tested:**
+- The rest of reading: splitting the text, folding names, the counts and articles before a mark, and
+  which numbers after "claim" are parents. The tests build wordings from pieces whose meaning they
+  know. Other wordings can be misread, and NOTES.md has the known ones.
+- Drawing the panel, its ticks, and which of the claim's own parts come before the caret, against a
+  model that lists every chain.
+- Drawing the tree and writing the rest of the export, which the tests read back.
+- The other kinds of gap, the words of each message, undo, the keys and the rest of the screen.
+- The file's format, knowing whether the draft has changed, and saving through crashes, signals, a
+  full disk and two editors on one file.
