@@ -59,9 +59,10 @@ Tab then takes you to claim 4, which has two gaps:
 - A parent is flagged as pointing forward exactly when it's a later claim.
 - A mark that's neither an introduction nor a reference is flagged.
 - The editor's list of gaps is always that of the draft as it stands.
-- What's given to the inherited panel is every claim on any chain and no other, with all the parts
-  that those introduce.
-- What's given to the exported tree has each claim under each parent that exists, and no other.
+- What a claim is found to inherit is every claim on any of its chains and no other, with all the
+  parts that those introduce. Showing that in the panel is only tested.
+- The links that are worked out for the exported tree put each claim under each parent that exists,
+  and no other. Drawing them is only tested.
 - Deleting is refused exactly when another claim cites the claim, or it's the only one.
 - A move, an addition or a deletion puts each claim that stays at its new number. It changes no text
   but a citation's numbers, and the words between them.
