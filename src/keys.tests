@@ -120,3 +120,9 @@ test "the keys work on a screen of any size" {
   editor.press("\rA{up}{down}\rq")
   expect editor.texts() == ["A"] and editor.session.has_quit()
 }
+
+test "what's typed after Tab goes into the claim that has the gap" {
+  var editor = Driver.new(["A [clamp].", "A vise with [jaw]."])
+  editor.press("\r\ta fixed ")
+  expect editor.texts() == ["A [clamp].", "A vise with a fixed [jaw]."]
+}
