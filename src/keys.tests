@@ -94,6 +94,8 @@ table Press | keys: Str {
   accent    | "\u{301}"
   cite      | "\x1b[200~ of claim 3\x1b[201~"
   refer     | "\x1b[200~ the [é 顎]\x1b[201~"
+  page_down | "\x1b[6~"
+  wheel     | "\x1b[<65;9;3M"
 }
 
 type Side = Int where 0 <= it <= 90
@@ -125,4 +127,24 @@ test "what's typed after Tab goes into the claim that has the gap" {
   var editor = Driver.new(["A [clamp].", "A vise with [jaw]."])
   editor.press("\r\ta fixed ")
   expect editor.texts() == ["A [clamp].", "A vise with a fixed [jaw]."]
+}
+
+test "editing lasts until the user ends it, and each claim visited is a step to undo" (
+  presses: List<Press>,
+) {
+  var editor = Driver.new(clamp)
+  editor.press("\r!")
+  for press in presses.filter(each => each is not :enter) {
+    (number, texts) = (editor.app.selected, editor.texts())
+    editor.press(press.keys)
+    expect editor.app.is_editing
+    if editor.app.selected != number {
+      editor.press("x\ru\r")
+      expect editor.texts() == texts
+    }
+  }
+
+  own_row = editor.app.selected + 1
+  editor.press("\x1b[<0;9;{own_row}M\x1b[<0;9;{own_row}m")
+  expect editor.app.is_editing
 }
