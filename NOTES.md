@@ -48,7 +48,8 @@
 - A range whose claims stop being neighbors is spelled out, so "1 to 3" may become "1, 2 or 4".
 - A claim that's another's parent can't be deleted.
 - A new claim goes after the selected one. A new dependent goes after those that already build on it.
-- One visit to the editor is one step to undo. Undo doesn't outlast the program.
+- Editing lasts until Enter, Esc or a click on another claim. Tab carries it on to the next gap.
+- What's typed in one visit to a claim is one step to undo. Undo doesn't outlast the program.
 - The file's claims have to be numbered 1, 2, 3 and so on, or it's refused and left alone.
 - If a save fails, or another program has changed the file, the screen says NOT SAVED and editing
   goes on. If that lasts until the end, the draft goes to unsaved-claims.txt in the working folder,

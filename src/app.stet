@@ -86,7 +86,17 @@ pub fn App.go_to_next_gap(edit self) {
     return
   }
 
-  if number != @selected { @select(number) }
+  @move_caret_to(number, offset)
+}
+
+// Editing goes on in the other claim, or the next letters would be taken as commands.
+fn App.move_caret_to(edit self, number: Int, offset: Size) {
+  if number != @selected {
+    was_editing = @is_editing
+    @select(number)
+    if was_editing { @start_editing() }
+  }
+
   @editor.set_cursor(offset)
 }
 

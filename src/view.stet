@@ -62,7 +62,7 @@ fn claim_list(edit app: App) {
     before = app.selected - 1
     at = ui.list("claims", app.draft.count(), before, row => ui.row(() => {
       claim_row(app, row + 1)
-      if ui.is_clicked() { app.select(row + 1) }
+      if ui.is_clicked() and row != before { app.select(row + 1) }
     }))
 
     // A nudge of the wheel mustn't end the editing, or the next letters would be taken as commands.
