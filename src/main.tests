@@ -168,3 +168,15 @@ test "a draft that can't be saved is rescued, however the program is ended" with
     expect read_file("unsaved-claims.txt") == "1. A [clamp]!\n"
   })
 }
+
+test "closing the window doesn't lose a draft, though an earlier one was rescued" with scenarios {
+  with_draft(() => {
+    write_file("unsaved-claims.txt", "earlier")
+    editor = start("clamp.txt")
+    write_file("clamp.txt", "1. Theirs\n")
+    press(editor, "\r!\r", "another program has changed the file")
+    editor.signal(:hup)
+    expect editor.wait_for_exit(10s) == 129
+    expect read_file("unsaved-claims-2.txt") == "1. A [clamp]!\n"
+  })
+}
