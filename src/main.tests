@@ -180,3 +180,25 @@ test "closing the window doesn't lose a draft, though an earlier one was rescued
     expect read_file("unsaved-claims-2.txt") == "1. A [clamp]!\n"
   })
 }
+
+test "however many editors end at once, and however they end, each draft is in a file"
+    with scenarios {
+  with_draft(() => {
+    editors = List.filled_by(each(3, 4), _ => start("clamp.txt"))
+    for at, editor in editors { editor.type_text("\r {at}\r") }
+    wait(2s)
+    ending = each("q", "term", "hup")
+    for editor in editors {
+      match ending {
+        "term" => editor.signal(:term)
+        "hup" => editor.signal(:hup)
+        keys => editor.type_text(keys)
+      }
+    }
+
+    for editor in editors { expect editor.wait_for_exit(10s) is not none }
+    names = ["clamp.txt", "unsaved-claims.txt", "unsaved-claims-2.txt", "unsaved-claims-3.txt"]
+    expect names.filter_map(name => read_file(name)).sorted()
+      == List.filled_by(editors.size, at => "1. A [clamp] {at}\n")
+  })
+}
