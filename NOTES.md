@@ -53,6 +53,7 @@
 - The file's claims have to be numbered 1, 2, 3 and so on, or it's refused and left alone.
 - If a save fails, or another program has changed the file, the screen says NOT SAVED and editing
   goes on. If that lasts until the end, the draft goes to unsaved-claims.txt in the working folder,
-  or is printed if that name is taken or can't be written, and the exit code is 1.
+  or if that's taken to unsaved-claims-2.txt and so on. It's printed if the file can't be written.
+  Either way the exit code is 1, unless a signal ended the program.
 - Another program's change is noticed at the next save. With nothing to save, its version stays.
 - An export replaces the last one, but never the draft.

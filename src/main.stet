@@ -93,12 +93,18 @@ fn rescue(draft: Draft) -> LogLine {
     or Console.print(draft_file.write(draft)) called
 
   contents = draft_file.write(draft)
-  io.save_new("unsaved-claims.txt", contents) catch _ {
-    Console.print(contents)
-    return "printed above"
-  }
+  var attempt = 0
+  loop {
+    attempt += 1
+    path: Path = if attempt == 1 { "unsaved-claims.txt" } else { "unsaved-claims-{attempt}.txt" }
+    io.save_new(path, contents) catch e {
+      if e.reason is :exists { continue }
+      Console.print(contents)
+      return "printed above"
+    }
 
-  "in unsaved-claims.txt"
+    return "in {path.display()}"
+  }
 }
 
 fn save_or_rescue(path: Path, edit state: State) {

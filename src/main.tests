@@ -69,12 +69,13 @@ test "when two editors change one file, neither's work is lost" with scenarios {
   })
 }
 
-test "a draft that can't be saved is printed, if the rescue file is taken" with scenarios {
+test "a draft that can't be saved is printed, if no rescue file can be written" with scenarios {
   with_draft(() => {
     write_file("unsaved-claims.txt", "earlier")
     editor = start("clamp.txt")
     write_file("clamp.txt", "1. Theirs\n")
     press(editor, "\r!\r", "another program has changed the file")
+    main_host().edit_disk(disk => disk.free_bytes = 0)
     press(editor, "q", "printed above")
     expect editor.wait_for_exit(1s) == 1 and screen(editor).contains("1. A [clamp]!")
     expect read_file("unsaved-claims.txt") == "earlier"
@@ -178,6 +179,8 @@ test "closing the window doesn't lose a draft, though an earlier one was rescued
     editor.signal(:hup)
     expect editor.wait_for_exit(10s) == 129
     expect read_file("unsaved-claims-2.txt") == "1. A [clamp]!\n"
+    expect read_file("unsaved-claims.txt") == "earlier"
+    expect screen(editor).contains("so it's in ./unsaved-claims-2.txt")
   })
 }
 
