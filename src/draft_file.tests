@@ -33,3 +33,8 @@ test "any draft reads back" (texts: List<Text>) {
   draft = Draft.of(texts.map(text => text.replace("\r", "\n")))
   expect read(write(draft)).texts == draft.texts
 }
+
+test "a claim that a word processor numbered isn't joined to the one before" {
+  expect read("1. A [jaw].\n2.\tA vise with the [jaw].").texts
+    == ["A [jaw].", "A vise with the [jaw]."]
+}
