@@ -38,3 +38,16 @@ test "a claim that a word processor numbered isn't joined to the one before" {
   expect read("1. A [jaw].\n2.\tA vise with the [jaw].").texts
     == ["A [jaw].", "A vise with the [jaw]."]
 }
+
+test "each numbered line is a claim, whatever space follows its number" {
+  spaces = List
+    .filled_by(0x3001, code => u32(code))
+    .filter_map(code => Char.of(code))
+    .filter(char => char.is_space() and char is not '\r' | '\n')
+  text = each("A vise", "[+Grease]", "Étau")
+  for gap in spaces.map(space => "{space}") + [""] {
+    expect (gap, read("1. A clamp\n2.5 mm wide\n2.{gap}{text}").texts)
+      == (gap, ["A clamp\n2.5 mm wide", text])
+    expect read("1. A clamp\n3.{gap}{text}") fails WrongStart { line_number: 2, expected: 2 }
+  }
+}
