@@ -50,7 +50,9 @@
 - A new claim goes after the selected one. A new dependent goes after those that already build on it.
 - Editing lasts until Enter, Esc or a click on another claim. Tab carries it on to the next gap.
 - What's typed in one visit to a claim is one step to undo. Undo doesn't outlast the program.
-- The file's claims have to be numbered 1, 2, 3 and so on, or it's refused and left alone.
+- The file's claims have to be numbered 1, 2, 3 and so on, or it's refused and left alone. A
+  claim starts at the left edge, with its number and a period. Any other line, such as "2) a jaw" or
+  an indented one, is more of the claim above.
 - If a save fails, or another program has changed the file, the screen says NOT SAVED and editing
   goes on. If that lasts until the end, the draft goes to unsaved-claims.txt in the working folder,
   or if that's taken to unsaved-claims-2.txt and so on. It's printed if the file can't be written.

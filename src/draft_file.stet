@@ -47,5 +47,9 @@ fn claim_start(line: Str) -> (Str, Str)? {
   (digits, rest) = line.cut('.')
   text = try rest
   if digits.is_empty() or not digits.bytes.all(byte => byte.is_digit()) { return none }
-  if text.is_empty() { (digits, text) } else { (digits, try text.strip_prefix(" ")) }
+  match text.chars.first() {
+    some(first) if first.is_digit() => none
+    some(first) if first.is_space() => (digits, text[first.utf8_size()..])
+    else => (digits, text)
+  }
 }
