@@ -130,3 +130,7 @@ test "nothing is left out of a wide tree, a deep one, or one with every link" {
     }
   }))
 }
+
+test "a space inside a bracket still parts two words in the export" {
+  expect write(Draft.of(["A[ jaw] with a [pin ]on it"])).ends_with("1. A jaw with a pin on it\n")
+}
