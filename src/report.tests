@@ -134,3 +134,23 @@ test "nothing is left out of a wide tree, a deep one, or one with every link" {
 test "a space inside a bracket still parts two words in the export" {
   expect write(Draft.of(["A[ jaw] with a [pin ]on it"])).ends_with("1. A jaw with a pin on it\n")
 }
+
+table Spacing | text: Str {
+  tight       | ""
+  space       | " "
+  new_line    | "\n"
+  no_break    | "\u{a0}"
+}
+
+test "the exported claim is the draft's own text, less its brackets and their pluses" (
+  marks: List<([Spacing; 4], Bool)>,
+) {
+  text = marks
+    .map(((gaps, has_plus)) => {
+      plus = if has_plus { "+" } else { "" }
+      "a{gaps[0].text}[{plus}{gaps[1].text}Fixed{gaps[2].text}jaw{gaps[3].text}]"
+    })
+    .join("")
+  expect draft_file.read(section(write(Draft.of([text])), "CLAIMS", "nothing")).texts
+    == [text.replace("[", "").replace("]", "").replace("+", "")]
+}
