@@ -12,6 +12,11 @@ pub type Role = introduction | reference | unclear
 // `label` is the name as the user wrote it, and `span` includes the brackets.
 pub data Mention { role: Role, name: Name, label: Text, span: Span }
 
+// Returns what's between its brackets in the claim's `text`, with its spacing and without its plus.
+pub fn Mention.unmarked(self, text: Str) -> Str {
+  without_plus(text[@span.start + 1..@span.end - 1])
+}
+
 pub fn name_of(label: Str) -> Name { unicode.words(label).map(word => unicode.name_key(word)) }
 
 // "The jaw" can mean a jaw or a fixed jaw, but "the fixed jaw" can't mean just any jaw.

@@ -25,7 +25,7 @@ pub fn write(draft: Draft) -> Text {
 }
 
 fn without_marks(text: Str, mentions: [Mention]) -> Text {
-  edits.apply(text, mentions.map(mention => Edit { span: mention.span, text: mention.label }))
+  edits.apply(text, mentions.map(each => Edit { span: each.span, text: each.unmarked(text) }))
 }
 
 fn gap_list(checked: Review) -> Text {
