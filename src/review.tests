@@ -177,3 +177,8 @@ test "each citation of a claim is checked, wherever it stands" {
       "3: Name the parents by number, as in 'claim 1 or 2'.",
     ]
 }
+
+test "a soft hyphen in a pasted name doesn't hide an ambiguity" {
+  expect messages(["A [side bearing] and an [end bear\u{ad}ing], the [bearing] being sealed."]).size
+    == 1
+}
