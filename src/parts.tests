@@ -167,3 +167,21 @@ test "every bracket belongs to one mention or to one broken mark" (scraps: List<
     if byte is '[' | ']' { expect spans.count(span => span.start <= at < span.end) == 1 }
   }
 }
+
+test "names that look the same are the same" {
+  name = "user's c-clamp pad"
+  for at in 0..=name.size {
+    for unseen in "\u{ad}\u{200b}\u{200c}\u{200d}\u{200e}\u{2060}\u{feff}".chars {
+      expect name_of("{name[..at]}{unseen}{name[at..]} {unseen}") == name_of(name)
+    }
+  }
+
+  for (typed, printed) in [("-", "\u{2010}"), ("-", "\u{2011}"), ("'", "\u{2019}")] {
+    expect name_of(name.replace(typed, printed)) == name_of(name)
+  }
+}
+
+test "a name that can't be seen is no name" {
+  text = "the [{each("", "+")}\u{200b} \u{ad}]"
+  expect roles(text) == [] and broken(text).size == 1
+}
