@@ -30,7 +30,8 @@
    only if calling it "the" there would pass.
 
 ## Other rules that a user would notice
-- Case and spacing don't count in a name, but singular and plural are different names.
+- Case, spacing, invisible characters and the style of a hyphen or an apostrophe don't count in a
+  name, but singular and plural are different names.
 - Introducing the same name twice along a chain makes two parts, so a reference to it is ambiguous.
 - A mark that has no article or count right before it, as in "the upper [jaw]", is a gap of its own,
   and neither introduces nor refers. So is "the other two [pins]", which only looks like a new part.

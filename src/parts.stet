@@ -17,7 +17,23 @@ pub fn Mention.unmarked(self, text: Str) -> Str {
   without_plus(text[@span.start + 1..@span.end - 1])
 }
 
-pub fn name_of(label: Str) -> Name { unicode.words(label).map(word => unicode.name_key(word)) }
+pub fn name_of(label: Str) -> Name {
+  unicode.words(as_typed(label)).map(word => unicode.name_key(word))
+}
+
+// Undoes what a word processor does to a name without changing how it looks.
+fn as_typed(label: Str) -> Text {
+  var typed = ""
+  for char in label.chars {
+    match char {
+      '\u{2010}' | '\u{2011}' => typed.add("-")
+      '\u{2019}' => typed.add("'")
+      else => if not unicode.is_default_ignorable(char) { typed.push_char(char) }
+    }
+  }
+
+  typed
+}
 
 // "The jaw" can mean a jaw or a fixed jaw, but "the fixed jaw" can't mean just any jaw.
 pub fn fits(reference: [Text], part: [Text]) -> Bool {
@@ -48,7 +64,9 @@ pub fn find_mentions(tokens: [Token]) -> List<Mention> {
   mentions
 }
 
-fn label_of(marked: Str) -> Text { unicode.words(without_plus(marked)).join(" ") }
+fn label_of(marked: Str) -> Text {
+  unicode.words(without_plus(marked)).filter(word => not as_typed(word).is_empty()).join(" ")
+}
 
 // Returns the brackets that have no partner, or no name between them.
 pub fn find_broken_marks(tokens: [Token]) -> List<Span> {
@@ -57,7 +75,7 @@ pub fn find_broken_marks(tokens: [Token]) -> List<Span> {
     .map(token => token.span)
 }
 
-fn is_nameless(mark: Token) -> Bool { unicode.trim(without_plus(mark.text)).is_empty() }
+fn is_nameless(mark: Token) -> Bool { label_of(mark.text).is_empty() }
 
 // A plus introduces a part that takes no article, as in "packed with [+grease]".
 fn has_plus(marked: Str) -> Bool { marked.starts_with("+") }
