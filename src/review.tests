@@ -182,3 +182,8 @@ test "a soft hyphen in a pasted name doesn't hide an ambiguity" {
   expect messages(["A [side bearing] and an [end bear\u{ad}ing], the [bearing] being sealed."]).size
     == 1
 }
+
+test "a part that's called 'the' doesn't pass because its size ends in a number" {
+  lead = each("the M6 x 20", "the No. 2", "the very same two", "these two", "the hard grade A")
+  expect messages(["A [clamp] held by {lead} [screw], the [screw] being steel."]).size == 2
+}
