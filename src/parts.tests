@@ -185,3 +185,51 @@ test "a name that can't be seen is no name" {
   text = "the [{each("", "+")}\u{200b} \u{ad}]"
   expect roles(text) == [] and broken(text).size == 1
 }
+
+// What can describe a part, between its article and its count.
+table Modifier | text: Str {
+  very         | "very"
+  same         | "same"
+  remaining    | "remaining"
+  stainless    | "stainless steel"
+  both_ends    | "upper and lower"
+  listed       | "first, outer"
+  numbered     | "No."
+  hash         | "size #"
+  metric       | "M6 x"
+  thread       | "3/8\"-"
+  lumber       | "2 by"
+  only         | "one and only"
+  choice       | "one, two, or"
+  some_or      | "one or"
+  sets         | "two sets of"
+  aside        | "(outer)"
+}
+
+test "however a part is described, it isn't new if its phrase starts with 'the'" (
+  modifiers: List<Modifier>,
+) {
+  described = modifiers.map(modifier => modifier.text).join(" ")
+  for definite in ["the", "said", "these", "those", "this", "its", "their"] {
+    for count in ["two", "20", "at least one", "between 2 and 4", "set of 3", "grade A", "type A"] {
+      text = "a [jaw] with {definite} {described} {count} [pins]"
+      expect (text, roles(text).last() == :introduction) == (text, false)
+    }
+  }
+}
+
+test "a count that starts a phrase of its own introduces a part" {
+  earlier = each("the upper face", "said two [jaws]", "the [clamp] of claim 1", "its end")
+  for link in [
+    "has", "having", "comprises", "further comprising", "includes only", "is held by", "rests on",
+    "between", "consists of", "with", "and", ",", ", and", ";", "wherein", "has each of",
+  ] {
+    for count in ["two", "at least 3", "one set of"] {
+      expect_role("{earlier} {link} {count} ", "[pins]", :introduction)
+    }
+  }
+}
+
+test "a plus settles that a part is new" {
+  expect_role(each("the base carries two ", "fixing to the frame a "), "[+pins]", :introduction)
+}
