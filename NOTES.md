@@ -12,9 +12,6 @@
 - **Is a number that could be a count a parent?** No reading is always right. Here the 4 is a parent
   in "claim 1 and 4 pins" and "claims 1, 4 pins", so a move would renumber it, and it's a count in
   "claim 1, 4 arranged to". What was read as a citation is colored on the screen.
-- **How far back can "the" be from a count?** Here, one word. So "the other two [pins]" is a gap,
-  but "the very same two [pins]" introduces a part, as "the base has two [pins]" does. So does
-  "these two [pins]".
 
 ## Rules that must always hold
 1. A part that I call "the" passes only if it's introduced earlier along every chain of parents.
@@ -34,7 +31,11 @@
   name, but singular and plural are different names.
 - Introducing the same name twice along a chain makes two parts, so a reference to it is ambiguous.
 - A mark that has no article or count right before it, as in "the upper [jaw]", is a gap of its own,
-  and neither introduces nor refers. So is "the other two [pins]", which only looks like a new part.
+  and neither introduces nor refers. So is one that only looks new, as in "these two [pins]", "the
+  M6 x 20 [screw]" and "the hard grade A [bolt]".
+- A phrase that starts with "the" lasts until a mark or a common linking word, such as "has" or
+  "with". So "the base carries two [pins]" is a gap too. A plus, as in "[+pins]", settles any such
+  mark as new.
 - A count can have a bound, a range or a group, as in "the at most two [pins]", "the 2 to 4 [pins]"
   and "the set of two [pins]". Each of those is a reference, and so is "the [+grease]".
 - An empty claim, and a bracket with no partner or no name, are gaps.

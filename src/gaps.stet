@@ -35,7 +35,8 @@ pub fn Problem.message(self) -> Text {
   match self {
     :blank => "The claim is empty."
     :broken_mark => "A part's name goes between a pair of brackets."
-    :unclear(label) => "[{label}] needs 'a' or 'the' right before its bracket."
+    :unclear(label) =>
+      "Is [{label}] new? Put 'a' or 'the' right before its bracket, or write [+{label}] if it is."
     :missing(label, chain) => "'the {label}' hasn't been introduced{along(chain)}."
     :ambiguous(label, chain, candidates) => {
       choices = candidates.map(part => "{part.label} (claim {part.number})").join(" or ")

@@ -113,11 +113,63 @@ fn role_after(before: [Token]) -> Role {
   if article is :reference { return :reference }
   if article is none and not has_count { return :unclear }
 
-  // "The other two [pins]", "the #2 [screw]" and "the grade A [bolt]" only look like introductions.
-  start = if article is none { quantity } else { quantity - 1 }
-  follows_the = word_at(before, start - 2) is "the" | "said" and before[start - 1].kind is not :mark
+  // "The other two [pins]", "the M6 x 20 [screw]" and "the grade A [bolt]" only look like
+  // introductions.
+  follows_the = if article is none {
+    is_in_definite_phrase(before[..quantity])
+  } else {
+    may_be_letter(before[..quantity - 1])
+  }
+
   if follows_the { :unclear } else { :introduction }
 }
+
+// Whether an "a" after these tokens may be a letter that describes a part that's called "the".
+fn may_be_letter(before: [Token]) -> Bool {
+  last = before.size - 1
+  (word_at(before, last - 1) is "the" | "said" and before[last].kind is not :mark)
+    or (lettered_words.has(word_at(before, last)) and is_in_definite_phrase(before))
+}
+
+const lettered_words: List<Text> = [
+  "class", "form", "grade", "model", "series", "size", "style", "type",
+]
+
+const definite_words: List<Text> = ["the", "said", "these", "those", "this", "its", "their"]
+
+// Whether these tokens have a word such as "the" whose phrase isn't known to have ended.
+fn is_in_definite_phrase(before: [Token]) -> Bool {
+  // A list goes on to its next item in "the base, and two", but not in "the one, two or three".
+  last = before.find_last_where(token => token.text is not "," | "and" | "or") else return false
+  if last < before.size - 1 and not is_count(before, last) { return false }
+  for at in reverse 0..=last {
+    if definite_words.has(word_at(before, at)) { return true }
+    if ends_phrase(before, at) { return false }
+  }
+
+  false
+}
+
+fn ends_phrase(tokens: [Token], at: Size) -> Bool {
+  if tokens[at].kind is :mark or tokens[at].text is ";" | ":" { return true }
+
+  // The "by" of "the 2 by 4" ends nothing, and nor does the "between" of "the between 2 and 4".
+  is_in_count =
+    is_count(tokens, at - 1) or (tokens[at].text == "between" and is_count(tokens, at + 1))
+  linking_words.has(word_at(tokens, at))
+    and not is_in_count
+    and not definite_words.has(word_at(tokens, at - 1))
+}
+
+// Words that come between one part's phrase and the next. One that's missing here costs a needless
+// gap, but one that can also describe a part would hide a real one.
+const linking_words: List<Text> = [
+  "a", "an", "another", "each", "claim", "claims", "wherein", "where", "whereby", "which", "that",
+  "when", "is", "are", "be", "being", "has", "have", "having", "comprise", "comprises",
+  "comprising", "include", "includes", "including", "consist", "consists", "consisting", "define",
+  "defines", "defining", "against", "along", "around", "at", "between", "by", "for", "from", "in",
+  "into", "on", "onto", "through", "to", "via", "with", "within",
+]
 
 fn ends_with_group(before: [Token]) -> Bool {
   word_at(before, before.size - 1) == "of" and group_words.has(word_at(before, before.size - 2))

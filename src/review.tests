@@ -54,7 +54,7 @@ test "no claim at or below a broken chain is passed in silence" {
 test "wording that can't be checked is a gap" {
   expect messages([" ", "A steel [jaw] and a [pin, as in any preceding claim."]) == [
     "1: The claim is empty.",
-    "2: [jaw] needs 'a' or 'the' right before its bracket.",
+    "2: Is [jaw] new? Put 'a' or 'the' right before its bracket, or write [+jaw] if it is.",
     "2: A part's name goes between a pair of brackets.",
     "2: Name the parents by number, as in 'claim 1 or 2'.",
   ]
