@@ -228,3 +228,15 @@ test "no jumble of numbers and counts stops a move or an addition" (scraps: List
     expect added.text(6).count("pins") == texts[4].count("pins")
   }
 }
+
+test "adding a claim doesn't change a measurement" {
+  text = each(
+    "The [clamp] of claim 1, 1/2 inch thick",
+    "The [clamp] of claim 1, 2\" long",
+    "Tightening the [clamp] of claim 1 to 2 Nm",
+    "Fixing the [clamp] of claim 1 to 2 [rails]",
+  )
+  var draft = Draft.of(["A", "B", text])
+  draft.insert(2)
+  expect draft.text(4) == text
+}
