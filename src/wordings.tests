@@ -50,6 +50,16 @@ pub table Ending | text: Str {
   inches         | ", 7 in long"
   decimal        | ", 7.5 mm thick"
   compound       | ", 7-jaw"
+  fraction       | ", 1/2 inch thick"
+  mixed_number   | ", 7 1/2 turns long"
+  thread         | ", 1/4-20 screws being"
+  inch_sign      | ", 3/8\" long"
+  curly_inches   | ", 7\u{201d} long"
+  feet           | ", 7' long"
+  percent        | ", 7 to 9% carbon"
+  degrees        | ", 7° off"
+  added_length   | " and 7 mm of wire"
+  further_count  | ", 7 further pins being"
 }
 
 pub data Wording { is_plural: Bool, first: Number, more: List<(Link, Number)>, ending: Ending }
