@@ -41,6 +41,7 @@
 - An empty claim, and a bracket with no partner or no name, are gaps.
 - Every number after "claim" or "claims" is an alternative parent, even if they're joined by "and".
   But in "claim 1, 2 pins", "claims 1 to 3, 2 pins" and "claim 1 and 2 [pins]", the 2 is a count.
+  So it is in "claim 1, 1/2 inch" and "claim 1 to 2 Nm".
   Before a word such as "wherein" or "or claim", it's a parent.
 - "Claim 1 to claim 3" is a range, as is one with any kind of dash. "&" and "/" join alternatives.
   Anything else, such as the semicolon in "claims 1; 2", ends the citation.

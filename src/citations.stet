@@ -3,8 +3,10 @@
 import ./edits { Edit }
 import ./tokens { Span, Token, word_at }
 
+part citations_end
+
 // What links a number to the one before it. The first has `alternative`. `addition` is "and".
-type Joiner = comma | alternative | addition | range
+type Joiner = comma | alternative | slash | addition | range
 
 // `is_named` is whether the word "claim" comes right before it, so that it can't be a count.
 data Cited { number: Int, joiner: Joiner, is_named: Bool, span: Span }
@@ -68,34 +70,9 @@ fn read_numbers(tokens: [Token], is_plural: Bool) -> List<Cited> {
     end = at + 1
   }
 
-  last = cited.find_last_where(each => each.is_named or each.joiner is not :range) else return cited
-  is_complete =
-    not is_plural or (last > 0 and cited[1..last].any(each => each.joiner is not :comma))
-  if is_count(cited[last].joiner, tokens[end..], is_complete) { cited.truncate(last) }
+  if quantity_start(cited, tokens[end..], is_plural) is some(start) { cited.truncate(start) }
 
   cited
-}
-
-// Whether the last number or range counts what's `after` it, as in "of claim 1, 2 pins being" and
-// "of claim 1, 2 to 5 mm thick". `is_complete` is whether the citation could have ended before it,
-// which "claims 1, 2" couldn't.
-fn is_count(joiner: Joiner, after: [Token], is_complete: Bool) -> Bool {
-  match (joiner, after.first()?.kind) {
-    (:comma, some(:mark)) => true
-    (:addition, some(:mark)) => is_complete
-    (:comma, some(:word)) => is_complete and can_be_counted(word_at(after, 0), word_at(after, 1))
-    else => false
-  }
-}
-
-table can_be_counted(word: Str, next: Str) -> Bool {
-  "or"                                    | "more" or "fewer" or "less" => true
-  "or" or "and" or "with" or "further"    | _                           => false
-  "wherein" or "where" or "whereby" or "which" | _                      => false
-  "comprising" or "having" or "including" | _                           => false
-  "characterized" or "characterised"      | _                           => false
-  "in"                                    | "which"                     => false
-  _                                       | _                           => true
 }
 
 // Returns the joiner that these tokens start with, and how many tokens it takes.
@@ -105,7 +82,8 @@ fn leading_joiner(tokens: [Token]) -> (Joiner, Size)? {
     ["and", "/", "or", ..] => (:alternative, 3)
     [",", "or", ..] => (:alternative, 2)
     [",", "and" | "&", ..] => (:addition, 2)
-    ["or" | "/", ..] => (:alternative, 1)
+    ["or", ..] => (:alternative, 1)
+    ["/", ..] => (:slash, 1)
     ["and" | "&", ..] => (:addition, 1)
     [",", ..] => (:comma, 1)
     ["to" | "through" | "thru", ..] => (:range, 1)
