@@ -148,3 +148,9 @@ test "editing lasts until the user ends it, and each claim visited is a step to 
   editor.press("\x1b[<0;9;{own_row}M\x1b[<0;9;{own_row}m")
   expect editor.app.is_editing
 }
+
+test "adding a claim doesn't change how many pins a kit has" {
+  var editor = Driver.new(["A", "B", "A kit of the clamp of claim 1 and 2 pins"])
+  editor.press("n")
+  expect editor.texts().last() == "A kit of the clamp of claim 1 and 2 pins"
+}

@@ -187,3 +187,13 @@ test "a part that's called 'the' doesn't pass because its size ends in a number"
   lead = each("the M6 x 20", "the No. 2", "the very same two", "these two", "the hard grade A")
   expect messages(["A [clamp] held by {lead} [screw], the [screw] being steel."]).size == 2
 }
+
+test "a reference doesn't pass because one of its claim's parents was overlooked" {
+  cited = each("claim 2, 3 mounted on", "claims 2; 3, with", "claim 2 (or 3), with")
+  expect messages([
+    "A [clamp].",
+    "Of claim 1, with a [rail].",
+    "Of claim 1.",
+    "Of {cited} the [rail].",
+  ]) != []
+}
