@@ -154,3 +154,49 @@ test "adding a claim doesn't change how many pins a kit has" {
   editor.press("n")
   expect editor.texts().last() == "A kit of the clamp of claim 1 and 2 pins"
 }
+
+// Each is followed by a parent, or ends a range, but isn't a usual way to say so.
+const odd_links: List<Text> = [
+  "; ",
+  " ",
+  " (or ",
+  " or, alternatively, ",
+  " or else ",
+  " or of ",
+  " of ",
+  " or",
+  " or\u{200b} ",
+  " or claim",
+  "--",
+  "~",
+  " up to ",
+  " through to ",
+  " to claims ",
+  " up to claim ",
+]
+
+// None of these cites a claim, though it may look as if it does.
+const odd_endings: List<Text> = [
+  "", "wherein", " mounted on", " when closed", " (as above)", " and 3 pins", ", 3 pins",
+  " and 3 [pins]", ", 3 or 4 [pins]", ", 3, 4 or 5 pins", " to 3 turns", " to 1/4 inch",
+  ", 3,000 psi", ", 3 × 4 mm", ", 3-4.5 mm", ", 3 and 4 mm", " [+grease]",
+]
+
+test "a citation is read and renumbered as it was meant, or else it's flagged and left alone" {
+  set_time_limit(120s)
+  (word, link) = (each("claim", "claims"), each(odd_links + [", ", " or ", " and ", " to "]))
+  is_range = link.contains("to") or link is "--" | "~"
+  meant: List<Int> = if is_range { [2, 3, 4, 5] } else { [2, 5] }
+  for ending in odd_endings {
+    text = "Of {word} 2{link}5{ending}"
+    var editor = Driver.new(["A", "B", "C", "D", "E", text])
+    is_flagged = not editor.app.review.gaps[5].is_empty()
+    expect (text, is_flagged or editor.app.draft.parents(6) == meant) == (text, true)
+    editor.press("n")
+    if editor.texts().size == 7 {
+      expect editor.texts()[6] == "Of {word} 3{link}6{ending}"
+    } else {
+      expect is_flagged and editor.texts()[5] == text and editor.shows("claim 6")
+    }
+  }
+}
