@@ -9,9 +9,9 @@
   since each chain has just one.
 - **When does a part "fit" a reference?** Here, when its name ends with the reference's words. "The
   jaw" fits "a jaw" and "a fixed jaw", and an exact match doesn't win over a longer name.
-- **Is a number that could be a count a parent?** No reading is always right. Here the 4 is a parent
-  in "claim 1 and 4 pins" and "claims 1, 4 pins", so a move would renumber it, and it's a count in
-  "claim 1, 4 arranged to". What was read as a citation is colored on the screen.
+- **Should a number in doubt hold up renumbering?** Here it does. "Claim 1 and 4 pins" is a gap, and
+  a move, an addition or a deletion at or above claim 4 is refused until it's reworded. The
+  alternative is to go ahead on a guess, which could turn 4 pins into 5.
 
 ## Rules that must always hold
 1. A part that I call "the" passes only if it's introduced earlier along every chain of parents.
@@ -41,10 +41,12 @@
 - An empty claim, and a bracket with no partner or no name, are gaps.
 - Every number after "claim" or "claims" is an alternative parent, even if they're joined by "and".
   But in "claim 1, 2 pins", "claims 1 to 3, 2 pins" and "claim 1 and 2 [pins]", the 2 is a count.
-  So it is in "claim 1, 1/2 inch" and "claim 1 to 2 Nm".
-  Before a word such as "wherein" or "or claim", it's a parent.
-- "Claim 1 to claim 3" is a range, as is one with any kind of dash. "&" and "/" join alternatives.
-  Anything else, such as the semicolon in "claims 1; 2", ends the citation.
+  So it is in "claim 1, 1/2 inch" and "claim 1 to 2 Nm". Before a word such as "wherein" or "or
+  claim", it's a parent, as it is in "claim 1 or 2 pins". What was read as a citation is colored.
+- "Claim 1 to claim 3" is a range, as is one with "up to" or any kind of dash. "&" and "/" join
+  alternatives.
+- A number that could be a parent or a quantity is in doubt, which is a gap: "claim 1, 2 pins",
+  "claim 1, 2 mounted on", "claims 1; 2", "claim 1 (or 2)" and "claim 1 or2".
 - "Claim" with no number, as in "any preceding claim", is a gap and names no parent.
 - If a chain loops, or reaches a claim that doesn't exist, the references in the claims on it aren't
   judged. Each of those claims gets a gap that says so.

@@ -118,6 +118,7 @@ pub fn App.add_dependent(edit self) {
 }
 
 fn App.insert(edit self, number: Int, text: Str) {
+  if not @can_renumber_from(number) { return }
   var changed = copy @draft.value
   changed.insert(number)
   changed.set_text(number, text)
@@ -128,8 +129,10 @@ fn App.insert(edit self, number: Int, text: Str) {
 pub fn App.move_claim(edit self, is_down: Bool) {
   target = if is_down { @selected + 1 } else { @selected - 1 }
   if not 1 <= target <= @draft.count() { return }
+  upper = min(@selected, target)
+  if not @can_renumber_from(upper) { return }
   var changed = copy @draft.value
-  changed.move_down(min(@selected, target))
+  changed.move_down(upper)
   @apply(changed, selected: target)
   @notice = @order_notice()
 }
@@ -146,6 +149,7 @@ fn App.order_notice(self) -> Text {
 
 pub fn App.delete_claim(edit self) {
   number = @selected
+  if not @can_renumber_from(number, leaving: number) { return }
   var changed = copy @draft.value
   changed.remove(number) catch refusal {
     @notice = match refusal {
@@ -159,6 +163,19 @@ pub fn App.delete_claim(edit self) {
   selected = min(number, changed.count())
   @apply(changed, selected)
   @notice = "Deleted claim {number}. Press u to bring it back."
+}
+
+// Renumbering on a guess could change a quantity or a parent, so this asks the user to settle it.
+// `leaving` is a claim that's being deleted.
+fn App.can_renumber_from(edit self, number: Int, leaving: Int? = none) -> Bool {
+  for at, cited in @review.citations {
+    if leaving != at + 1 and cited.any(citation => citation.is_unsure_from(number)) {
+      @notice = "First make it clear which numbers in claim {at + 1} are parents."
+      return false
+    }
+  }
+
+  true
 }
 
 fn claim_list(numbers: [Int]) -> Text {

@@ -1,6 +1,8 @@
 // Reads a claim's parents from its own words, as in "of claim 2 or 3" and "of any of claims 1 to
 // 4".
+import unicode
 import ./edits { Edit }
+import ./parts
 import ./tokens { Span, Token, word_at }
 
 part citations_end
@@ -13,9 +15,19 @@ data Cited { number: Int, joiner: Joiner, is_named: Bool, span: Span }
 
 // The word "claim" or "claims", and the numbers after it. It has none if they can't be read, as in
 // "any preceding claim".
-pub type Citation { pub readonly span: Span, cited: List<Cited> }
+pub type Citation {
+  pub readonly span: Span,
+  cited: List<Cited>,
+  // The numbers, at its end or just after it, that may or may not be claims. `cited` is a guess.
+  pub readonly doubts: List<Int>,
+}
 
 pub fn Citation.is_unnumbered(self) -> Bool { @cited.is_empty() }
+
+// Whether renumbering the claims from this one on would act on a guess.
+pub fn Citation.is_unsure_from(self, number: Int) -> Bool {
+  not @doubts.is_empty() and (@doubts + @cited.map(each => each.number)).any(each => each >= number)
+}
 
 pub fn find_citations(tokens: [Token]) -> List<Citation> {
   claim every citation in result { are_written(citation.cited, tokens) }
@@ -23,13 +35,18 @@ pub fn find_citations(tokens: [Token]) -> List<Citation> {
   var citations = List<Citation>()
   for at, token in tokens {
     word = word_at(tokens, at)
-    if word is not "claim" | "claims" { continue }
+    if split_at_digits(word).0 is not "claim" | "claims" { continue }
 
     // "Claim 1 to claim 3" is one citation.
     if citations.last() is some(previous) and token.span.start < previous.span.end { continue }
-    cited = read_numbers(tokens[at + 1..], is_plural: word == "claims")
+    (cited, doubts) = if number_run_into(word) is some(number) {
+      (List<Cited>(), List.filled(1, number))
+    } else {
+      read_numbers(tokens[at + 1..], is_plural: word == "claims")
+    }
+
     end = cited.last()?.span.end else token.span.end
-    citations.push(Citation { span: Span { start: token.span.start, end }, cited })
+    citations.push(Citation { span: Span { start: token.span.start, end }, cited, doubts })
   }
 
   citations
@@ -44,8 +61,9 @@ spec fn are_written(cited: [Cited], tokens: [Token]) -> Bool {
   }
 }
 
-fn read_numbers(tokens: [Token], is_plural: Bool) -> List<Cited> {
-  claim are_written(result, tokens)
+// Returns the numbers that these tokens start by citing, and those that are in doubt.
+fn read_numbers(tokens: [Token], is_plural: Bool) -> (List<Cited>, List<Int>) {
+  claim are_written(result.0, tokens)
 
   var cited = List<Cited>(), end = 0
   loop {
@@ -55,11 +73,11 @@ fn read_numbers(tokens: [Token], is_plural: Bool) -> List<Cited> {
       leading_joiner(tokens[end..]) else break
     }
 
-    repeats_claim = joiner is :range and word_at(tokens, end + size) == "claim"
+    repeats_claim = joiner is :range and word_at(tokens, end + size) is "claim" | "claims"
     at = end + size + if repeats_claim { 1 } else { 0 }
     token = tokens.get(at) else break
     if token.kind is not :number { break }
-    number = token.text.to_int() else return []
+    number = token.text.to_int() else return ([], [])
     cited.push(Cited {
       number,
       joiner,
@@ -70,9 +88,10 @@ fn read_numbers(tokens: [Token], is_plural: Bool) -> List<Cited> {
     end = at + 1
   }
 
+  doubts = numbers_in_doubt(cited, tokens[end..], is_plural)
   if quantity_start(cited, tokens[end..], is_plural) is some(start) { cited.truncate(start) }
 
-  cited
+  (cited, doubts)
 }
 
 // Returns the joiner that these tokens start with, and how many tokens it takes.
@@ -86,6 +105,7 @@ fn leading_joiner(tokens: [Token]) -> (Joiner, Size)? {
     ["/", ..] => (:slash, 1)
     ["and" | "&", ..] => (:addition, 1)
     [",", ..] => (:comma, 1)
+    ["up" | "through", "to", ..] | ["-", "-", ..] => (:range, 2)
     ["to" | "through" | "thru", ..] => (:range, 1)
     [dash, ..] if dashes.has(dash) => (:range, 1)
     else => none

@@ -58,14 +58,14 @@ test "a count after a list or a range isn't a parent" {
   expect parents_of("the clamp of claim 1 and 3 [pins]") == [1]
 }
 
-// NOTES.md has these among its open questions.
 test "where a number could be a count or a parent, the reading doesn't drift" {
   expect parents_of("of claims 1, 2, 4 arranged to") == [1, 2, 4]
   expect parents_of("of claims 1 and 4 [pins]") == [1, 4]
   expect parents_of("of claims 1, 4 [pins]") == [1]
   expect parents_of("of claim 1 and 4 pins") == [1, 4]
   expect parents_of("of claim 1 or 4 arranged to") == [1, 4]
-  expect parents_of("of claim 1, 4 arranged to") == [1]
+  expect parents_of("of claim 1, 4 arranged to") == [1, 4]
+  expect parents_of("of claim 1, 4 mounted on") == [1]
 }
 
 fn expect_read(wording: Wording) {
@@ -121,4 +121,29 @@ test "only the word 'claim' cites a claim" (other: Text) {
     if word == other and word.lower_ascii().contains("claim") { continue }
     expect parents_of("as in {word} 2 or 3") == []
   }
+}
+
+fn doubts_in(text: Str) -> List<Int> {
+  find_citations(tokens.split(text)).flat_map(citation => citation.doubts)
+}
+
+test "the usual wordings are never in doubt" {
+  cited = each(
+    "claim 1",
+    "claim 1 or 2",
+    "claim 1 or claim 2",
+    "claims 1 to 3",
+    "claims 1-3",
+    "claims 1 and 2",
+    "claims 1, 2, 3 or 5",
+  )
+  for ending in [
+    "", ".", ", wherein 2 pins", " wherein", " mounted on", " for use", " with 2 pins",
+    ", 2 [pins]", " and 2 [pins]", "; 2 [pins]", ", 1/2 inch thick", " to about 2 turns",
+    " and two pins", ", M6 bolts", " and a [pin]",
+  ] {
+    expect (ending, doubts_in("of {cited}{ending}")) == (ending, [])
+  }
+
+  expect doubts_in("of claim 1, 2 or 3{each(",", " wherein", " adapted to", " when")}") == []
 }

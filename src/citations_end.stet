@@ -20,21 +20,88 @@ fn quantity_start(run: [Cited], after: [Token], is_plural: Bool) -> Size? {
   }
 }
 
+// Returns the numbers that another fair reading would treat differently from `quantity_start`'s.
+fn numbers_in_doubt(run: [Cited], after: [Token], is_plural: Bool) -> List<Int> {
+  strays: List<Int> = if stray_number(after) is some(number) { [number] } else { [] }
+  named = run.find_last_where(each => each.is_named) else return strays
+  starts = List
+    .filled_by(run.size, at => at)
+    .filter(at => at > named and can_start_quantity(run, at, is_plural))
+  first: Size? = match sequel_of(after) {
+    :uncounted => none
+    :countable | :unknown => starts.first()
+    :counted => {
+      is_settled = starts.size == 1 and starts[0] == quantity_start(run, after, is_plural)
+      if is_settled or named == run.size - 1 { return [] }
+      starts.first() else (run.size - 1)
+    }
+  }
+
+  run[(first else run.size)..].map(each => each.number) + strays
+}
+
+fn can_start_quantity(run: [Cited], at: Size, is_plural: Bool) -> Bool {
+  match run[at].joiner {
+    :alternative | :slash => false
+    :addition | :range => not is_plural or at >= 2
+    :comma => {
+      // The 3 of "claims 1, 2, 3 or 5" is in a list that rises to its "or", and is part of it.
+      is_inside_list = run[at - 1].number < run[at].number
+        and run[at..].any(each => each.joiner is :alternative | :addition)
+      is_complete(run[..at], is_plural) or not is_inside_list
+    }
+  }
+}
+
+// Returns a number that may carry the citation on, as in "claims 1; 2" and "claim 1 (or 2)".
+fn stray_number(after: [Token]) -> Int? {
+  at = try after.find_where(
+    token => token.kind is not :symbol and not joining_words.has(token.text)
+  )
+  if after[at].kind is not :number { return number_run_into(word_at(after, at)) }
+  if sequel_of(after[at + 1..]) is :counted { none } else { after[at].text.to_int() }
+}
+
+const joining_words: List<Text> = [
+  "or", "and", "to", "through", "thru", "up", "until", "of", "else", "also", "alternatively",
+  "except",
+]
+
+// Returns the number in a word that has lost a space, such as "claim2", "or2" or "2wherein".
+fn number_run_into(word: Str) -> Int? {
+  (before, digits, after) = split_at_digits(word)
+  is_slip = if before.is_empty() {
+    joining_words.has(after) or not can_be_counted(after, "")
+  } else {
+    joining_words.has(before) or before is "claim" | "claims"
+  }
+
+  if is_slip { digits.to_int() } else { none }
+}
+
+// Returns what's before a word's first digits, those digits, and the rest.
+fn split_at_digits(word: Str) -> (Str, Str, Str) {
+  (before, rest) = unicode.split_prefix_where(word, char => not char.is_digit())
+  (digits, after) = unicode.split_prefix_where(rest, char => char.is_digit())
+  (before, digits, after)
+}
+
 // Whether a citation could end after these numbers, which "claims 1, 2" couldn't.
 fn is_complete(cited: [Cited], is_plural: Bool) -> Bool {
   not is_plural or cited.count(each => each.joiner is not :comma) >= 2
 }
 
-// Whether the number before these tokens is a quantity: surely, perhaps, or not.
-type Sequel = counted | countable | uncounted
+// Whether the number before these tokens is a quantity: surely, probably, perhaps, or not.
+type Sequel = counted | countable | unknown | uncounted
 
 fn sequel_of(after: [Token]) -> Sequel {
   next = after.first() else return :uncounted
   match next.kind {
-    :mark => :counted
+    :mark => if parts.has_plus(next.text) { :countable } else { :counted }
     _ if units.has(next.text) => :counted
     :number => :countable
     :word if can_be_counted(next.text, word_at(after, 1)) => :countable
+    :symbol if next.text is not "," | "." | ";" | ":" | ")" => :unknown
     else => :uncounted
   }
 }
@@ -65,6 +132,8 @@ table can_be_counted(word: Str, next: Str) -> Bool {
   "comprising" or "having" or "including" | _                           => false
   "characterized" or "characterised"      | _                           => false
   "further"                               | "comprising" or "having" or "including" or "the" => false
+  "adapted" or "arranged" or "configured" | "to" or "for"               => false
+  "when"                                  | _                           => false
   "in"                                    | "which"                     => false
   _                                       | _                           => true
 }

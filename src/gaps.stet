@@ -1,5 +1,6 @@
 // What can be wrong with a claim, and how it's put to the user.
 import ./chains { Chain }
+import ./citations
 import ./tokens { Span }
 
 // A part, and the number of the claim that introduces it.
@@ -13,6 +14,7 @@ pub type Problem =
   | missing(label: Text, chain: Chain)
   | ambiguous(label: Text, chain: Chain, candidates: List<Part>)
   | unnumbered_parent
+  | doubtful_parents(List<Int>)
   | forward_parent(Int)
   | own_parent
   | unknown_parent(Int)
@@ -43,6 +45,9 @@ pub fn Problem.message(self) -> Text {
       "'the {label}' is ambiguous{along(chain)}: {choices}."
     }
     :unnumbered_parent => "Name the parents by number, as in 'claim 1 or 2'."
+    :doubtful_parents(numbers) =>
+      "Is {citations.spell_out(numbers, "or")} a parent? Put 'claim' before a parent, "
+        + "and a word such as 'with' or 'about' before a quantity."
     :forward_parent(parent) => "Its parent, claim {parent}, comes after it."
     :own_parent => "It names itself as a parent."
     :unknown_parent(parent) => "Its parent, claim {parent}, doesn't exist."

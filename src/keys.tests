@@ -191,7 +191,10 @@ test "a citation is read and renumbered as it was meant, or else it's flagged an
     text = "Of {word} 2{link}5{ending}"
     var editor = Driver.new(["A", "B", "C", "D", "E", text])
     is_flagged = not editor.app.review.gaps[5].is_empty()
-    expect (text, is_flagged or editor.app.draft.parents(6) == meant) == (text, true)
+    if not is_flagged {
+      expect "{text}: {editor.app.draft.parents(6)}" == "{text}: {meant}"
+    }
+
     editor.press("n")
     if editor.texts().size == 7 {
       expect editor.texts()[6] == "Of {word} 3{link}6{ending}"
@@ -199,4 +202,21 @@ test "a citation is read and renumbered as it was meant, or else it's flagged an
       expect is_flagged and editor.texts()[5] == text and editor.shows("claim 6")
     }
   }
+}
+
+test "a number in doubt holds up just the changes that could rewrite it" {
+  texts: List<Text> = ["A", "B", "C", "Of claim 1 and 3 pins"]
+  var editor = Driver.new(texts)
+  editor.press("{down}{each("n", "d", "x", "+", "-")}")
+  expect editor.texts() == texts and editor.shows("which numbers in claim 4 are parents.")
+  editor.press("\t")
+  expect editor.shows("Is 3 a parent?")
+  editor.press("nE\r")
+  expect editor.texts() == texts + ["E"]
+}
+
+test "a claim can be deleted though its own number is in doubt" {
+  var editor = Driver.new(["A", "Of claim 1 and 3 pins"])
+  editor.press("{down}x")
+  expect editor.texts() == ["A"]
 }

@@ -78,7 +78,7 @@ pub fn find_broken_marks(tokens: [Token]) -> List<Span> {
 fn is_nameless(mark: Token) -> Bool { label_of(mark.text).is_empty() }
 
 // A plus introduces a part that takes no article, as in "packed with [+grease]".
-fn has_plus(marked: Str) -> Bool { marked.starts_with("+") }
+pub fn has_plus(marked: Str) -> Bool { marked.starts_with("+") }
 
 fn without_plus(marked: Str) -> Str { marked.trim_prefix("+") }
 

@@ -129,7 +129,11 @@ fn wording_gaps(split: [tokens.Token], mentions: [Mention]) -> List<Gap> {
 fn parent_gaps(citation: Citation, number: Int, count: Size) -> List<Gap> {
   require 1 <= number <= count
   claim every gap in result {
-    gap.problem is :unnumbered_parent | :forward_parent(_) | :own_parent | :unknown_parent(_)
+    gap.problem is :unnumbered_parent
+      | :doubtful_parents(_)
+      | :forward_parent(_)
+      | :own_parent
+      | :unknown_parent(_)
   }
 
   claim every parent: Int {
@@ -139,8 +143,9 @@ fn parent_gaps(citation: Citation, number: Int, count: Size) -> List<Gap> {
 
   span = citation.span
   if citation.is_unnumbered() { return [Gap { span, problem: :unnumbered_parent }] }
-  problems =
+  var problems =
     citation.numbers(count).filter_map(parent => gaps.parent_problem(number, parent, count))
+  if not citation.doubts.is_empty() { problems.insert(0, :doubtful_parents(citation.doubts)) }
   problems.map(problem => Gap { span, problem })
 }
 
