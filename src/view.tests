@@ -177,3 +177,9 @@ test "the list marks just the claims that have gaps, and underlines just the gap
   underlined = editor.frame().runs().flat_map(row => row.filter(run => run.style.underline))
   expect underlined.map(run => run.text) == ["[pin]", "claim 4"]
 }
+
+test "Tab reaches each parent that points forward" {
+  var editor = Driver.new(["Of claims 2 to 8", "B", "C", "D", "E", "F", "G", "H"])
+  editor.press("\t".repeat(7))
+  expect editor.shows("Its parent, claim 8, comes after it.")
+}
