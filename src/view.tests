@@ -183,3 +183,34 @@ test "Tab reaches each parent that points forward" {
   editor.press("\t".repeat(7))
   expect editor.shows("Its parent, claim 8, comes after it.")
 }
+
+// Returns the text of the panel of gaps, without its spaces.
+fn gaps_shown(edit editor: Driver) -> Text {
+  screen = editor.frame().text()
+  panel = screen.cut_text("Gaps in claim").1 else panic("it has that panel")
+  cells = panel.lines().filter_map(row => row.strip_prefix("│")).map(row => row.cut_text("│").0)
+  cells.join("").replace("┃", "").replace(" ", "")
+}
+
+test "Tab shows the whole of every gap in turn, however many share a place" {
+  springs = List.filled_by(each(2, 8), i => "a [number {i} compression spring]").join(", ")
+  var editor = Driver.new(
+    [
+      "Start",
+      "Of claims 3 to 8, the [spring] on the [pin]",
+      springs,
+      "D",
+      "E",
+      "F",
+      "G",
+      "The \u{600}[x]",
+    ],
+    each((80, 24), (64, 30), (132, 43)),
+  )
+  for _ in 0..2 {
+    for gap in editor.app.review.gaps.flat_map(found => found) {
+      editor.press("\t")
+      expect gaps_shown(edit editor).contains(gap.problem.message().replace(" ", ""))
+    }
+  }
+}
