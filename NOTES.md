@@ -53,6 +53,7 @@
 - A range whose claims stop being neighbors is spelled out, so "1 to 3" may become "1, 2 or 4".
 - A claim that's another's parent can't be deleted.
 - A new claim goes after the selected one. A new dependent goes after those that already build on it.
+- Tab visits each gap, even where several are at one place. The panel grows for a long message.
 - Editing lasts until Enter, Esc or a click on another claim. Tab carries it on to the next gap.
 - What's typed in one visit to a claim is one step to undo. Undo doesn't outlast the program.
 - The file's claims have to be numbered 1, 2, 3 and so on, or it's refused and left alone. A

@@ -25,6 +25,8 @@ pub type App {
   future: List<Version> = [],
   // All that's typed in one visit to the editor is one step to undo.
   has_typed: Bool = false,
+  // Which of the claim's gaps Tab went to, until the caret moves. Several can start at one place.
+  visited_gap: Size? = none,
 }
   // The gaps on the screen are never those of an earlier draft.
   claim identical(@review.value, Review.new(@draft.value))
@@ -45,11 +47,18 @@ pub fn App.caret(self) -> Size { @editor.before_cursor.size }
 
 pub fn App.selected_gaps(self) -> [Gap] { @review.gaps[@selected - 1] }
 
+// Returns the position in `selected_gaps` of the one at or after the caret, or else of the last.
+pub fn App.nearest_gap(self) -> Size? {
+  found = @selected_gaps()
+  @visited_gap else found.find_where(gap => @caret() <= gap.span.end) else Size.of(found.size - 1)
+}
+
 // Puts the caret at the end of this claim.
 pub fn App.select(edit self, number: Int) {
   @selected = number
   @editor = Editor.with_text(@draft.text(number), [])
   @is_editing = false
+  @visited_gap = none
 }
 
 pub fn App.start_editing(edit self) { (@is_editing, @has_typed) = (true, false) }
@@ -59,6 +68,7 @@ pub fn App.stop_editing(edit self) { @is_editing = false }
 // Gives a key or a paste to the editor, and returns false if it has no use for it.
 pub fn App.send_to_editor(edit self, event: Event) -> Bool {
   if not @editor.handle_event(event) { return false }
+  @visited_gap = none
   text = @editor.text()
   if text != @draft.text(@selected) {
     if not @has_typed { @remember() }
@@ -74,19 +84,29 @@ pub fn App.send_to_editor(edit self, event: Event) -> Bool {
 // `columns` is the width that the text is wrapped to.
 pub fn App.move_caret_by_row(edit self, is_down: Bool, columns: Size) {
   _ = @editor.move_by_row(is_down, columns)
+  @visited_gap = none
 }
 
 // Moves the caret to the next gap, going round to the first after the last.
 pub fn App.go_to_next_gap(edit self) {
-  var places = List<(Int, Size)>()
-  for at, found in @review.gaps { places += found.map(gap => (at + 1, gap.span.start)) }
-  here = (@selected, @caret())
-  (number, offset) = places.first_where(place => place > here) else places.first() else {
+  var all = List<(Int, Size)>()
+  for at, found in @review.gaps {
+    for position in 0..found.size { all.push((at + 1, position)) }
+  }
+
+  next = (@selected, @gaps_passed())
+  (number, position) = all.first_where(each => each >= next) else all.first() else {
     @notice = "There are no gaps."
     return
   }
 
-  @move_caret_to(number, offset)
+  @move_caret_to(number, @review.gaps[number - 1][position].span.start)
+  @visited_gap = position
+}
+
+fn App.gaps_passed(self) -> Size {
+  if @visited_gap is some(position) { return position + 1 }
+  @selected_gaps().count(gap => gap.span.start <= @caret())
 }
 
 // Editing goes on in the other claim, or the next letters would be taken as commands.

@@ -33,11 +33,11 @@ pub fn show(edit app: App) {
   })
 
   ui.row(height: :fill, () => {
-    ui.column(width: :weighted(5), () => {
+    ui.column(width: :weighted(5), () => ui.with_size((columns, rows) => {
       claim_list(edit app)
       editor(edit app)
-      gap_list(app)
-    })
+      gap_list(app, gap_list_height(app, columns, rows))
+    }))
 
     ui.panel("Inherited at the caret", width: :weighted(3), () => inherited_list(app))
   })
@@ -112,17 +112,24 @@ fn editor(edit app: App) {
 
 const example = "Put part names in brackets: A [clamp] with a [jaw], the [jaw] being flat."
 
-fn gap_list(app: App) {
+// The panel grows to fit a long message, while that leaves each of the other two a few rows.
+fn gap_list_height(app: App, columns: Size, rows: Size) -> Size {
+  (least, left_for_others, borders, scroll_bar) = (6, 10, 2, 1)
+  nearest = app.nearest_gap() else return least
+  message = Run { text: app.selected_gaps()[nearest].problem.message() }
+  needed = tui.wrap([message], max(columns - borders - scroll_bar, 1)).size + borders
+  max(min(needed, rows - left_for_others), least)
+}
+
+fn gap_list(app: App, height: Size) {
   found = app.selected_gaps()
-  ui.panel("Gaps in claim {app.selected}", height: :fixed(6), () => {
-    if found.is_empty() { return ui.label("None.", style: muted) }
+  ui.panel("Gaps in claim {app.selected}", height: :fixed(height), () => {
+    nearest = app.nearest_gap() else return ui.label("None.", style: muted)
     ui.scroll_list("gaps", found.size, takes_focus: false, at => {
       is_at_caret = found[at].span.start <= app.caret() <= found[at].span.end
       ui.text(found[at].problem.message(), style: Style { color: :red, bold: is_at_caret })
     })
 
-    // The gap that the caret is in, or has just passed, stays in sight.
-    nearest = found.find_where(gap => app.caret() <= gap.span.end) else found.size - 1
     if ui.has_changed("nearest gap", "{app.selected} {nearest}") { ui.scroll_to("gaps", nearest) }
   })
 }
