@@ -32,17 +32,27 @@ pub fn Citation.is_unsure_from(self, number: Int) -> Bool {
 pub fn find_citations(tokens: [Token]) -> List<Citation> {
   claim every citation in result { are_written(citation.cited, tokens) }
 
+  // The word "claim" is never passed over.
+  claim every at, token in tokens {
+    if word_at(tokens, at) is "claim" | "claims" {
+      any citation in result {
+        citation.span.start == token.span.start or citation.goes_past(token)
+      }
+    }
+  }
+
   var citations = List<Citation>()
   for at, token in tokens {
     word = word_at(tokens, at)
-    if split_at_digits(word).0 is not "claim" | "claims" { continue }
+    is_whole = word is "claim" | "claims"
+    if not is_whole and split_at_digits(word).0 is not "claim" | "claims" { continue }
 
     // "Claim 1 to claim 3" is one citation.
-    if citations.last() is some(previous) and token.span.start < previous.span.end { continue }
-    (cited, doubts) = if number_run_into(word) is some(number) {
-      (List<Cited>(), List.filled(1, number))
-    } else {
+    if citations.last() is some(previous) and previous.goes_past(token) { continue }
+    (cited, doubts) = if is_whole {
       read_numbers(tokens[at + 1..], is_plural: word == "claims")
+    } else {
+      (List<Cited>(), numbers_in_doubt([], tokens[at..], is_plural: false))  // as in "claim2"
     }
 
     end = cited.last()?.span.end else token.span.end
@@ -51,6 +61,8 @@ pub fn find_citations(tokens: [Token]) -> List<Citation> {
 
   citations
 }
+
+fn Citation.goes_past(self, token: Token) -> Bool { @span.start < token.span.start < @span.end }
 
 // Whether each of these is one of the text's own numbers, and has its value.
 spec fn are_written(cited: [Cited], tokens: [Token]) -> Bool {
