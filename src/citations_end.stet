@@ -7,15 +7,12 @@ fn quantity_start(run: [Cited], after: [Token], is_plural: Bool) -> Size? {
   first = try run.find_last_where(each => each.is_named or each.joiner is not :range | :slash)
   last = run.size - 1
   can_end = is_complete(run[..first], is_plural)
+  ends_with_range = first < last and run[last].joiner is :range
   match (run[first].joiner, sequel_of(after)) {
     (:comma, :counted) => first
     (:addition, :counted) | (:comma, :countable) if can_end => first
-    (_, :counted) if first < last and is_complete(run[..last], is_plural) => if run[last].joiner
-        is :range {
-      last
-    } else {
-      none
-    }
+    // As in "tightening the clamp of claim 1 to 20 Nm".
+    (_, :counted) if ends_with_range and is_complete(run[..last], is_plural) => last
     else => none
   }
 }
