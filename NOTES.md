@@ -8,7 +8,15 @@
   adds a coil spring and claim 3 a leaf spring, "the spring" passes in a claim of "claim 2 or 3",
   since each chain has just one.
 - **When does a part "fit" a reference?** Here, when its name ends with the reference's words. "The
-  jaw" fits "a jaw" and "a fixed jaw", and an exact match doesn't win over a longer name.
+  jaw" fits "a jaw" and "a fixed jaw", and an exact match doesn't win over a longer name. A
+  hyphen doesn't part words, so "the clamp" doesn't fit "a C-clamp".
+- **Can a claim have two parents at once?** Here every cited claim is an alternative. So a kit of
+  "the clamp of claim 1 and the vise of claim 2" gets needless gaps, and "the jaw" passes there even
+  if each has a jaw. "Claim 4 when dependent on claim 2" and "claims 1 to 5 except claim 3" are also
+  read as alternatives. Reading them as meant would need a new kind of link.
+- **Should a saved draft be put back if its file is then replaced or deleted?** Here it isn't,
+  unless there's more to save, since that may be deliberate. Quitting then says nothing, and the
+  draft on the screen is gone. The alternative is to check the file at the end, and rescue it.
 - **Should a number in doubt hold up renumbering?** Here it does. "Claim 1 and 4 pins" is a gap, and
   a move, an addition or a deletion at or above claim 4 is refused until it's reworded. The
   alternative is to go ahead on a guess, which could turn 4 pins into 5.
@@ -18,7 +26,7 @@
 2. If two parts along one chain fit what I called "the", I'm told that it's ambiguous.
 3. When I'm told that a part is missing or ambiguous, it really is, along the chain that I'm shown.
 4. Moving, adding or deleting a claim never changes which claims the others build on, or any of my
-   other words.
+   other words. If that would rest on a number that's in doubt, it's refused.
 5. Every parent that points forward is flagged.
 6. The export has every claim, under each of its parents, and every gap.
 7. My draft is never lost, and never overwrites somebody else's changes.
@@ -35,7 +43,7 @@
   M6 x 20 [screw]" and "the hard grade A [bolt]".
 - A phrase that starts with "the" lasts until a mark or a common linking word, such as "has" or
   "with". So "the base carries two [pins]" is a gap too. A plus, as in "[+pins]", settles any such
-  mark as new.
+  mark as new, even in "the same [+grease]".
 - A count can have a bound, a range or a group, as in "the at most two [pins]", "the 2 to 4 [pins]"
   and "the set of two [pins]". Each of those is a reference, and so is "the [+grease]".
 - An empty claim, and a bracket with no partner or no name, are gaps.

@@ -35,6 +35,9 @@ Tab then takes you to claim 4, which has two gaps:
 | `the [jaw]`, `said [jaw]`, `each [pad]`, `the two [pins]` | refer to a part whose name ends that way |
 | `of claim 1`, `of claim 2 or 3`, `of any of claims 1 to 3` | name the parent, or alternative parents |
 
+A number that could be a parent or a quantity, as in `of claim 1 and 4 pins`, is a gap. Until you
+write `and claim 4` or `and four pins`, a change of order that could rewrite it is refused.
+
 ## Keys
 | Key | What it does |
 |-|-|
@@ -65,19 +68,20 @@ Tab then takes you to claim 4, which has two gaps:
   and no other. Drawing them is only tested.
 - Deleting is refused exactly when another claim cites the claim, or it's the only one.
 - A move, an addition or a deletion puts each claim that stays at its new number. It changes no text
-  but a citation's numbers, and the words between them.
+  but a citation's numbers, and the words between them. Telling those from a quantity is only tested.
 
 **Proved of reading,** once the text is split into words: a name in brackets straight after "the",
-"said" or "each" is a reference, each cited number is one that's written in the text, and a range
-within the draft names all that's between its ends.
+"said" or "each" is a reference, each "claim" or "claims" outside brackets is part of a citation,
+each cited number is one that's written in the text, and a range within the draft names all that's
+between its ends.
 
 **Proved of files:**
 - A save replaces only a file that's missing, or that holds what the editor remembers reading or
   writing. It writes only the draft, and counts as done only if the write succeeded.
 - An export is written only to a path that was just found not to be the draft's, and the rescue file
   never replaces a file. Nothing else writes one.
-- When the screen closes, a draft that doesn't count as saved is saved, put in the rescue file or
-  printed.
+- When the screen closes, a draft that doesn't count as saved is saved, put in a rescue file or
+  printed. If no file can be written and the terminal has gone, printing doesn't keep it.
 
 These stop at the calls to the system. Another program's write in the instant between the last check
 and the save could still be lost. And no proof says that the program never panics.
@@ -90,6 +94,7 @@ of the program does, so it can't notice a misreading.
 - The rest of reading: splitting the text, folding names, the counts and articles before a mark, and
   which numbers after "claim" are parents. The tests build wordings from pieces whose meaning they
   know. Other wordings can be misread, and NOTES.md has the known ones.
+- Flagging a number that's in doubt, and refusing to renumber it.
 - Drawing the panel, its ticks, and which of the claim's own parts come before the caret, against a
   model that lists every chain.
 - Drawing the tree and writing the rest of the export, which the tests read back.
