@@ -1,7 +1,8 @@
 // These tests run the real main on a simulated machine, where waiting takes no time.
 import extra/tui
 import server/scenarios {
-  HostProcess, becomes_true, main_host, read_file, run_command, start_command, wait, write_file,
+  HostProcess, becomes_true, main_host, read_file, remove_file, run_command, start_command, wait,
+  write_file,
 }
 
 const first_draft = "1. A [clamp]\n"
@@ -203,5 +204,50 @@ test "however many editors end at once, and however they end, each draft is in a
     names = ["clamp.txt", "unsaved-claims.txt", "unsaved-claims-2.txt", "unsaved-claims-3.txt"]
     expect names.filter_map(name => read_file(name)).sorted()
       == List.filled_by(editors.size, at => "1. A [clamp] {at}\n")
+  })
+}
+
+const with_widget = "1. A [clamp]\n\n2. A [widget].\n"
+const thing = "1. A [thing].\n"
+
+fn start_and_save_widget() -> HostProcess {
+  editor = start("clamp.txt")
+  editor.type_text("nA [widget].\r")
+  expect becomes_true(2s, () => read_file("clamp.txt") == with_widget)
+  editor
+}
+
+test "a saved draft is rescued if its file has been replaced" with scenarios {
+  with_draft(() => {
+    editor = start_and_save_widget()
+    write_file("clamp.txt", thing)
+    exit_code = each(1, 129)
+    if exit_code == 1 { editor.type_text("q") } else { editor.signal(:hup) }
+    expect editor.wait_for_exit(10s) == exit_code
+    expect read_file("clamp.txt") == thing and read_file("unsaved-claims.txt") == with_widget
+    expect screen(editor).contains("so it's in unsaved-claims.txt")
+  })
+}
+
+test "a saved draft is written again if its file has been deleted" with scenarios {
+  with_draft(() => {
+    editor = start_and_save_widget()
+    remove_file("clamp.txt")
+    expect read_file("clamp.txt") is none
+    editor.type_text("q")
+    expect editor.wait_for_exit(1s) == 0
+    expect read_file("clamp.txt") == with_widget and read_file("unsaved-claims.txt") is none
+  })
+}
+
+test "a draft that was only read is neither rescued nor written again" with scenarios {
+  with_draft(() => {
+    editor = start("clamp.txt")
+    editor.type_text("\x1b[D")
+    is_replaced = each(true, false)
+    if is_replaced { write_file("clamp.txt", thing) } else { remove_file("clamp.txt") }
+    editor.type_text("q")
+    expect editor.wait_for_exit(1s) == 0 and read_file("unsaved-claims.txt") is none
+    expect read_file("clamp.txt") == if is_replaced { thing } else { none }
   })
 }
