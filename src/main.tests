@@ -154,17 +154,7 @@ test "a draft that can't be saved is rescued, however the program is ended" with
     editor = start("clamp.txt")
     write_file("clamp.txt", "1. Theirs\n")
     press(editor, "\r!\r", "another program has changed the file")
-    match each("q", "\x03", "term", "hup", "no input", "no output") {
-      "term" => editor.signal(:term)
-      "hup" => editor.signal(:hup)
-      "no input" => editor.close_input()
-      "no output" => {
-        editor.close_output()
-        editor.type_text("?qq")
-      }
-      keys => editor.type_text(keys)
-    }
-
+    end_by(each(Exit.all), editor)
     expect editor.wait_for_exit(10s) is some(exit_code) and exit_code != 0
     expect read_file("clamp.txt") == "1. Theirs\n"
     expect read_file("unsaved-claims.txt") == "1. A [clamp]!\n"
@@ -249,5 +239,69 @@ test "a draft that was only read is neither rescued nor written again" with scen
     editor.type_text("q")
     expect editor.wait_for_exit(1s) == 0 and read_file("unsaved-claims.txt") is none
     expect read_file("clamp.txt") == if is_replaced { thing } else { none }
+  })
+}
+
+// What the user or another program can do while the editor runs.
+type Step = type_more | undo | export | delete | replace | put_back | empty
+type Steps = List<Step> where it.size <= 6
+type Exit = quit | control_c | terminate | close_window | no_input | no_output
+
+fn end_by(exit: Exit, editor: HostProcess) {
+  match exit {
+    :quit => editor.type_text("q")
+    :control_c => editor.type_text("\x03")
+    :terminate => editor.signal(:term)
+    :close_window => editor.signal(:hup)
+    :no_input => editor.close_input()
+    :no_output => {
+      editor.close_output()
+      editor.type_text("?qq")
+    }
+  }
+}
+
+test "whatever happens to the file, my changes outlast the run, and so do everyone else's" (
+  steps: Steps,
+  exit: Exit,
+) with scenarios {
+  set_time_limit(120s)
+  with_draft(() => {
+    editor = start("clamp.txt")
+    var edits = 0, on_screen = Text(first_draft), last_saved: Text? = none
+    for step in steps {
+      match step {
+        :type_more => editor.type_text("\r!\r")
+        :undo => editor.type_text("u")
+        :export => editor.type_text("e")
+        :delete => remove_file("clamp.txt")
+        :replace => write_file("clamp.txt", thing)
+        :put_back => write_file("clamp.txt", first_draft)
+        :empty => write_file("clamp.txt", "")
+      }
+
+      if step is :type_more { edits += 1 }
+      if step is :undo and edits > 0 { edits -= 1 }
+      on_screen = "1. A [clamp]{"!".repeat(edits)}\n"
+      wait(1s)
+      is_changed = edits > 0 or last_saved is not none
+      if is_changed and not screen(editor).contains("NOT SAVED") { last_saved = on_screen }
+    }
+
+    found = read_file("clamp.txt")
+    end_by(exit, editor)
+    exit_code = editor.wait_for_exit(10s) else panic("it didn't end")
+    (in_file, in_rescue): (Text?, Text?) = if edits == 0 and last_saved is none {
+      (found, none)
+    } else if found is none or (found == on_screen and last_saved == on_screen) {
+      (on_screen, none)
+    } else {
+      (found, on_screen)
+    }
+
+    expect (read_file("clamp.txt"), read_file("unsaved-claims.txt")) == (in_file, in_rescue)
+    if exit is :quit {
+      expect exit_code == if in_rescue is none { 0 } else { 1 }
+    }
   })
 }
