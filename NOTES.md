@@ -14,9 +14,6 @@
   "the clamp of claim 1 and the vise of claim 2" gets needless gaps, and "the jaw" passes there even
   if each has a jaw. "Claim 4 when dependent on claim 2" and "claims 1 to 5 except claim 3" are also
   read as alternatives. Reading them as meant would need a new kind of link.
-- **Should a saved draft be put back if its file is then replaced or deleted?** Here it isn't,
-  unless there's more to save, since that may be deliberate. Quitting then says nothing, and the
-  draft on the screen is gone. The alternative is to check the file at the end, and rescue it.
 - **Should a number in doubt hold up renumbering?** Here it does. "Claim 1 and 4 pins" is a gap, and
   a move, an addition or a deletion at or above claim 4 is refused until it's reworded. The
   alternative is to go ahead on a guess, which could turn 4 pins into 5.
@@ -29,7 +26,8 @@
    other words. If that would rest on a number that's in doubt, it's refused.
 5. Every parent that points forward is flagged.
 6. The export has every claim, under each of its parents, and every gap.
-7. My draft is never lost, and never overwrites somebody else's changes.
+7. Work that I typed is in a file when the program ends, wherever one can be written, and nobody
+   else's changes are overwritten.
 8. The panel shows everything that's inherited at the caret, and nothing else: the wording and the
    parts of every claim on any chain, and this claim's parts before the caret. A part has a tick
    only if calling it "the" there would pass.
@@ -71,5 +69,8 @@
   goes on. If that lasts until the end, the draft goes to unsaved-claims.txt in the working folder,
   or if that's taken to unsaved-claims-2.txt and so on. It's printed if the file can't be written.
   Either way the exit code is 1, unless a signal ended the program.
-- Another program's change is noticed at the next save. With nothing to save, its version stays.
+- Another program's change is noticed at the next save, or at the end. Once a change of mine has
+  been saved, even one that I then undid, a missing file is written again at the end. A file that
+  differs by so much as a byte is left alone, and my draft goes where an unsaved one does.
+- If I changed nothing, nothing is written at the end. An export isn't a change.
 - An export replaces the last one, but never the draft.

@@ -8,7 +8,9 @@ the claim inherits at the caret, and exports a claim tree with the gaps listed.
     tmp/main clamp.txt                      # e exports to claim-tree.txt
     tmp/main clamp.txt --export tree.txt
 
-The draft is plain text. It's created if it's missing, and saved as you type.
+The draft is plain text. It's created if it's missing, and saved as you type. If you've changed it,
+the file is checked again when the program ends. One that has been deleted is written again. One that
+another program has changed is left alone, and your draft goes to unsaved-claims.txt.
 
 ## Writing claims
 Put each part's name in square brackets, and name a claim's parents as you would on paper. Only the
@@ -80,8 +82,9 @@ between its ends.
   writing. It writes only the draft, and counts as done only if the write succeeded.
 - An export is written only to a path that was just found not to be the draft's, and the rescue file
   never replaces a file. Nothing else writes one.
-- When the screen closes, a draft that doesn't count as saved is saved, put in a rescue file or
-  printed. If no file can be written and the terminal has gone, printing doesn't keep it.
+- When the screen closes, a draft that you've changed is found in its file, saved, put in a rescue
+  file or printed, and one that you haven't isn't written. If no file can be written and the terminal
+  has gone, printing doesn't keep it.
 
 These stop at the calls to the system. Another program's write in the instant between the last check
 and the save could still be lost. And no proof says that the program never panics.

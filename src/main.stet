@@ -109,12 +109,16 @@ fn rescue(draft: Draft) -> LogLine {
 
 fn save_or_rescue(path: Path, edit state: State) {
   claim if succeeds {
-    state.storage.holds((old state).app.draft.value)
+    Storage.finish(_, path, (old state).app.draft) returned _
   } else {
     rescue(draft: (old state).app.draft.value) called
   }
 
-  state.storage.save_changes(path, state.app.draft) catch e {
+  claim if (old state).storage.is_untouched((old state).app.draft.value) {
+    succeeds and Storage.save never called and rescue never called
+  }
+
+  state.storage.finish(path, state.app.draft) catch e {
     fail Failure { message: "can't save the draft, so it's {rescue(state.app.draft.value)}: {e}" }
   }
 }
