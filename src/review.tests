@@ -197,3 +197,24 @@ test "a reference doesn't pass because one of its claim's parents was overlooked
     "Of {cited} the [rail].",
   ]) != []
 }
+
+test "a hyphen doesn't hide an ambiguity" {
+  bolts = "A [base] with a [T-bolt] and a [carriage bolt]"
+  expect messages(["{bolts}, the [bolt] being steel."])
+    == ["1: 'the bolt' is ambiguous: T-bolt (claim 1) or carriage bolt (claim 1)."]
+  expect messages(["{bolts}, the [T-bolt] being steel."]) == []
+}
+
+test "one word can refer to a hyphenated name that ends with it" {
+  expect messages(["A [large C-clamp], the [clamp] being steel."]) == []
+  expect messages([
+    "A [non-return valve], the [return valve] being brass.",
+    "A [setscrew], the [screw] being brass.",
+    "A [bolt], the [T-bolt] being steel.",
+  ])
+    == [
+      "1: 'the return valve' hasn't been introduced.",
+      "2: 'the screw' hasn't been introduced.",
+      "3: 'the T-bolt' hasn't been introduced.",
+    ]
+}
