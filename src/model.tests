@@ -6,11 +6,12 @@ pub table Noun | label: Str {
   jaw          | "jaw"
   fixed        | "fixed jaw"
   movable      | "movable jaw"
+  vee          | "V-jaw"
   pin          | "pin"
 }
 
 fn could_mean(reference: Noun, part: Noun) -> Bool {
-  reference == part or (reference is :jaw and part is :fixed | :movable)
+  reference == part or (reference is :jaw and part is :fixed | :movable | :vee)
 }
 
 pub data Said { noun: Noun, is_new: Bool }

@@ -76,6 +76,38 @@ test "a reference fits the end of a name, in whole words" {
   expect not fits(name_of("screw"), name_of("setscrew"))
 }
 
+// What comes before a piece of a name.
+table Break   | text: Str  | is_hyphen: Bool {
+  space       | " "        | false
+  nothing     | ""         | false
+  soft_hyphen | "\u{ad}"   | false
+  hyphen      | "-"        | true
+  true_hyphen | "\u{2010}" | true
+  hard_hyphen | "\u{2011}" | true
+}
+
+const pieces: List<Text> = ["quick", "Lock", "T", "béton", "BOLT"]
+
+fn pieces_from(start: Size, breaks: [Break]) -> Text {
+  var label = pieces[start]
+  for at in start + 1..pieces.size { label.add("{breaks[at - 1].text}{pieces[at]}") }
+  label
+}
+
+test "a name's ending fits it after a space, or if it's one word, after a hyphen" (
+  breaks: [Break; 4],
+) {
+  name = name_of(pieces_from(0, breaks))
+  for start in 1..pieces.size {
+    ending = pieces_from(start, breaks).lower_ascii()
+    (before, is_one_word) = (breaks[start - 1], not breaks[start..].has(:space))
+    expect (ending, fits(name_of(ending), name))
+      == (ending, before is :space or (before.is_hyphen and is_one_word))
+    expect not fits(name, name_of(ending))
+    expect not fits(name_of(ending), name_of("{pieces_from(0, breaks)}{before.text}head"))
+  }
+}
+
 test "empty and unpaired brackets are broken, and aren't mentions" {
   text = "a [] the [ ] [+] a [jaw the [pin]]"
   expect broken(text) == ["[]", "[ ]", "[+]", "[", "]"]
