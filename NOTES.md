@@ -8,8 +8,7 @@
   adds a coil spring and claim 3 a leaf spring, "the spring" passes in a claim of "claim 2 or 3",
   since each chain has just one.
 - **When does a part "fit" a reference?** Here, when its name ends with the reference's words. "The
-  jaw" fits "a jaw" and "a fixed jaw", and an exact match doesn't win over a longer name. A
-  hyphen doesn't part words, so "the clamp" doesn't fit "a C-clamp".
+  jaw" fits "a jaw" and "a fixed jaw", and an exact match doesn't win over a longer name.
 - **Can a claim have two parents at once?** Here every cited claim is an alternative. So a kit of
   "the clamp of claim 1 and the vise of claim 2" gets needless gaps, and "the jaw" passes there even
   if each has a jaw. "Claim 4 when dependent on claim 2" and "claims 1 to 5 except claim 3" are also
@@ -20,7 +19,7 @@
 
 ## Rules that must always hold
 1. A part that I call "the" passes only if it's introduced earlier along every chain of parents.
-2. If two parts along one chain fit what I called "the", I'm told that it's ambiguous.
+2. If two parts along one chain fit what I called "the", I'm told that it's ambiguous, hyphen or not.
 3. When I'm told that a part is missing or ambiguous, it really is, along the chain that I'm shown.
 4. Moving, adding or deleting a claim never changes which claims the others build on, or any of my
    other words. If that would rest on a number that's in doubt, it's refused.
@@ -35,6 +34,9 @@
 ## Other rules that a user would notice
 - Case, spacing, invisible characters and the style of a hyphen or an apostrophe don't count in a
   name, but singular and plural are different names.
+- A reference of one word also fits a name whose last word ends with a hyphen and that word. So "the
+  bolt" and "the T-bolt" fit "a drop-in-T-bolt", but "the return valve" doesn't fit "a non-return
+  valve". A dash or a slash isn't a hyphen.
 - Introducing the same name twice along a chain makes two parts, so a reference to it is ambiguous.
 - A mark that has no article or count right before it, as in "the upper [jaw]", is a gap of its own,
   and neither introduces nor refers. So is one that only looks new, as in "these two [pins]", "the

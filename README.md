@@ -35,6 +35,7 @@ Tab then takes you to claim 4, which has two gaps:
 | `a [fixed jaw]`, `two [pins]`, `at least one [pad]`, `a plurality of [teeth]` | introduce a part |
 | `[+grease]` | introduce one that takes no article |
 | `the [jaw]`, `said [jaw]`, `each [pad]`, `the two [pins]` | refer to a part whose name ends that way |
+| `the [bolt]` | refer to a `[T-bolt]` too, as one word can follow a hyphen |
 | `of claim 1`, `of claim 2 or 3`, `of any of claims 1 to 3` | name the parent, or alternative parents |
 
 A number that could be a parent or a quantity, as in `of claim 1 and 4 pins`, is a gap. Until you

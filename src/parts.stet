@@ -35,9 +35,19 @@ fn as_typed(label: Str) -> Text {
   typed
 }
 
-// "The jaw" can mean a jaw or a fixed jaw, but "the fixed jaw" can't mean just any jaw.
+// "The jaw" can mean a jaw or a fixed jaw, but "the fixed jaw" can't mean just any jaw. A
+// single word also fits after a hyphen, so "the bolt" can mean a T-bolt, but "the return valve"
+// can't mean a non-return valve.
 pub fn fits(reference: [Text], part: [Text]) -> Bool {
-  claim result == any start in 0..=part.size { part[start..] == reference }
+  claim result
+    == ((any start in 0..=part.size { part[start..] == reference })
+      or (reference is [only] and part.last() is some(ending) and any at in 0..ending.size {
+        ending.bytes[at] == '-' and ending.bytes[at + 1..] == only.bytes
+      }))
+
+  if reference is [word] and part.last() is some(last) and last.size > word.size {
+    return last[last.size - word.size - 1] == '-' and last.ends_with(word)
+  }
 
   reference.size <= part.size and part[part.size - reference.size..] == reference
 }

@@ -134,6 +134,11 @@ test "the panel follows the caret within a claim" {
   expect inherited(edit editor) == ["Nothing yet."]
 }
 
+test "the panel's ticks and its pointer see past a hyphen" {
+  var editor = Driver.new(["A [bolt] and a [T-bolt], the [bolt]"])
+  expect inherited(edit editor) == ["Earlier in this claim", "▸✗ bolt (ambiguous)", "▸✓ T-bolt"]
+}
+
 test "the panel pages through a long inheritance" {
   var editor = Driver.new([List.filled_by(40, i => "a [part{i}]").join(" "), "Of claim 1"])
   editor.press(down)
