@@ -20,6 +20,18 @@ pub const clamp: List<Text> = [
   "The [clamp] of claim 2 or 3, wherein the [spring] presses the [jaw].",
 ]
 
+pub const clamp_and_vise: List<Text> = [
+  "A [clamp] with a [jaw].",
+  "The [clamp] of claim 1, with a [pin].",
+  "A [vise] with a [jaw].",
+]
+
+pub const kit =
+  "A [kit] comprising a clamp of claim 1 and a vise of claim 3, wherein the [jaw] is steel."
+
+pub const combines =
+  "It combines or limits its parents, but they were checked only as alternatives. Check it by hand."
+
 pub data Driver { app: App, session: ui.Session }
 
 pub fn Driver.new(texts: [Text], size: (Int, Int) = (80, 24)) -> Driver {

@@ -1,4 +1,5 @@
-import ./driver { Driver, clamp, down, left, up }
+import ./driver { Driver, clamp, clamp_and_vise, combines, down, kit, left, up }
+import ./report
 import ./review { Review }
 
 test "d starts a dependent claim, after the others in its family" {
@@ -219,4 +220,13 @@ test "a claim can be deleted though its own number is in doubt" {
   var editor = Driver.new(["A", "Of claim 1 and 3 pins"])
   editor.press("{down}x")
   expect editor.texts() == ["A"]
+}
+
+test "a claim that combines two others is renumbered, and keeps its gap for Tab and the export" {
+  var editor = Driver.new(clamp_and_vise + [kit])
+  editor.press("{down}+\t")
+  expect editor.texts()[3] == kit.replace("claim 3", "claim 2")
+  expect editor.shows("4 claims, 1 gap") and editor.shows("It combines or limits its parents")
+  expect editor.app.selected == 4 and editor.app.editor.after_cursor.starts_with("claim 2")
+  expect report.write(editor.app.draft.value).contains("GAPS\n\nClaim 4: {combines}\n\n")
 }

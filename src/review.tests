@@ -1,3 +1,4 @@
+import ./driver { clamp_and_vise, combines, kit }
 import ./model { Model, Plan }
 
 fn messages(texts: List<Text>) -> List<Text> {
@@ -217,4 +218,41 @@ test "one word can refer to a hyphenated name that ends with it" {
       "2: 'the screw' hasn't been introduced.",
       "3: 'the T-bolt' hasn't been introduced.",
     ]
+}
+
+// Returns the message and the text of each gap, in a draft with these claims after its first three.
+fn gaps_after_clamp_and_vise(texts: List<Text>) -> List<(Text, Text)> {
+  draft = Draft.of(clamp_and_vise + texts)
+  var found = List<(Text, Text)>()
+  for at, own in Review.new(draft).gaps {
+    for gap in own {
+      found.push((gap.problem.message(), gap.span.of(draft.texts[at])))
+    }
+  }
+
+  found
+}
+
+test "a claim that combines or limits its parents has a gap, which its dependents don't inherit" {
+  expect gaps_after_clamp_and_vise([kit, "The [kit] of claim 4."]) == [(combines, "claim 3")]
+  expect gaps_after_clamp_and_vise(["A tool of claims 1 to 3 except claim 2."])
+    == [(combines, "claim 2")]
+  expect gaps_after_clamp_and_vise(["A tool of claim 2 when dependent on claim 1."])
+    == [(combines, "claim 1")]
+}
+
+test "alternatives, and a parent that's cited twice, aren't a combination" {
+  text = each(
+    "A tool as in claim 1, or as in claim 3.",
+    "A tool of claim 1, claim 2 or claim 3.",
+    "A tool of claim 1 and claim 3.",
+    "A tool of claim 1 or any of claims 2 to 3.",
+    "A [method] of opening the [clamp] of claim 1 and closing the [clamp] of claim 1.",
+  )
+  expect gaps_after_clamp_and_vise([text]) == []
+}
+
+test "the parents that a claim combines are still checked as alternatives" {
+  expect messages(clamp_and_vise + ["A [kit] with the [clamp] of claim 1 and a vise of claim 3."])
+    == ["4: 'the clamp' hasn't been introduced along claims 3 → 4.", "4: {combines}"]
 }
