@@ -1,5 +1,6 @@
 import ./driver { clamp_and_vise, combines, kit }
 import ./model { Model, Plan }
+import ./wordings { Bridge, Cite }
 
 fn messages(texts: List<Text>) -> List<Text> {
   var lines = List<Text>()
@@ -255,4 +256,32 @@ test "alternatives, and a parent that's cited twice, aren't a combination" {
 test "the parents that a claim combines are still checked as alternatives" {
   expect messages(clamp_and_vise + ["A [kit] with the [clamp] of claim 1 and a vise of claim 3."])
     == ["4: 'the clamp' hasn't been introduced along claims 3 → 4.", "4: {combines}"]
+}
+
+fn expect_first_combination_flagged(first: Cite, more: [(Bridge, Cite)]) {
+  var text = "A tool of {first.text}", previous = first, expected = List<Span>()
+  for (bridge, cite) in more {
+    text.add("{bridge.text}{cite.text}")
+    if expected.is_empty() and not bridge.offers_choice and cite.meaning != previous.meaning {
+      expected.push(Span { start: text.size - cite.text.size, end: text.size })
+    }
+
+    previous = cite
+  }
+
+  found = Review.new(Draft.of(clamp_and_vise + [text])).gaps[3]
+  flagged = found.filter(gap => gap.problem.message() == combines).map(gap => gap.span)
+  expect (text, flagged) == (text, expected)
+}
+
+test "two citations are flagged unless they agree or offer a choice" {
+  (first, second) = (each(Cite.all), each(Cite.all))
+  for bridge in Bridge.all { expect_first_combination_flagged(first, [(bridge, second)]) }
+}
+
+test "however many citations a claim has, just the first that combines is flagged" (
+  first: Cite,
+  more: List<(Bridge, Cite)>,
+) {
+  expect_first_combination_flagged(first, more)
 }

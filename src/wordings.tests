@@ -90,3 +90,40 @@ fn Wording.names(self, number: Int) -> Bool {
 
   number == @first
 }
+
+// Whole citations. Those with the same `meaning` name the same claims.
+pub table Cite | text: Str            | meaning: Str {
+  one          | "claim 1"            | "1"
+  loud_one     | "CLAIM 01"           | "1"
+  three        | "claim 3"            | "3"
+  ends         | "claim 1 or 3"       | "13"
+  range        | "claims 1 to 3"      | "123"
+  repeated     | "claim 1 to claim 3" | "123"
+  listed       | "claim 3, 2 or 1"    | "123"
+}
+
+// What can come between two citations, and whether it offers them as alternatives.
+pub table Bridge | text: Str                  | offers_choice: Bool {
+  space          | " "                        | true
+  comma          | ", "                       | true
+  signs          | "; (\u{200b}"              | true
+  or_            | " or "                     | true
+  and_           | ",\nAND "                  | true
+  ampersand      | " & "                      | true
+  and_or         | " and/or "                 | true
+  or_as_in       | ", OR as in "              | true
+  or_aside       | " (or, with a [pad], "     | true
+  or_unnamed     | " or any other claim but " | true
+  and_of         | " and of "                 | false
+  and_or_of      | " and/or of "              | false
+  and_part       | " and a [vise] of "        | false
+  except_        | " except "                 | false
+  dependent      | " when dependent on "      | false
+  later_or       | " with or without "        | false
+  longer_word    | " oriented as in "         | false
+  part_alone     | " and [+grease], "         | false
+  part_named_or  | "; [or] "                  | false
+  count_or       | "; 2 or "                  | false
+  unnamed        | ", any claim or "          | false
+  bare_unnamed   | " and claim, "             | false
+}
