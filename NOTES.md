@@ -9,10 +9,6 @@
   since each chain has just one.
 - **When does a part "fit" a reference?** Here, when its name ends with the reference's words. "The
   jaw" fits "a jaw" and "a fixed jaw", and an exact match doesn't win over a longer name.
-- **Can a claim have two parents at once?** Here every cited claim is an alternative. So a kit of
-  "the clamp of claim 1 and the vise of claim 2" gets needless gaps, and "the jaw" passes there even
-  if each has a jaw. "Claim 4 when dependent on claim 2" and "claims 1 to 5 except claim 3" are also
-  read as alternatives. Reading them as meant would need a new kind of link.
 - **Should a number in doubt hold up renumbering?** Here it does. "Claim 1 and 4 pins" is a gap, and
   a move, an addition or a deletion at or above claim 4 is refused until it's reworded. The
   alternative is to go ahead on a guess, which could turn 4 pins into 5.
@@ -30,6 +26,7 @@
 8. The panel shows everything that's inherited at the caret, and nothing else: the wording and the
    parts of every claim on any chain, and this claim's parts before the caret. A part has a tick
    only if calling it "the" there would pass.
+9. A claim that combines or limits its parents, by the rule below, is never shown as having no gaps.
 
 ## Other rules that a user would notice
 - Case, spacing, invisible characters and the style of a hyphen or an apostrophe don't count in a
@@ -55,6 +52,12 @@
   alternatives.
 - A number that could be a parent or a quantity is in doubt, which is a gap: "claim 1, 2 pins",
   "claim 1, 2 mounted on", "claims 1; 2", "claim 1 (or 2)" and "claim 1 or2".
+- Two neighboring citations that have numbers are fine if they name the same claims, or the first
+  word between them is "or", or there's nothing between them but punctuation, "and" and "or".
+  Otherwise the claim combines or limits its parents. That's one gap, at the second citation of the
+  first such pair. It doesn't hold up renumbering, and the claim's dependents don't inherit it.
+- For that rule, a number or a marked part is a word, and any sign is punctuation, even "+". A
+  citation with no number is just words between its neighbors.
 - "Claim" with no number, as in "any preceding claim", is a gap and names no parent.
 - If a chain loops, or reaches a claim that doesn't exist, the references in the claims on it aren't
   judged. Each of those claims gets a gap that says so.

@@ -41,6 +41,12 @@ Tab then takes you to claim 4, which has two gaps:
 A number that could be a parent or a quantity, as in `of claim 1 and 4 pins`, is a gap. Until you
 write `and claim 4` or `and four pins`, a change of order that could rewrite it is refused.
 
+Every cited claim is checked as an alternative, so a claim can't build on two at once, or leave one
+out. `a clamp of claim 1 and a vise of claim 3` and `claims 1 to 3 except claim 2` each get a gap
+that tells you to check the claim by hand. That goes by the words between two citations of different
+claims. There's no such gap if the first of them is "or", or if they're only "and" and "or", so
+`a kit of claim 1 and claim 3` passes as alternatives.
+
 ## Keys
 | Key | What it does |
 |-|-|
@@ -64,6 +70,9 @@ write `and claim 4` or `and four pins`, a change of order that could rewrite it 
   has no fitting part or several. The parts that it lists are just the fitting ones on that chain.
 - A parent is flagged as pointing forward exactly when it's a later claim.
 - A mark that's neither an introduction nor a reference is flagged.
+- A claim is flagged for combining or limiting its parents exactly when two neighboring citations
+  with numbers aren't found to be alternatives, and the gap is on the second of the first such pair.
+  Judging each pair, by its numbers and the words between, is only tested.
 - The editor's list of gaps is always that of the draft as it stands.
 - What a claim is found to inherit is every claim on any of its chains and no other, with all the
   parts that those introduce. Showing that in the panel is only tested.

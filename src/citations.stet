@@ -5,7 +5,7 @@ import ./edits { Edit }
 import ./parts
 import ./tokens { Span, Token, word_at }
 
-part citations_end
+part citations_end, citations_pairs
 
 // What links a number to the one before it. The first has `alternative`. `addition` is "and".
 type Joiner = comma | alternative | slash | addition | range

@@ -15,6 +15,7 @@ pub type Problem =
   | ambiguous(label: Text, chain: Chain, candidates: List<Part>)
   | unnumbered_parent
   | doubtful_parents(List<Int>)
+  | combined_parents
   | forward_parent(Int)
   | own_parent
   | unknown_parent(Int)
@@ -48,6 +49,9 @@ pub fn Problem.message(self) -> Text {
     :doubtful_parents(numbers) =>
       "Is {citations.spell_out(numbers, "or")} a parent? Put 'claim' before a parent, "
         + "and a word such as 'with' or 'about' before a quantity."
+    :combined_parents =>
+      "It combines or limits its parents, but they were checked only as alternatives. "
+        + "Check it by hand."
     :forward_parent(parent) => "Its parent, claim {parent}, comes after it."
     :own_parent => "It names itself as a parent."
     :unknown_parent(parent) => "Its parent, claim {parent}, doesn't exist."

@@ -26,6 +26,18 @@ pub fn Review.new(draft: Draft) -> Review {
       and result.outlines[at].mentions == parts.find_mentions(tokens.split(text))
   }
 
+  // A claim is flagged for combining its parents exactly where it first does so.
+  claim every at, text in draft.texts {
+    rules.flags_combination(
+      citations.first_combination(
+        citations.find_citations(tokens.split(text)),
+        tokens.split(text),
+        draft.texts.size,
+      ),
+      result.gaps[at],
+    )
+  }
+
   split = draft.texts.map(text => tokens.split(text))
   cited = split.map(each => citations.find_citations(each))
   outlines = List.filled_by(draft.count(), at => Outline {
@@ -91,6 +103,7 @@ fn claim_gaps(
   }
 
   claim rules.are_right(claims, number, result)
+  claim rules.flags_combination(citations.first_combination(cited, split, claims.size), result)
 
   on_parents = cited.flat_map(citation => parent_gaps(citation, number, claims.size))
   prove every citation in cited {
@@ -107,6 +120,11 @@ fn claim_gaps(
   var all = wording_gaps(split, claims[number - 1].mentions)
   all += on_parents
   all += reference_gaps(claims, number, cited)
+  prove every gap in all { gap.problem is not :combined_parents }
+  if citations.first_combination(cited, split, claims.size) is some(span) {
+    all.push(Gap { span, problem: :combined_parents })
+  }
+
   prove every gap in all { rules.is_real(claims, number, gap) }
   prove rules.flags_forward_parents(claims, number, all)
   all.sort_by(gap => gap.span.start)
@@ -153,6 +171,9 @@ fn reference_gaps(claims: [Outline], number: Int, cited: [Citation]) -> List<Gap
   require chains.exists(claims, number)
   claim rules.flags_references(claims, number, result)
   claim every gap in result { rules.is_real(claims, number, gap) }
+  claim every gap in result {
+    gap.problem is :broken_chain | :missing(_, _) | :ambiguous(_, _, _)
+  }
 
   lineage = chains.ancestors(claims, number)
     else return [Gap { span: cited[0].span, problem: :broken_chain }]

@@ -3,6 +3,7 @@
 import ./chains { Outline, fitting, fitting_along, has_whole_chains, is_chain_to, parents_of }
 import ./gaps { Gap, Part }
 import ./parts { Mention, fits }
+import ./tokens { Span }
 
 pub spec fn mentions_of(claims: [Outline], number: Int) -> [Mention] {
   if 1 <= number <= claims.size { claims[number - 1].mentions } else { [] }
@@ -70,6 +71,12 @@ pub spec fn flags_unclear_marks(mentions: [Mention], found: [Gap]) -> Bool {
       any gap in found { gap.span == mention.span and gap.problem is :unclear(_) }
     }
   }
+}
+
+// Rule 9. `place` is where the claim first combines or limits its parents, if it does.
+pub spec fn flags_combination(place: Span?, found: [Gap]) -> Bool {
+  (place is none or any gap in found { gap.problem is :combined_parents })
+    and every gap in found { gap.problem is not :combined_parents or place == gap.span }
 }
 
 // Rule 3: what a gap says about chains and parents is so.
