@@ -1,17 +1,7 @@
 # Notes
 
 ## Open questions about the spec
-- **Does a parent that points forward still pass its parts down?** Here it does: "earlier" is read
-  along the chain, and not down the page. So moving a claim raises one flag, on the parent, and the
-  verdicts on its parts stay as they were.
-- **Are two parts ambiguous if they come from different alternatives?** Here they aren't. If claim 2
-  adds a coil spring and claim 3 a leaf spring, "the spring" passes in a claim of "claim 2 or 3",
-  since each chain has just one.
-- **When does a part "fit" a reference?** Here, when its name ends with the reference's words. "The
-  jaw" fits "a jaw" and "a fixed jaw", and an exact match doesn't win over a longer name.
-- **Should a number in doubt hold up renumbering?** Here it does. "Claim 1 and 4 pins" is a gap, and
-  a move, an addition or a deletion at or above claim 4 is refused until it's reworded. The
-  alternative is to go ahead on a guess, which could turn 4 pins into 5.
+None.
 
 ## Rules that must always hold
 1. A part that I call "the" passes only if it's introduced earlier along every chain of parents.
@@ -31,10 +21,16 @@
 ## Other rules that a user would notice
 - Case, spacing, invisible characters and the style of a hyphen or an apostrophe don't count in a
   name, but singular and plural are different names.
+- A part fits a reference if its name ends with the reference's words. An exact name doesn't win
+  over a longer one, so "the jaw" is ambiguous after "a jaw" and "a fixed jaw".
 - A reference of one word also fits a name whose last word ends with a hyphen and that word. So "the
   bolt" and "the T-bolt" fit "a drop-in-T-bolt", but "the return valve" doesn't fit "a non-return
   valve". A dash or a slash isn't a hyphen.
 - Introducing the same name twice along a chain makes two parts, so a reference to it is ambiguous.
+- Parts from different alternatives aren't ambiguous. If claim 2 adds a coil spring and claim 3 a
+  leaf spring, "the spring" passes in a claim of "claim 2 or 3", since each chain has just one.
+- A parent that points forward still passes its parts down: "earlier" is read along the chain, and
+  not down the page.
 - A mark that has no article or count right before it, as in "the upper [jaw]", is a gap of its own,
   and neither introduces nor refers. So is one that only looks new, as in "these two [pins]", "the
   M6 x 20 [screw]" and "the hard grade A [bolt]".
@@ -52,6 +48,8 @@
   alternatives.
 - A number that could be a parent or a quantity is in doubt, which is a gap: "claim 1, 2 pins",
   "claim 1, 2 mounted on", "claims 1; 2", "claim 1 (or 2)" and "claim 1 or2".
+- A number in doubt holds up any renumbering that could touch it. With "claim 1 and 4 pins", a move,
+  an addition or a deletion at or above claim 4 is refused until it's reworded.
 - Two neighboring citations that have numbers are fine if they name the same claims, or the first
   word between them is "or", or there's nothing between them but punctuation, "and" and "or".
   Otherwise the claim combines or limits its parents. That's one gap, at the second citation of the
