@@ -9,8 +9,9 @@ the claim inherits at the caret, and exports a claim tree with the gaps listed.
     tmp/main clamp.txt --export tree.txt
 
 The draft is plain text. It's created if it's missing, and saved as you type. If you've changed it,
-the file is checked again when the program ends. One that has been deleted is written again. One that
-another program has changed is left alone, and your draft goes to unsaved-claims.txt.
+the file is checked again when the program ends. One that has been deleted is written again. One
+that another program has changed is left alone, and your draft goes to unsaved-claims.txt. SIGKILL
+or a power cut leaves no time for that check.
 
 ## Writing claims
 Put each part's name in square brackets, and name a claim's parents as you would on paper. Only the
@@ -93,8 +94,8 @@ between its ends.
 - An export is written only to a path that was just found not to be the draft's, and the rescue file
   never replaces a file. Nothing else writes one.
 - When the screen closes, a draft that you've changed is found in its file, saved, put in a rescue
-  file or printed, and one that you haven't isn't written. If no file can be written and the terminal
-  has gone, printing doesn't keep it.
+  file or printed, and one that you haven't isn't written. If no file can be written and the
+  terminal has gone, printing doesn't keep it.
 
 These stop at the calls to the system. Another program's write in the instant between the last check
 and the save could still be lost. And no proof says that the program never panics.
@@ -113,4 +114,4 @@ of the program does, so it can't notice a misreading.
 - Drawing the tree and writing the rest of the export, which the tests read back.
 - The other kinds of gap, the words of each message, undo, the keys and the rest of the screen.
 - The file's format, knowing whether the draft has changed, and saving through crashes, signals, a
-  full disk and two editors on one file.
+  full disk, two editors on one file, and a file that's replaced or deleted.
