@@ -1,7 +1,11 @@
 # Notes
 
 ## Open questions about the spec
-None.
+- Should "said claim 1" pass as "the claim 1" does? The ticket names only "the claim" and "the
+  preceding claim", so for now that "said" is a gap.
+- Should a linking word end a phrase even straight after "the" or a count? The ticket says "that
+  ends a phrase today", and today it doesn't there. So "the through hole" is one phrase, but so is
+  "the jaw 12 is steel".
 
 ## Rules that must always hold
 1. A part that I call "the" passes only if it's introduced earlier along every chain of parents.
@@ -17,6 +21,10 @@ None.
    parts of every claim on any chain, and this claim's parts before the caret. A part has a tick
    only if calling it "the" there would pass.
 9. A claim that combines or limits its parents, by the rule below, is never shown as having no gaps.
+10. In a claim with no gaps, every "the" and "said" outside brackets leads to a part that passed, to
+    words that the export lists as set aside, or to a citation.
+11. Marking adds only brackets and a minus, around just the words that I was shown. It never changes
+    my words, or any claim's parents.
 
 ## Other rules that a user would notice
 - Case, spacing, invisible characters and the style of a hyphen or an apostrophe don't count in a
@@ -39,7 +47,15 @@ None.
   mark as new, even in "the same [+grease]".
 - A count can have a bound, a range or a group, as in "the at most two [pins]", "the 2 to 4 [pins]"
   and "the set of two [pins]". Each of those is a reference, and so is "the [+grease]".
-- An empty claim, and a bracket with no partner or no name, are gaps.
+- An empty claim, and a bracket with no partner or no name, are gaps. "[-]" has no name. The "the"
+  of "the []" gets no second gap.
+- Only a plain minus straight after the bracket sets words aside. "[+-5 V rail]" is a part.
+- A mark that's set aside or has a plus isn't unclear, so in "the upper [-face]" and "the same
+  [+grease]" the words before it are a gap, as they aren't marked.
+- The gap for an unmarked phrase underlines its "the" or "said". It's there even where a chain
+  loops. It doesn't hold up renumbering, and the claim's dependents don't inherit it.
+- In a phrase, a number is a word, and any sign is punctuation, even an apostrophe. An accent, an
+  invisible character or a hyphen of any style doesn't split a word.
 - Every number after "claim" or "claims" is an alternative parent, even if they're joined by "and".
   But in "claim 1, 2 pins", "claims 1 to 3, 2 pins" and "claim 1 and 2 [pins]", the 2 is a count.
   So it is in "claim 1, 1/2 inch" and "claim 1 to 2 Nm". Before a word such as "wherein" or "or
@@ -64,6 +80,11 @@ None.
 - A new claim goes after the selected one. A new dependent goes after those that already build on it.
 - Tab visits each gap, even where several are at one place. The panel grows for a long message.
 - Editing lasts until Enter, Esc or a click on another claim. Tab carries it on to the next gap.
+- Phrases that start at one place, as after "the" and "two" in "the two pins", are offered once. One
+  that starts inside another is offered next, unless it has been put in brackets with that one.
+- While I mark, Page Up and Page Down scroll the panel, Ctrl-C quits, and a click on another claim
+  stops the marking. When it stops, I'm left at the last phrase that was offered.
+- Each mark is one step to undo, and r can bring back one that u took back while I was marking.
 - What's typed in one visit to a claim is one step to undo. Undo doesn't outlast the program.
 - The file's claims have to be numbered 1, 2, 3 and so on, or it's refused and left alone. A
   claim starts at the left edge, with its number and a period. Any other line, such as "2) a jaw" or
