@@ -4,6 +4,7 @@ import ./chains
 import ./citations
 import ./draft { Draft }
 import ./gaps { Gap }
+import ./parts
 import ./review { Review }
 
 // The state is copied for each key, so what's large is Frozen.
@@ -133,7 +134,13 @@ pub fn App.add_dependent(edit self) {
   }
 
   mentions = @review.outlines[@selected - 1].mentions
-  subject = if mentions.first() is some(first) { "[{first.label}]" } else { "invention" }
+  subject = match mentions.first_where(mention => mention.role is not :set_aside) {
+    // The plus keeps a name such as "-5 V rail" from being set aside.
+    some(first) if parts.has_minus(first.label) => "[+{first.label}]"
+    some(first) => "[{first.label}]"
+    none => "invention"
+  }
+
   @insert(last + 1, "The {subject} of claim {@selected}, wherein ")
 }
 

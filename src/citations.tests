@@ -147,3 +147,8 @@ test "the usual wordings are never in doubt" {
 
   expect doubts_in("of claim 1, 2 or 3{each(",", " wherein", " adapted to", " when")}") == []
 }
+
+test "a number before words that are set aside is a count, as before any other mark" {
+  expect parents_of("of claim 1 and 2 [-steps]") == [1]
+  expect doubts_in("of claim 1 and 2 [-steps]") == []
+}

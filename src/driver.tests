@@ -26,6 +26,9 @@ pub const clamp_and_vise: List<Text> = [
   "A [vise] with a [jaw].",
 ]
 
+pub const method =
+  "A [method] comprising the [-steps] of drilling a [-hole] and tapping the [hole]."
+
 pub const kit =
   "A [kit] comprising a clamp of claim 1 and a vise of claim 3, wherein the [jaw] is steel."
 

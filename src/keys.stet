@@ -12,6 +12,7 @@ pub const guide: List<(Text, Text)> = [
   ("a [fixed jaw]", "introduces a part, as do 'two' and 'a pair of'"),
   ("[+grease]", "introduces a part that takes no article"),
   ("the [jaw]", "refers to a part whose name ends in 'jaw'"),
+  ("the [-steps]", "sets aside words that name no part"),
   ("of claim 2 or 3", "names the parents, as does 'claims 1 to 3'"),
   ("", ""),
   ("Up, Down", "choose a claim, as do Home and End"),

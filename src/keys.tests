@@ -230,3 +230,11 @@ test "a claim that combines two others is renumbered, and keeps its gap for Tab 
   expect editor.app.selected == 4 and editor.app.editor.after_cursor.starts_with("claim 2")
   expect report.write(editor.app.draft.value).contains("GAPS\n\nClaim 4: {combines}\n\n")
 }
+
+test "d names its parent's first part, and not words that are set aside" {
+  (parent, subject) = each(("A [-kind] of [+clamp]", "[clamp]"), ("A [+-5 V rail]", "[+-5 V rail]"))
+  var editor = Driver.new([parent])
+  editor.press("d")
+  expect editor.texts()[1] == "The {subject} of claim 1, wherein "
+  expect editor.app.selected_gaps() == []
+}

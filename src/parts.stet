@@ -6,15 +6,15 @@ import ./tokens { Span, Token, word_at }
 pub type Name = List<Text>
 
 // A mark is `unclear` if the words before it don't say whether the part is new. Guessing that it is
-// would hide the very gap that the user is looking for.
-pub type Role = introduction | reference | unclear
+// would hide the very gap that the user is looking for. Words that are `set_aside` name no part.
+pub type Role = introduction | reference | unclear | set_aside
 
 // `label` is the name as the user wrote it, and `span` includes the brackets.
 pub data Mention { role: Role, name: Name, label: Text, span: Span }
 
-// Returns what's between its brackets in the claim's `text`, with its spacing and without its plus.
+// Returns what's between its brackets in the claim's `text`, with its spacing and without its sign.
 pub fn Mention.unmarked(self, text: Str) -> Str {
-  without_plus(text[@span.start + 1..@span.end - 1])
+  without_sign(text[@span.start + 1..@span.end - 1])
 }
 
 pub fn name_of(label: Str) -> Name {
@@ -53,12 +53,15 @@ pub fn fits(reference: [Text], part: [Text]) -> Bool {
 }
 
 pub fn find_mentions(tokens: [Token]) -> List<Mention> {
-  // A name in brackets straight after "the" is always a reference, so it's always judged.
+  // A name in brackets straight after "the" is always judged, unless a minus sets it aside.
   claim every at, token in tokens {
     if token.kind is :mark
         and not label_of(token.text).is_empty()
         and word_at(tokens, at - 1) is "the" | "said" | "each" {
-      any mention in result { mention.span == token.span and mention.role is :reference }
+      any mention in result {
+        mention.span == token.span
+          and mention.role == if token.text.starts_with("-") { :set_aside } else { :reference }
+      }
     }
   }
 
@@ -75,7 +78,7 @@ pub fn find_mentions(tokens: [Token]) -> List<Mention> {
 }
 
 fn label_of(marked: Str) -> Text {
-  unicode.words(without_plus(marked)).filter(word => not as_typed(word).is_empty()).join(" ")
+  unicode.words(without_sign(marked)).filter(word => not as_typed(word).is_empty()).join(" ")
 }
 
 // Returns the brackets that have no partner, or no name between them.
@@ -90,7 +93,12 @@ fn is_nameless(mark: Token) -> Bool { label_of(mark.text).is_empty() }
 // A plus introduces a part that takes no article, as in "packed with [+grease]".
 pub fn has_plus(marked: Str) -> Bool { marked.starts_with("+") }
 
-fn without_plus(marked: Str) -> Str { marked.trim_prefix("+") }
+// A minus sets words aside, as in "the [-steps] of".
+pub fn has_minus(marked: Str) -> Bool { marked.starts_with("-") }
+
+fn without_sign(marked: Str) -> Str {
+  if has_plus(marked) or has_minus(marked) { marked[1..] } else { marked }
+}
 
 table article_role(word: Str) -> Role? {
   "a" or "an" or "another"  => :introduction
@@ -106,8 +114,12 @@ const group_words: List<Text> = ["plurality", "pair", "set", "series"]
 
 // A plus never hides a reference, as it would if "[+grease]" were copied to after "the".
 fn role_of(marked: Str, before: [Token]) -> Role {
-  claim if word_at(before, before.size - 1) is "the" | "said" | "each" { result is :reference }
+  claim (result is :set_aside) == marked.starts_with("-")
+  claim if word_at(before, before.size - 1) is "the" | "said" | "each" {
+    result is :reference | :set_aside
+  }
 
+  if has_minus(marked) { return :set_aside }
   role = role_after(before)
   if has_plus(marked) and role is not :reference { :introduction } else { role }
 }

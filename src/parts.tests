@@ -185,6 +185,7 @@ table Scrap | text: Str {
   open      | "["
   close     | "]"
   plus      | "+"
+  minus     | "-"
   space     | " "
   wide      | "\u{3000}"
   invisible | "\u{200b}"
@@ -214,7 +215,7 @@ test "names that look the same are the same" {
 }
 
 test "a name that can't be seen is no name" {
-  text = "the [{each("", "+")}\u{200b} \u{ad}]"
+  text = "the [{each("", "+", "-")}\u{200b} \u{ad}]"
   expect roles(text) == [] and broken(text).size == 1
 }
 
@@ -264,4 +265,25 @@ test "a count that starts a phrase of its own introduces a part" {
 
 test "a plus settles that a part is new" {
   expect_role(each("the base carries two ", "fixing to the frame a "), "[+pins]", :introduction)
+}
+
+test "a minus sets words aside, whatever comes before them" {
+  lead = each("", "a", "the", "said two", "the upper", "at least one")
+  [steps] = find_mentions(tokens.split("{lead} [- last\n steps]")) else panic("one mention")
+  expect steps.role is :set_aside and steps.label == "last steps"
+}
+
+test "only the first sign in a bracket counts" {
+  found = find_mentions(tokens.split("a [+-5 V], a [ -5 V], a [-+5 V], a [--5 V]"))
+  expect found.map(each => (each.role, each.label)) == [
+    (:introduction, "-5 V"),
+    (:introduction, "-5 V"),
+    (:set_aside, "+5 V"),
+    (:set_aside, "-5 V"),
+  ]
+}
+
+test "to the marks after them, words that are set aside are a mark like any other" {
+  rest = each("two [pins]", "grade A [bolt]", "a [pin]", "upper [jaw]", "the [jaw]")
+  expect roles("the [-base] {rest}").last() == roles("the [base] {rest}").last()
 }

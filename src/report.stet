@@ -1,4 +1,5 @@
-// The export: the claim tree, the gaps, and the claims as they'd be read, with no brackets.
+// The export: the claim tree, the gaps, the words that were set aside, and the claims as they'd be
+// read, with no brackets.
 import unicode
 import ./chains { Outline }
 import ./draft { Draft }
@@ -15,12 +16,14 @@ pub fn write(draft: Draft) -> Text {
     draft.count(),
     at => without_marks(draft.texts[at], checked.outlines[at].mentions),
   )
-  sections = [
+  var sections: List<Text> = [
     "{checked.summary()}. Only the parts that the draft marks were checked.\n",
     "CLAIM TREE\n\n{tree(checked, texts)}",
     "GAPS\n\n{gap_list(checked)}",
-    "CLAIMS\n\n{draft_file.write(Draft.of(texts))}",
   ]
+  aside = set_aside_list(checked)
+  if not aside.is_empty() { sections.push("SET ASIDE\n\n{aside}") }
+  sections.push("CLAIMS\n\n{draft_file.write(Draft.of(texts))}")
   sections.join("\n")
 }
 
@@ -35,6 +38,17 @@ fn gap_list(checked: Review) -> Text {
   }
 
   if lines.is_empty() { "None.\n" } else { lines }
+}
+
+fn set_aside_list(checked: Review) -> Text {
+  var lines = ""
+  for at, outline in checked.outlines {
+    for mention in outline.mentions {
+      if mention.role is :set_aside { lines.add("Claim {at + 1}: {mention.label}\n") }
+    }
+  }
+
+  lines
 }
 
 // `titles` and `dependents` have an item for each claim.

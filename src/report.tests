@@ -1,4 +1,4 @@
-import ./driver { clamp }
+import ./driver { clamp, method }
 
 test "the export has the tree, the gaps and the claims" {
   expect write(Draft.of(clamp)) == """
@@ -142,15 +142,41 @@ table Spacing | text: Str {
   no_break    | "\u{a0}"
 }
 
-test "the exported claim is the draft's own text, less its brackets and their pluses" (
-  marks: List<([Spacing; 4], Bool)>,
+table Sign | text: Str {
+  no_sign  | ""
+  plus     | "+"
+  minus    | "-"
+}
+
+test "the exported claim is the draft's own text, less its brackets and their signs" (
+  marks: List<([Spacing; 4], Sign)>,
 ) {
   text = marks
-    .map(((gaps, has_plus)) => {
-      plus = if has_plus { "+" } else { "" }
-      "a{gaps[0].text}[{plus}{gaps[1].text}Fixed{gaps[2].text}jaw{gaps[3].text}]"
+    .map(((gaps, sign)) => {
+      "a{gaps[0].text}[{sign.text}{gaps[1].text}Fixed{gaps[2].text}jaw{gaps[3].text}]"
     })
     .join("")
   expect draft_file.read(section(write(Draft.of([text])), "CLAIMS", "nothing")).texts
-    == [text.replace("[", "").replace("]", "").replace("+", "")]
+    == [text.replace("[", "").replace("]", "").replace("+", "").replace("-", "")]
+}
+
+test "the export lists what was set aside, in order, after the gaps" {
+  exported = write(Draft.of([method, "A [pin].", "Of claim 2, on the [-other\n  hand]."]))
+  expect exported.starts_with("3 claims, 1 gap, 3 set aside. ")
+  expect exported.contains("""
+    GAPS
+
+    Claim 1: 'the hole' hasn't been introduced.
+
+    SET ASIDE
+
+    Claim 1: steps
+    Claim 1: hole
+    Claim 3: other hand
+
+    CLAIMS
+
+    1. A method comprising the steps of drilling a hole and tapping the hole.
+
+    """)
 }

@@ -49,10 +49,16 @@ pub fn Review.new(draft: Draft) -> Review {
   Review { outlines, citations: cited, gaps: found }
 }
 
-// Returns a phrase such as "4 claims, 2 gaps".
+// Returns a phrase such as "4 claims, 2 gaps" or "3 claims, no gaps, 2 set aside".
 pub fn Review.summary(self) -> Text {
   total = @gaps.sum(found => found.size)
-  "{@gaps.size.with_noun("claim", "claims")}, {if total == 0 { "no gaps" } else { total.with_noun("gap", "gaps") }}"
+  aside = @outlines.sum(outline => outline.mentions.count(mention => mention.role is :set_aside))
+  var counts: List<Text> = [
+    @gaps.size.with_noun("claim", "claims"),
+    if total == 0 { "no gaps" } else { total.with_noun("gap", "gaps") },
+  ]
+  if aside > 0 { counts.push("{aside.with_commas()} set aside") }
+  counts.join(", ")
 }
 
 // What a place in a claim inherits. `lineage` is every claim that it builds on, each after its own

@@ -1,4 +1,4 @@
-import ./driver { clamp_and_vise, combines, kit }
+import ./driver { clamp_and_vise, combines, kit, method }
 import ./model { Model, Plan }
 import ./wordings { Bridge, Cite }
 
@@ -284,4 +284,16 @@ test "however many citations a claim has, just the first that combines is flagge
   more: List<(Bridge, Cite)>,
 ) {
   expect_first_combination_flagged(first, more)
+}
+
+test "words that are set aside neither introduce nor refer, and are counted" {
+  expect messages([method]) == ["1: 'the hole' hasn't been introduced."]
+  expect Review.new(Draft.of([method])).summary() == "1 claim, 1 gap, 2 set aside"
+  expect Review.new(Draft.of(["A [-way]", "B", "Said [-way]"])).summary()
+    == "3 claims, no gaps, 2 set aside"
+}
+
+test "a minus alone is a bracket with no name" {
+  expect messages(["A [jaw] on the [-]."]) == ["1: A part's name goes between a pair of brackets."]
+  expect Review.new(Draft.of(["The [-]"])).summary() == "1 claim, 1 gap"
 }

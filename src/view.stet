@@ -23,6 +23,7 @@ table mention_style(role: Role) -> Style {
   :introduction => Style { color: :green, bold: true }
   :reference    => Style { color: :cyan }
   :unclear      => gap_style
+  :set_aside    => muted
 }
 
 // This runs several times for each key, so it changes the state only inside a handler.

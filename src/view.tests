@@ -1,4 +1,4 @@
-import ./driver { Driver, backspace, clamp, down, escape, home, left, up }
+import ./driver { Driver, backspace, clamp, down, escape, home, left, method, up }
 import ./model { Model, Noun, Plan }
 
 test "a gap appears as it's typed, and goes when it's mended" {
@@ -218,4 +218,10 @@ test "Tab shows the whole of every gap in turn, however many share a place" {
       expect gaps_shown(edit editor).contains(gap.problem.message().replace(" ", ""))
     }
   }
+}
+
+test "words that are set aside are counted on the screen, and aren't among the panel's parts" {
+  var editor = Driver.new([method])
+  expect editor.shows("1 claim, 1 gap, 2 set aside")
+  expect inherited(edit editor) == ["Earlier in this claim", "✓ method"]
 }
