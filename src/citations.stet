@@ -44,12 +44,11 @@ pub fn find_citations(tokens: [Token]) -> List<Citation> {
   var citations = List<Citation>()
   for at, token in tokens {
     word = word_at(tokens, at)
-    is_whole = word is "claim" | "claims"
-    if not is_whole and split_at_digits(word).0 is not "claim" | "claims" { continue }
+    if not starts_citation(word) { continue }
 
     // "Claim 1 to claim 3" is one citation.
     if citations.last() is some(previous) and previous.goes_past(token) { continue }
-    (cited, doubts) = if is_whole {
+    (cited, doubts) = if word is "claim" | "claims" {
       read_numbers(tokens[at + 1..], is_plural: word == "claims")
     } else {
       (List<Cited>(), numbers_in_doubt([], tokens[at..], is_plural: false))  // as in "claim2"
@@ -60,6 +59,10 @@ pub fn find_citations(tokens: [Token]) -> List<Citation> {
   }
 
   citations
+}
+
+pub fn starts_citation(word: Str) -> Bool {
+  word is "claim" | "claims" or split_at_digits(word).0 is "claim" | "claims"
 }
 
 fn Citation.goes_past(self, token: Token) -> Bool { @span.start < token.span.start < @span.end }

@@ -29,6 +29,9 @@ pub const clamp_and_vise: List<Text> = [
 pub const method =
   "A [method] comprising the [-steps] of drilling a [-hole] and tapping the [hole]."
 
+pub const half_marked =
+  "A [clamp] comprising a [base], wherein the swivel pad is brass and said two pins are steel."
+
 pub const kit =
   "A [kit] comprising a clamp of claim 1 and a vise of claim 3, wherein the [jaw] is steel."
 

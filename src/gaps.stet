@@ -11,6 +11,7 @@ pub type Problem =
   | blank
   | broken_mark
   | unclear(label: Text)
+  | unmarked(words: Text)
   | missing(label: Text, chain: Chain)
   | ambiguous(label: Text, chain: Chain, candidates: List<Part>)
   | unnumbered_parent
@@ -40,6 +41,7 @@ pub fn Problem.message(self) -> Text {
     :broken_mark => "A part's name goes between a pair of brackets."
     :unclear(label) =>
       "Is [{label}] new? Put 'a' or 'the' right before its bracket, or write [+{label}] if it is."
+    :unmarked(words) => "'{words}' isn't marked, so it wasn't checked."
     :missing(label, chain) => "'the {label}' hasn't been introduced{along(chain)}."
     :ambiguous(label, chain, candidates) => {
       choices = candidates.map(part => "{part.label} (claim {part.number})").join(" or ")

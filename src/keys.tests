@@ -1,4 +1,4 @@
-import ./driver { Driver, clamp, clamp_and_vise, combines, down, kit, left, up }
+import ./driver { Driver, clamp, clamp_and_vise, combines, down, half_marked, kit, left, up }
 import ./report
 import ./review { Review }
 
@@ -237,4 +237,16 @@ test "d names its parent's first part, and not words that are set aside" {
   editor.press("d")
   expect editor.texts()[1] == "The {subject} of claim 1, wherein "
   expect editor.app.selected_gaps() == []
+}
+
+test "an unmarked phrase doesn't hold up renumbering, and has its gap for Tab and the export" {
+  var editor = Driver.new(["A [vise].", half_marked])
+  editor.press("+")
+  expect editor.texts() == [half_marked, "A [vise]."] and editor.shows("2 claims, 2 gaps")
+  for words in ["the swivel pad", "said two pins"] {
+    editor.press("\t")
+    message = "'{words}' isn't marked"
+    expect editor.app.editor.after_cursor.starts_with(words) and editor.shows(message)
+    expect report.write(editor.app.draft.value).contains("\nClaim 1: {message}")
+  }
 }

@@ -106,6 +106,8 @@ table article_role(word: Str) -> Role? {
   else                      => none
 }
 
+pub fn is_article(word: Str) -> Bool { article_role(word) is not none }
+
 const number_words: List<Text> = [
   "one", "two", "three", "four", "five", "six", "seven", "eight", "nine", "ten", "eleven", "twelve",
 ]
@@ -126,11 +128,8 @@ fn role_of(marked: Str, before: [Token]) -> Role {
 
 // Returns the role of a mark that comes straight after these tokens.
 fn role_after(before: [Token]) -> Role {
-  // A count can be on either side of a group, as in "one set of [pins]" and "a set of two [pins]".
-  group_end = count_start(before)
-  group_start = if ends_with_group(before[..group_end]) { group_end - 2 } else { group_end }
-  quantity = if group_start < group_end { count_start(before[..group_start]) } else { group_end }
-  has_count = group_end < before.size or quantity < group_start
+  quantity = quantity_start(before)
+  has_count = any at in quantity..before.size { is_count(before, at) }
   article = article_role(word_at(before, quantity - 1))
   if article is :reference { return :reference }
   if article is none and not has_count { return :unclear }
@@ -172,7 +171,7 @@ fn is_in_definite_phrase(before: [Token]) -> Bool {
   false
 }
 
-fn ends_phrase(tokens: [Token], at: Size) -> Bool {
+pub fn ends_phrase(tokens: [Token], at: Size) -> Bool {
   if tokens[at].kind is :mark or tokens[at].text is ";" | ":" { return true }
 
   // The "by" of "the 2 by 4" ends nothing, and nor does the "between" of "the between 2 and 4".
@@ -192,6 +191,17 @@ const linking_words: List<Text> = [
   "defines", "defining", "against", "along", "around", "at", "between", "by", "for", "from", "in",
   "into", "on", "onto", "through", "to", "via", "with", "within",
 ]
+
+// Returns where the quantity that ends these tokens starts, or their size if there's none. A count
+// can be on either side of a group, as in "one set of [pins]" and "a set of two [pins]".
+pub fn quantity_start(before: [Token]) -> Size {
+  group_end = count_start(before)
+  if ends_with_group(before[..group_end]) {
+    count_start(before[..group_end - 2])
+  } else {
+    group_end
+  }
+}
 
 fn ends_with_group(before: [Token]) -> Bool {
   word_at(before, before.size - 1) == "of" and group_words.has(word_at(before, before.size - 2))

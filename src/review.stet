@@ -1,9 +1,11 @@
 // Checks a whole draft, and lists each claim's gaps.
+import unicode
 import ./chains { Outline, Place, Verdict }
 import ./citations { Citation }
 import ./draft { Draft }
 import ./gaps { Gap, Part, Problem }
 import ./parts { Mention }
+import ./phrases
 import ./rules
 import ./tokens { Span }
 
@@ -45,7 +47,10 @@ pub fn Review.new(draft: Draft) -> Review {
     mentions: parts.find_mentions(split[at]),
   })
 
-  found = List.filled_by(draft.count(), at => claim_gaps(outlines, at + 1, split[at], cited[at]))
+  found = List.filled_by(draft.count(), at => {
+    claim_gaps(outlines, at + 1, draft.texts[at], split[at], cited[at])
+  })
+
   Review { outlines, citations: cited, gaps: found }
 }
 
@@ -99,6 +104,7 @@ pub fn Review.reference_at(self, number: Int, caret: Size) -> read Mention? {
 fn claim_gaps(
   claims: [Outline],
   number: Int,
+  text: Str,
   split: [tokens.Token],
   cited: [Citation],
 ) -> List<Gap> {
@@ -124,6 +130,7 @@ fn claim_gaps(
   prove every gap in on_parents { rules.is_real(claims, number, gap) }
 
   var all = wording_gaps(split, claims[number - 1].mentions)
+  all += unmarked_gaps(text, split, claims[number - 1].mentions)
   all += on_parents
   all += reference_gaps(claims, number, cited)
   prove every gap in all { gap.problem is not :combined_parents }
@@ -148,6 +155,12 @@ fn wording_gaps(split: [tokens.Token], mentions: [Mention]) -> List<Gap> {
   broken = parts.find_broken_marks(split).map(span => Gap { span, problem: :broken_mark })
   unclear = mentions.filter(mention => mention.role is :unclear)
   broken + unclear.map(mention => Gap { span: mention.span, problem: :unclear(mention.label) })
+}
+
+fn unmarked_gaps(text: Str, split: [tokens.Token], mentions: [Mention]) -> List<Gap> {
+  phrases.find_unmarked(split, mentions).map(found => {
+    Gap { span: found.article, problem: :unmarked(unicode.words(found.quoted.of(text)).join(" ")) }
+  })
 }
 
 fn parent_gaps(citation: Citation, number: Int, count: Size) -> List<Gap> {

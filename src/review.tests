@@ -1,4 +1,4 @@
-import ./driver { clamp_and_vise, combines, kit, method }
+import ./driver { clamp_and_vise, combines, half_marked, kit, method }
 import ./model { Model, Plan }
 import ./wordings { Bridge, Cite }
 
@@ -176,6 +176,7 @@ test "each citation of a claim is checked, wherever it stands" {
       "1: Name the parents by number, as in 'claim 1 or 2'.",
       "1: Its parent, claim 2, comes after it.",
       "1: Its parent, claim 3, comes after it.",
+      "3: 'the last' isn't marked, so it wasn't checked.",
       "3: Name the parents by number, as in 'claim 1 or 2'.",
     ]
 }
@@ -187,7 +188,16 @@ test "a soft hyphen in a pasted name doesn't hide an ambiguity" {
 
 test "a part that's called 'the' doesn't pass because its size ends in a number" {
   lead = each("the M6 x 20", "the No. 2", "the very same two", "these two", "the hard grade A")
-  expect messages(["A [clamp] held by {lead} [screw], the [screw] being steel."]).size == 2
+  found = messages(["A [clamp] held by {lead} [screw], the [screw] being steel."])
+
+  // The period stops that phrase short of the mark.
+  unmarked: List<Text> = if lead == "the No. 2" {
+    ["1: 'the No' isn't marked, so it wasn't checked."]
+  } else {
+    []
+  }
+
+  expect found.size == unmarked.size + 2 and found[..unmarked.size] == unmarked
 }
 
 test "a reference doesn't pass because one of its claim's parents was overlooked" {
@@ -296,4 +306,42 @@ test "words that are set aside neither introduce nor refer, and are counted" {
 test "a minus alone is a bracket with no name" {
   expect messages(["A [jaw] on the [-]."]) == ["1: A part's name goes between a pair of brackets."]
   expect Review.new(Draft.of(["The [-]"])).summary() == "1 claim, 1 gap"
+}
+
+test "a part that's called 'the' and isn't marked is a gap, which dependents don't inherit" {
+  expect messages([half_marked, "The [clamp] of claim 1."]) == [
+    "1: 'the swivel pad' isn't marked, so it wasn't checked.",
+    "1: 'said two pins' isn't marked, so it wasn't checked.",
+  ]
+}
+
+fn messages_after_clamp(text: Str) -> List<Text> {
+  messages(["A [clamp] with a [jaw] and two [pins].", text])
+}
+
+test "a 'the' that leads to a mark or to a citation gets no gap of its own" {
+  expect messages_after_clamp(
+    "The [clamp] of the claim 1, wherein the two [pins] face each other in a row."
+  ) == []
+  expect messages_after_clamp("The [clamp] of claim 1, wherein the upper [jaw] is steel.")
+    == ["2: Is [jaw] new? Put 'a' or 'the' right before its bracket, or write [+jaw] if it is."]
+}
+
+test "an unmarked phrase is quoted as it was written, with single spaces" {
+  expect messages_after_clamp("The clamp of claim 1, wherein the jaw grips a [bar].") == [
+    "2: 'The clamp' isn't marked, so it wasn't checked.",
+    "2: 'the jaw grips' isn't marked, so it wasn't checked.",
+  ]
+  expect messages_after_clamp("The [clamp] of claim 1, wherein the (upper) jaw is steel.")
+    == ["2: 'the' isn't marked, so it wasn't checked."]
+  expect messages(["SAID  two\n\u{a0}T-bolts."])
+    == ["1: 'SAID two T-bolts' isn't marked, so it wasn't checked."]
+}
+
+test "an unmarked phrase is a gap even where a chain loops" {
+  expect messages(["The clamp of claim 1."]) == [
+    "1: 'The clamp' isn't marked, so it wasn't checked.",
+    "1: It names itself as a parent.",
+    "1: {Problem.broken_chain.message()}",
+  ]
 }

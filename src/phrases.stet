@@ -1,0 +1,99 @@
+// Finds the words outside brackets that may name a part, as in "the swivel pad" and "two pins".
+import unicode
+import ./citations
+import ./parts { Mention }
+import ./tokens { Span, Token, word_at }
+
+// Positions among a claim's tokens. `lead` is the article or the count that the phrase follows, and
+// the phrase is empty if it ends where it starts.
+data Phrase { lead: Size, start: Size, end: Size }
+
+// A "the" or "said" that leads to nothing that was checked. `quoted` runs on to its phrase's end.
+pub data Unmarked { article: Span, quoted: Span }
+
+pub fn find_unmarked(tokens: [Token], mentions: [Mention]) -> List<Unmarked> {
+  var found = List<Unmarked>()
+  for at, token in tokens {
+    if word_at(tokens, at) is not "the" | "said" { continue }
+    phrase = phrase_after(tokens, at)
+    if tokens.get(phrase.start)?.kind is :mark or is_excused(phrase, tokens, mentions) { continue }
+    quoted = Span { start: token.span.start, end: tokens[phrase.end - 1].span.end }
+    found.push(Unmarked { article: token.span, quoted })
+  }
+
+  found
+}
+
+// "The preceding claim" names no part, and "the upper [jaw]" has a gap of its own.
+fn is_excused(phrase: Phrase, tokens: [Token], mentions: [Mention]) -> Bool {
+  noun = phrase.lead + if word_at(tokens, phrase.lead + 1) == "preceding" { 2 } else { 1 }
+  if word_at(tokens, phrase.lead) == "the" and word_at(tokens, noun) is "claim" | "claims" {
+    return true
+  }
+
+  tokens.get(phrase.end) is some(next)
+    and next.kind is :mark
+    and mentions.any(mention => mention.span == next.span and mention.role is :unclear)
+}
+
+fn phrase_after(tokens: [Token], lead: Size) -> Phrase {
+  start = phrase_start(tokens, lead)
+  var end = start
+  while word_end(tokens, end) is some(next) {
+    if next == end + 1 and stops_phrase(tokens, end) { break }
+    end = next
+  }
+
+  Phrase { lead, start, end }
+}
+
+// A quantity grows by at most this many tokens at a time, as "set of" does by "at least one".
+const longest_step = 3
+
+// Returns where a mark would go, which is after any quantity that follows or includes the lead.
+fn phrase_start(tokens: [Token], lead: Size) -> Size {
+  follows_article = parts.is_article(word_at(tokens, lead))
+  var start = lead + 1
+  for end in lead + 2..tokens.size + 1 {
+    if end > start + longest_step or tokens[end - 1].kind is :mark { break }
+    quantity = parts.quantity_start(tokens[..end])
+    if quantity == lead + 1 and follows_article { start = end }
+    if quantity <= lead and not follows_article { start = end }
+  }
+
+  start
+}
+
+fn stops_phrase(tokens: [Token], at: Size) -> Bool {
+  word = word_at(tokens, at)
+
+  // A mark after "the gap between two" would be new, so what follows a word doesn't count here.
+  parts.is_article(word) or word is "of" | "and" | "or" or parts.ends_phrase(tokens[..at + 1], at)
+}
+
+// Returns the position after the word or number that starts here, or none at punctuation, a bracket
+// or a citation. A pasted word can be several tokens, and a bracket mustn't come between them.
+fn word_end(tokens: [Token], start: Size) -> Size? {
+  if not is_plain_word(tokens, start) { return none }
+  var end = start + 1
+  while touches_previous(tokens, end) and continues_word(tokens, end) { end += 1 }
+  end
+}
+
+fn is_plain_word(tokens: [Token], at: Size) -> Bool {
+  tokens.get(at)?.kind is :word | :number and not citations.starts_citation(word_at(tokens, at))
+}
+
+fn touches_previous(tokens: [Token], at: Size) -> Bool {
+  tokens.get(at)?.span.start == tokens[at - 1].span.end
+}
+
+// An accent, an invisible character and a word processor's hyphen are each a token of their own.
+fn continues_word(tokens: [Token], at: Size) -> Bool {
+  if tokens[at].kind is not :symbol { return is_plain_word(tokens, at) }
+  if tokens[at].text is "\u{2010}" | "\u{2011}" {
+    return touches_previous(tokens, at + 1) and is_plain_word(tokens, at + 1)
+  }
+
+  not tokens[at].text.chars.any(char => unicode.is_punctuation_or_symbol(char))
+}
