@@ -4,30 +4,11 @@ fn quotes(text: Str) -> List<Str> {
 }
 
 test "a phrase stops at punctuation, a bracket, a citation, an article, 'of', 'and' and 'or'" {
-  rest = each(
-    "",
-    ".",
-    ", red",
-    "'s edge",
-    " (red)",
-    " - red",
-    "/red",
-    " [red",
-    "] red",
-    " [+red]",
-    " [-red]",
-    " []",
-    " claim 1",
-    " CLAIMS 1 to 2",
-    " claim2",
-    " a pin",
-    " an eye",
-    " another",
-    " each pin",
-    " of red",
-    " and red",
-    " or red",
-  )
+  rest = each([
+    "", ".", ", red", "'s edge", " (red)", " - red", "/red", " [red", "] red", " [+red]", " [-red]",
+    " []", " claim 1", " CLAIMS 1 to 2", " claim2", " a pin", " an eye", " another", " each pin",
+    " of red", " and red", " or red",
+  ])
   expect quotes("the swivel pad{rest}") == ["the swivel pad"]
   expect quotes("the swivel pad The pin SAID eye") == ["the swivel pad", "The pin", "SAID eye"]
 }
@@ -40,7 +21,7 @@ test "a phrase stops at a linking word, where that ends the phrase before a mark
 }
 
 test "a phrase starts after its count or group, and can be empty" {
-  quantity = each(
+  quantity = each([
     "two",
     "2 to 4",
     "1,000",
@@ -52,7 +33,7 @@ test "a phrase starts after its count or group, and can be empty" {
     "one set of",
     "set of at least two",
     "at most 2 or more pair of",
-  )
+  ])
   expect quotes("the {quantity} pins, the {quantity} [pins], the {quantity}, the")
     == ["the {quantity} pins", "the {quantity}", "the"]
   expect quotes("the set screw") == ["the set screw"]

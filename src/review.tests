@@ -190,11 +190,11 @@ test "a part that's called 'the' doesn't pass because its size ends in a number"
   lead = each("the M6 x 20", "the No. 2", "the very same two", "these two", "the hard grade A")
   found = messages(["A [clamp] held by {lead} [screw], the [screw] being steel."])
 
-  // The period stops that phrase short of the mark.
-  unmarked: List<Text> = if lead == "the No. 2" {
-    ["1: 'the No' isn't marked, so it wasn't checked."]
-  } else {
-    []
+  // A period and an article each stop the phrase short of the mark.
+  unmarked: List<Text> = match lead {
+    "the No. 2" => ["1: 'the No' isn't marked, so it wasn't checked."]
+    "the hard grade A" => ["1: 'the hard grade' isn't marked, so it wasn't checked."]
+    else => []
   }
 
   expect found.size == unmarked.size + 2 and found[..unmarked.size] == unmarked
