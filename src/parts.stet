@@ -112,6 +112,8 @@ const number_words: List<Text> = [
   "one", "two", "three", "four", "five", "six", "seven", "eight", "nine", "ten", "eleven", "twelve",
 ]
 
+pub fn is_number_word(word: Str) -> Bool { number_words.has(word) }
+
 const group_words: List<Text> = ["plurality", "pair", "set", "series"]
 
 // A plus never hides a reference, as it would if "[+grease]" were copied to after "the".
@@ -238,5 +240,5 @@ fn ends_with_words(before: [Token], first: Str, second: Str) -> Bool {
 }
 
 fn is_count(tokens: [Token], at: Int) -> Bool {
-  tokens.get(at)?.kind is :number or number_words.has(word_at(tokens, at))
+  tokens.get(at)?.kind is :number or is_number_word(word_at(tokens, at))
 }

@@ -24,6 +24,43 @@ pub fn find_unmarked(tokens: [Token], mentions: [Mention]) -> List<Unmarked> {
   found
 }
 
+// The words that a mark would go around. `ends` is where each word that it could take in ends.
+pub type Offer { start: Size, ends: List<Size>, word_count: Size }
+
+pub fn Offer.span(self) -> Span { Span { start: @start, end: @ends[@word_count - 1] } }
+
+pub fn Offer.drop_word(edit self) {
+  if @word_count > 1 { @word_count -= 1 }
+}
+
+pub fn Offer.add_word(edit self) {
+  if @word_count < @ends.size { @word_count += 1 }
+}
+
+// Returns the first phrase that's worth marking, of those that start at this offset or after it.
+pub fn first_offer(tokens: [Token], mentions: [Mention], offset: Size) -> Offer? {
+  for lead in 0..tokens.size {
+    word = word_at(tokens, lead)
+    if not parts.is_article(word) and not parts.is_number_word(word) { continue }
+    phrase = phrase_after(tokens, lead)
+    if phrase.start == phrase.end or tokens[phrase.start].span.start < offset { continue }
+    if not is_excused(phrase, tokens, mentions) { return offer_of(phrase, tokens) }
+  }
+
+  none
+}
+
+fn offer_of(phrase: Phrase, tokens: [Token]) -> Offer {
+  var ends = List<Size>(), word_count = 0, end = phrase.start
+  while word_end(tokens, end) is some(next) {
+    end = next
+    ends.push(tokens[end - 1].span.end)
+    if end <= phrase.end { word_count += 1 }
+  }
+
+  Offer { start: tokens[phrase.start].span.start, ends, word_count }
+}
+
 // "The preceding claim" names no part, and "the upper [jaw]" has a gap of its own.
 fn is_excused(phrase: Phrase, tokens: [Token], mentions: [Mention]) -> Bool {
   noun = phrase.lead + if word_at(tokens, phrase.lead + 1) == "preceding" { 2 } else { 1 }

@@ -65,3 +65,54 @@ test "a pasted word isn't cut short, unless a citation starts inside it" {
     == ["the red {word} pad", "the {word}"]
   expect quotes("the sub\u{2011}claim 2") == ["the sub"]
 }
+
+fn offer_in(text: Str, offset: Size = 0) -> Offer? {
+  split = tokens.split(text)
+  first_offer(split, parts.find_mentions(split), offset)
+}
+
+fn offers(text: Str) -> List<Str> {
+  var found = List<Str>(), offset = 0
+  while offer_in(text, offset) is some(offer) {
+    found.push(offer.span().of(text))
+    offset = offer.span().start + 1
+  }
+
+  found
+}
+
+test "the phrase after each article and each count in words is offered, once" {
+  lead = each([
+    "a", "An", "another", "the", "said", "each", "two", "Twelve", "the two", "the 2", "one or more",
+    "at least one", "two or three", "two to 4", "2 or three", "a plurality of", "one set of two",
+  ])
+  expect offers("with {lead} steel pins, and") == ["steel pins"]
+}
+
+test "nothing is offered after a count in digits, or any other word" {
+  expect offers("2 pins, its end, any pair of jaws, a [two pins]") == []
+}
+
+test "a phrase that starts inside another is offered after it" {
+  expect offers("a base carries two pins") == ["base carries two pins", "pins"]
+  expect offers("two 3 mm pins") == ["3 mm pins"]
+}
+
+test "an empty phrase, one that runs into an unclear mark, and 'the claim' are passed over" {
+  expect offers("each of the (red) pins, a steel [jaw], two red [pins], the preceding claim") == []
+  expect offers("a steel [+jaw], a preceding claim") == ["steel", "preceding"]
+}
+
+test "an offer keeps one word, and never reaches punctuation, a bracket or a citation" {
+  text = "an upper face of the\n2 jaws {each(", ", "(", "[", "]", "[pad]", "claim 1", "claim1")} x"
+  var offer = offer_in(text) else panic("it has a phrase")
+  for words in ["upper", "upper"] {
+    offer.drop_word()
+    expect offer.span().of(text) == words
+  }
+
+  for more in ["", " of", " of the", " of the\n2", " of the\n2 jaws", " of the\n2 jaws"] {
+    offer.add_word()
+    expect offer.span().of(text) == "upper face{more}"
+  }
+}
