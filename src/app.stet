@@ -5,7 +5,9 @@ import ./citations
 import ./draft { Draft }
 import ./gaps { Gap }
 import ./parts
+import ./phrases { Offer }
 import ./review { Review }
+import ./tokens
 
 // The state is copied for each key, so what's large is Frozen.
 pub type App {
@@ -15,6 +17,8 @@ pub type App {
   pub readonly selected: Int,
   pub readonly editor: Editor,
   pub readonly is_editing: Bool = false,
+  // The words of the selected claim that are highlighted, for as long as the user is marking.
+  pub readonly offer: Offer? = none,
   pub shows_help: Bool = false,
   // What the last key did, or why it couldn't.
   pub notice: Text = "",
@@ -59,8 +63,11 @@ pub fn App.select(edit self, number: Int) {
   @selected = number
   @editor = Editor.with_text(@draft.text(number), [])
   @is_editing = false
+  @offer = none
   @visited_gap = none
 }
+
+pub fn App.is_browsing(self) -> Bool { not @is_editing and @offer is none }
 
 pub fn App.start_editing(edit self) { (@is_editing, @has_typed) = (true, false) }
 
@@ -119,6 +126,53 @@ fn App.move_caret_to(edit self, number: Int, offset: Size) {
   }
 
   @editor.set_cursor(offset)
+}
+
+pub fn App.start_marking(edit self) { @offer_from(@selected, 0) }
+
+pub fn App.stop_marking(edit self) { @offer = none }
+
+// Offers the first phrase from this offset in claim `first` to the end of the draft.
+fn App.offer_from(edit self, first: Int, offset: Size) {
+  for number in first..=@draft.count() {
+    offer = phrases.first_offer(
+      tokens.split(@draft.text(number)),
+      @review.outlines[number - 1].mentions,
+      if number == first { offset } else { 0 },
+    ) else continue
+
+    @select(number)
+    return @show_offer(offer)
+  }
+
+  @stop_marking()
+  @notice = "Nothing more to mark."
+}
+
+// The editor scrolls to its caret, so a caret at the end keeps all of the words in sight.
+fn App.show_offer(edit self, take offer: Offer) {
+  @editor.set_cursor(offer.span().end)
+  @offer = offer
+}
+
+pub fn App.resize_offer(edit self, is_longer: Bool) {
+  var offer = @offer else return
+  if is_longer { offer.add_word() } else { offer.drop_word() }
+  @show_offer(offer)
+}
+
+pub fn App.skip_offer(edit self) {
+  words = @offer?.span() else return
+  @offer_from(@selected, words.start + 1)
+}
+
+pub fn App.mark_offer(edit self, sets_aside: Bool) {
+  words = @offer?.span() else return
+  var changed = copy @draft.value
+  changed.mark(@selected, words, sets_aside)
+  @apply(changed, @selected)
+  @editor.set_cursor(words.start)
+  @offer_from(@selected, words.start + 1)
 }
 
 // Starts an empty claim after the selected one.

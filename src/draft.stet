@@ -1,5 +1,6 @@
 // The claims that the user is writing, and the changes that renumber them.
 import ./citations { changes_only_citations, parents_in }
+import ./tokens { Span }
 
 // Claim number n is at index n - 1. Its parents are whichever claims its text cites.
 pub type Draft { pub readonly texts: List<Text> }
@@ -18,6 +19,20 @@ pub fn Draft.text(self, number: Int) -> Str { @texts[number - 1] }
 pub fn Draft.parents(self, number: Int) -> List<Int> { parents_in(@texts[number - 1], @texts.size) }
 
 pub fn Draft.set_text(edit self, number: Int, take text: Text) { @texts[number - 1] = text }
+
+// Puts these words of a claim in brackets, with a minus if they're set aside.
+pub fn Draft.mark(edit self, number: Int, words: Span, sets_aside: Bool) {
+  require 1 <= number <= @texts.size
+
+  text = @texts[number - 1]
+  opening = if sets_aside { "[-" } else { "[" }
+  marked = "{text[..words.start]}{opening}{words.of(text)}]{text[words.end..]}"
+  if parents_in(marked, @texts.size) != @parents(number) {
+    panic("marking changed a claim's parents")
+  }
+
+  @texts[number - 1] = marked
+}
 
 // Adds an empty claim, which gets this number.
 pub fn Draft.insert(edit self, number: Int) {

@@ -32,6 +32,11 @@ pub const method =
 pub const half_marked =
   "A [clamp] comprising a [base], wherein the swivel pad is brass and said two pins are steel."
 
+pub const unmarked: List<Text> = [
+  "A clamp comprising a fixed jaw extending from a base, and a plurality of teeth on the fixed jaw.",
+  "The clamp of claim 1, wherein the swivel pad is brass.",
+]
+
 pub const kit =
   "A [kit] comprising a clamp of claim 1 and a vise of claim 3, wherein the [jaw] is steel."
 
@@ -54,5 +59,11 @@ pub fn Driver.frame(edit self) -> Frame {
 }
 
 pub fn Driver.shows(edit self, text: Str) -> Bool { @frame().text().contains(text) }
+
+// Returns the words that are highlighted on the screen, with single spaces.
+pub fn Driver.offered(edit self) -> Text {
+  runs = @frame().runs().flat_map(row => row.filter(run => run.style == view.offer_style))
+  runs.map(run => run.text.trim()).join(" ")
+}
 
 pub fn Driver.texts(self) -> List<Text> { @app.draft.texts }

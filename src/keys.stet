@@ -8,6 +8,8 @@ pub const browsing_help =
 
 pub const editing_help = "Enter done  Tab next gap  Ctrl-J new line  Ctrl-Z undo typing"
 
+pub const marking_help = "Enter mark  - set aside  Tab skip  Left/Right fewer/more words  Esc stop"
+
 pub const guide: List<(Text, Text)> = [
   ("a [fixed jaw]", "introduces a part, as do 'two' and 'a pair of'"),
   ("[+grease]", "introduces a part that takes no article"),
@@ -18,6 +20,7 @@ pub const guide: List<(Text, Text)> = [
   ("Up, Down", "choose a claim, as do Home and End"),
   ("Left, Right", "move the caret"),
   ("Enter", "start or finish editing the claim"),
+  ("m", "mark each phrase in turn, from this claim on"),
   ("n, d", "add a new claim, or one that depends on this one"),
   ("-, +", "move the claim up or down, keeping all parents"),
   ("x", "delete the claim"),
@@ -42,9 +45,10 @@ pub fn handle(edit app: App, event: Event, columns: Size) -> Bool {
   }
 
   match event {
-    :key(:tab, :plain) => app.go_to_next_gap()
     :key(:page_up, :plain) => ui.scroll_by("inherited", -page_rows)
     :key(:page_down, :plain) => ui.scroll_by("inherited", page_rows)
+    _ if app.offer is not none => return handle_marking(edit app, event)
+    :key(:tab, :plain) => app.go_to_next_gap()
     _ if app.is_editing => return handle_editing(edit app, event, columns)
     else => return handle_browsing(edit app, event)
   }
@@ -64,6 +68,22 @@ fn handle_editing(edit app: App, event: Event, columns: Size) -> Bool {
   true
 }
 
+fn handle_marking(edit app: App, event: Event) -> Bool {
+  match event {
+    :key(:enter, :plain) => app.mark_offer(sets_aside: false)
+    :key(:char('-'), :plain) => app.mark_offer(sets_aside: true)
+    :key(:tab, :plain) => app.skip_offer()
+    :key(:left, :plain) => app.resize_offer(is_longer: false)
+    :key(:right, :plain) => app.resize_offer(is_longer: true)
+    :key(:escape, :plain) => app.stop_marking()
+    // Ctrl-C still quits, and Ctrl-L still redraws.
+    :key(:char('c' | 'l'), :ctrl) => return false
+    else => {}
+  }
+
+  true
+}
+
 fn handle_browsing(edit app: App, event: Event) -> Bool {
   match event {
     :key(:enter, :plain) => app.start_editing()
@@ -72,6 +92,7 @@ fn handle_browsing(edit app: App, event: Event) -> Bool {
       return app.send_to_editor(event)
     }
     :key(:left | :right, _) => return app.send_to_editor(event)
+    :key(:char('m'), :plain) => app.start_marking()
     :key(:char('n'), :plain) => app.add_claim()
     :key(:char('d'), :plain) => app.add_dependent()
     :key(:char('x'), :plain) => app.delete_claim()

@@ -40,6 +40,18 @@ test "a new draft is saved as it's typed, and is there the next time" with scena
   })
 }
 
+test "a mark is saved as typing is, and Ctrl-C quits while marking" with scenarios {
+  with_draft(() => {
+    write_file("clamp.txt", "1. A clamp with a jaw and a pad\n")
+    editor = start("clamp.txt")
+    press(editor, "m\r", "[clamp]")
+    expect becomes_true(1s, () => read_file("clamp.txt") == "1. A [clamp] with a jaw and a pad\n")
+    editor.type_text("-\x03")
+    expect editor.wait_for_exit(1s) == 130
+    expect read_file("clamp.txt") == "1. A [clamp] with a [-jaw] and a pad\n"
+  })
+}
+
 test "the last keys are saved, however the program is ended" with scenarios {
   with_draft(() => {
     editor = start("clamp.txt")

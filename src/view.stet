@@ -10,6 +10,7 @@ import ./review { Inheritance }
 const muted = Style { dim: true }
 const alarm = Style { color: :red, bold: true }
 const gap_style = Style { color: :red, bold: true, underline: true }
+pub const offer_style = Style { color: :yellow, reverse: true }
 
 // The list keeps the widgets' focus even while a claim is edited, so `border` marks the active
 // panel.
@@ -59,15 +60,15 @@ fn help() {
 }
 
 fn claim_list(edit app: App) {
-  ui.panel(app.review.summary(), height: :fill, border_style: border(not app.is_editing), () => {
+  ui.panel(app.review.summary(), height: :fill, border_style: border(app.is_browsing()), () => {
     before = app.selected - 1
     at = ui.list("claims", app.draft.count(), before, row => ui.row(() => {
       claim_row(app, row + 1)
       if ui.is_clicked() and row != before { app.select(row + 1) }
     }))
 
-    // A nudge of the wheel mustn't end the editing, or the next letters would be taken as commands.
-    if at != before and not app.is_editing { app.select(at + 1) }
+    // A nudge of the wheel mustn't end editing or marking, or the next keys would be commands.
+    if at != before and app.is_browsing() { app.select(at + 1) }
   })
 }
 
@@ -91,21 +92,36 @@ fn highlights(app: App, number: Int) -> List<StyledRange> {
   })
 }
 
+table Mode | title: Str      | help: Str {
+  browsing | "Claim"         | keys.browsing_help
+  editing  | "Editing claim" | keys.editing_help
+  marking  | "Marking claim" | keys.marking_help
+}
+
+fn mode_of(app: App) -> Mode {
+  if app.is_browsing() { :browsing } else if app.is_editing { :editing } else { :marking }
+}
+
 fn editor(edit app: App) {
-  title = "{if app.is_editing { "Editing claim" } else { "Claim" }} {app.selected}"
   ui.panel(
-    title,
+    "{mode_of(app).title} {app.selected}",
     height: :fill,
-    border_style: border(app.is_editing),
+    border_style: border(not app.is_browsing()),
     () => ui.with_size((columns, rows) => {
       ui.intercept_keys(event => keys.handle(edit app, event, columns))
       hint = if app.draft.text(app.selected).is_empty() { example } else { "" }
-      (lines, caret) = app.editor.visible_rows(columns, rows, highlights(app, app.selected), [
-        Run { text: hint, style: muted },
-      ])
+      var styles = highlights(app, app.selected)
+      if app.offer?.span() is some(words) {
+        styles.push(StyledRange { start: words.start, end: words.end, style: offer_style })
+      }
+
+      (lines, caret) =
+        app.editor.visible_rows(columns, rows, styles, [Run { text: hint, style: muted }])
       ui.canvas((edit frame) => {
         for row, line in lines { frame.put_row(0, row, line) }
-        frame.cursor = caret
+
+        // A block cursor would look like one more letter of the offer.
+        if app.offer is none { frame.cursor = caret }
       })
     }),
   )
@@ -202,5 +218,5 @@ fn wording(app: App, number: Int) {
 fn status_line(app: App) {
   if app.save_trouble is some(reason) { ui.text("NOT SAVED: {reason}", style: alarm) }
   if not app.notice.is_empty() { return ui.label(app.notice, style: Style { color: :yellow }) }
-  ui.label(if app.is_editing { keys.editing_help } else { keys.browsing_help }, style: muted)
+  ui.label(mode_of(app).help, style: muted)
 }

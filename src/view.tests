@@ -1,4 +1,4 @@
-import ./driver { Driver, backspace, clamp, down, escape, home, left, method, up }
+import ./driver { Driver, backspace, clamp, down, escape, home, left, method, right, up }
 import ./model { Model, Noun, Plan }
 
 test "a gap appears as it's typed, and goes when it's mended" {
@@ -224,4 +224,37 @@ test "words that are set aside are counted on the screen, and aren't among the p
   var editor = Driver.new([method])
   expect editor.shows("1 claim, 1 gap, 2 set aside")
   expect inherited(edit editor) == ["Earlier in this claim", "✓ method"]
+}
+
+test "while marking, the panel shows what's inherited at the phrase" {
+  var editor = Driver.new(["A [clamp].", "Of claim 1, with a jaw, a [pin], a pad and a [nut]."])
+  editor.press("m")
+  expect inherited(edit editor) == ["From claim 1", "✓ clamp", "1. A [clamp]."]
+  editor.press("\r")
+  expect inherited(edit editor)
+    == ["From claim 1", "✓ clamp", "Earlier in this claim", "✓ jaw", "✓ pin", "1. A [clamp]."]
+}
+
+test "the bottom line has the keys for marking, until it stops" {
+  var editor = Driver.new(["A clamp."])
+  editor.press("m")
+  expect editor.frame().text().lines()[23].trim() == keys.marking_help
+  expect has_lit_border(edit editor, "Marking claim 1")
+    and not has_lit_border(edit editor, "1 claim")
+  editor.press(escape)
+  expect editor.shows(keys.browsing_help) and editor.offered() == ""
+}
+
+test "all of an offer is in sight, far down a long claim" {
+  var editor = Driver.new(["{"line\n".repeat(30)}a long\nsteel bar of\nred\nmore"])
+  editor.press("m")
+  expect editor.offered() == "long steel bar"
+  editor.press(right.repeat(2))
+  expect editor.offered() == "long steel bar of red"
+}
+
+test "the help covers m and the minus" {
+  var editor = Driver.new(["A"])
+  editor.press("?")
+  expect editor.shows("mark each phrase") and editor.shows("[-steps]") and editor.shows("quit. The")
 }

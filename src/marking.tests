@@ -1,0 +1,128 @@
+// Marking by m, from the keys to the screen.
+import ./driver { Driver, down, escape, home, left, right, unmarked, up }
+
+const enter = "\r"
+const tab = "\t"
+const finished = "Nothing more to mark."
+
+// Presses each key, and checks what's highlighted after it.
+fn expect_offers(edit editor: Driver, steps: [(Str, Str)]) {
+  for (key, words) in steps {
+    editor.press(key)
+    expect editor.offered() == words
+  }
+}
+
+test "m offers each phrase in turn, and Enter marks it" {
+  var editor = Driver.new(unmarked)
+  expect_offers(edit editor, [
+    ("m", "clamp"),
+    (enter, "fixed jaw extending"),
+    (left, "fixed jaw"),
+    (enter, "base"),
+    (enter, "teeth"),
+    (enter, "fixed jaw"),
+    (enter, "clamp"),
+    (enter, "swivel pad"),
+    (enter, ""),
+  ])
+  expect editor.shows(finished)
+    and editor.texts() == [
+      "A [clamp] comprising a [fixed jaw] extending from a [base], and a plurality of [teeth] on the [fixed jaw].",
+      "The [clamp] of claim 1, wherein the [swivel pad] is brass.",
+    ]
+  expect editor.app.review.gaps.flat_map(found => found.map(gap => gap.problem.message()))
+    == ["'the swivel pad' hasn't been introduced along claims 1 → 2."]
+}
+
+test "Tab goes on, Right adds words, and minus sets them aside" {
+  var editor = Driver.new(["A shaft with an axis of rotation, the same being level."])
+  editor.press("m\t{right.repeat(3)}\r")
+  expect editor.shows("1 claim, 1 gap")
+  editor.press("-")
+  expect editor.texts() == ["A shaft with an [axis of rotation], the [-same] being level."]
+  expect editor.shows("1 claim, no gaps, 1 set aside") and editor.shows(finished)
+}
+
+test "marking starts at the selected claim, and leaves its citation alone" {
+  var editor =
+    Driver.new(unmarked + ["The clamp of claim 1 or 2, wherein it weighs 2 kg, with two pins."])
+  expect_offers(edit editor, [
+    ("{down}{down}m", "clamp"),
+    (right.repeat(2), "clamp of"),
+    (left.repeat(2), "clamp"),
+    (enter, "pins"),
+    (enter, ""),
+  ])
+  expect editor.texts()
+    == unmarked + ["The [clamp] of claim 1 or 2, wherein it weighs 2 kg, with two [pins]."]
+  expect editor.app.draft.parents(3) == [1, 2]
+}
+
+test "with nothing to mark, m says so and changes nothing" {
+  texts: List<Text> = ["A [clamp] with a hardened [face].", "Of claim 1."]
+  var editor = Driver.new(texts)
+  editor.press("m")
+  expect editor.shows(finished) and editor.texts() == texts and editor.app.selected == 1
+  editor.press("u")
+  expect editor.shows("There's nothing to undo.")
+}
+
+test "a phrase inside another is offered, unless it was marked with that one" {
+  (keys, words) = each((tab, "pins"), ("{left}{left}{left}\r", "pins"), (enter, "pad"))
+  var editor = Driver.new(["A base carries two pins, a pad"])
+  editor.press("m{keys}")
+  expect editor.offered() == words
+}
+
+test "other keys, a paste and the wheel do nothing while marking" {
+  var editor = Driver.new(unmarked)
+  editor.press("m")
+  screen = editor.frame().text()
+  for keys in [
+    "x",
+    "d",
+    "q",
+    "n",
+    "m",
+    "r",
+    "e",
+    "?",
+    "+",
+    "[",
+    " ",
+    "\x7f",
+    "\n",
+    "\x1a",
+    up,
+    down,
+    home,
+    "\x1b[F",
+    "\x1b[1;2B",
+    "\x1b[200~-\r\x1b[201~",
+    "\x1b[<65;9;3M",
+  ] {
+    editor.press(keys)
+    expect editor.frame().text() == screen and editor.offered() == "clamp"
+  }
+
+  expect editor.texts() == unmarked
+    and not editor.session.has_quit()
+    and not editor.app.wants_export
+}
+
+test "Esc stops marking, and so does a click on another claim" {
+  var editor = Driver.new(unmarked)
+  editor.press("m{each(escape, "\x1b[<0;9;3M\x1b[<0;9;3m")}")
+  expect editor.offered() == ""
+  editor.press("\rm")
+  expect editor.app.is_editing and editor.offered() == ""
+}
+
+test "each mark is one step to undo" {
+  var editor = Driver.new(["A jaw, a pad, a pin"])
+  editor.press("m\r\t-u")
+  expect editor.texts() == ["A [jaw], a pad, a pin"]
+  editor.press("u")
+  expect editor.texts() == ["A jaw, a pad, a pin"]
+}
