@@ -32,6 +32,8 @@ pub type App {
   has_typed: Bool = false,
   // Which of the claim's gaps Tab went to, until the caret moves. Several can start at one place.
   visited_gap: Size? = none,
+  // Where each mark that's been made since m starts, in its own claim. They're the last of `past`.
+  mark_starts: List<Size> = [],
 }
   // The gaps on the screen are never those of an earlier draft.
   claim identical(@review.value, Review.new(@draft.value))
@@ -128,7 +130,10 @@ fn App.move_caret_to(edit self, number: Int, offset: Size) {
   @editor.set_cursor(offset)
 }
 
-pub fn App.start_marking(edit self) { @offer_from(@selected, 0) }
+pub fn App.start_marking(edit self) {
+  @mark_starts.clear()
+  @offer_from(@selected, 0)
+}
 
 pub fn App.stop_marking(edit self) { @offer = none }
 
@@ -171,8 +176,15 @@ pub fn App.mark_offer(edit self, sets_aside: Bool) {
   var changed = copy @draft.value
   changed.mark(@selected, words, sets_aside)
   @apply(changed, @selected)
+  @mark_starts.push(words.start)
   @editor.set_cursor(words.start)
   @offer_from(@selected, words.start + 1)
+}
+
+pub fn App.take_back_mark(edit self) {
+  start = @mark_starts.pop() else return
+  @undo()  // This selects the claim that had the mark.
+  @offer_from(@selected, start)
 }
 
 // Starts an empty claim after the selected one.

@@ -8,7 +8,8 @@ pub const browsing_help =
 
 pub const editing_help = "Enter done  Tab next gap  Ctrl-J new line  Ctrl-Z undo typing"
 
-pub const marking_help = "Enter mark  - set aside  Tab skip  Left/Right fewer/more words  Esc stop"
+pub const marking_help =
+  "Enter mark  - set aside  Tab skip  Left/Right drop/add word  u undo  Esc stop"
 
 pub const guide: List<(Text, Text)> = [
   ("a [fixed jaw]", "introduces a part, as do 'two' and 'a pair of'"),
@@ -75,6 +76,7 @@ fn handle_marking(edit app: App, event: Event) -> Bool {
     :key(:tab, :plain) => app.skip_offer()
     :key(:left, :plain) => app.resize_offer(is_longer: false)
     :key(:right, :plain) => app.resize_offer(is_longer: true)
+    :key(:char('u'), :plain) => app.take_back_mark()
     :key(:escape, :plain) => app.stop_marking()
     // Ctrl-C still quits, and Ctrl-L still redraws.
     :key(:char('c' | 'l'), :ctrl) => return false

@@ -1,4 +1,6 @@
-import ./driver { Driver, clamp, clamp_and_vise, combines, down, half_marked, kit, left, up }
+import ./driver {
+  Driver, clamp, clamp_and_vise, combines, down, escape, half_marked, kit, left, unmarked, up,
+}
 import ./report
 import ./review { Review }
 
@@ -89,6 +91,7 @@ table Press | keys: Str {
   lower     | "+"
   undo      | "u"
   redo      | "r"
+  mark      | "m"
   control_z | "\x1a"
   digit     | "2"
   bracket   | "["
@@ -106,16 +109,17 @@ test "whatever is pressed, the screen is up to date, and undo goes back to the s
   columns: Side,
   rows: Side,
 ) {
-  var editor = Driver.new(clamp, (columns, rows))
+  texts = clamp + unmarked
+  var editor = Driver.new(texts, (columns, rows))
   for press in presses {
     editor.press(press.keys)
     expect editor.app.editor.text() == editor.app.draft.text(editor.app.selected)
     expect editor.app.review.gaps == Review.new(editor.app.draft.value).gaps
   }
 
-  if editor.app.is_editing { editor.press("\r") }
+  editor.press(escape)
   editor.press("u".repeat(presses.size))
-  expect editor.texts() == clamp
+  expect editor.texts() == texts
 }
 
 test "the keys work on a screen of any size" {

@@ -126,3 +126,31 @@ test "each mark is one step to undo" {
   editor.press("u")
   expect editor.texts() == ["A jaw, a pad, a pin"]
 }
+
+test "u takes back the last mark, and offers its phrase afresh" {
+  var editor = Driver.new(unmarked)
+  editor.press("m\r{left}\ru")
+  one_mark: List<Text> = [unmarked[0].replace("A clamp", "A [clamp]"), unmarked[1]]
+  expect editor.texts() == one_mark and editor.offered() == "fixed jaw extending"
+  editor.press("xdq")
+  expect editor.texts() == one_mark and not editor.session.has_quit()
+  editor.press(escape)
+  editor.press("u")
+  expect editor.texts() == unmarked
+  editor.press("r")
+  expect editor.texts() == one_mark
+}
+
+test "u goes back past skipped phrases and into earlier claims, but not past m" {
+  var editor = Driver.new(["A jaw", "A pad, a pin", "A nut, a red bolt"])
+  editor.press("m\r{escape}")
+  expect_offers(edit editor, [
+    ("mu", "pad"),
+    ("-\t\r", "red bolt"),
+    ("u", "nut"),
+    ("u", "pad"),
+    ("\t\t\t{left}u", "red"),
+  ])
+  expect editor.texts() == ["A [jaw]", "A pad, a pin", "A nut, a red bolt"]
+  expect editor.shows("u undo  Esc stop")
+}
