@@ -1,5 +1,7 @@
 // Marking by m, from the keys to the screen.
+import unicode
 import ./driver { Driver, down, escape, home, left, right, unmarked, up }
+import ./wordings { Piece }
 
 const enter = "\r"
 const tab = "\t"
@@ -153,4 +155,54 @@ test "u goes back past skipped phrases and into earlier claims, but not past m" 
   ])
   expect editor.texts() == ["A [jaw]", "A pad, a pin", "A nut, a red bolt"]
   expect editor.shows("u undo  Esc stop")
+}
+
+table Press | keys: Str {
+  mark      | enter
+  set_aside | "-"
+  skip      | tab
+  shorten   | left
+  lengthen  | right
+}
+
+type Pieces = List<Piece> where it.size <= 30
+
+fn expect_only_offer_marked(edit editor: Driver, press: Press) {
+  shown = editor.offered()
+  (before, number) = (editor.app.draft, editor.app.selected)
+  words = editor.app.offer?.span() else panic("it's marking")
+  text = before.text(number)
+  expect shown == unicode.words(words.of(text)).join(" ")
+
+  var expected = copy before.texts
+  if press is :mark | :set_aside {
+    expected[number - 1].insert(words.end, "]")
+    expected[number - 1].insert(words.start, if press is :mark { "[" } else { "[-" })
+  }
+
+  editor.press(press.keys)
+  expect editor.texts() == expected and editor.app.draft.parents(number) == before.parents(number)
+  if press is :mark | :set_aside {
+    mentions = editor.app.review.outlines[number - 1].mentions
+    made = mentions.first_where(each => each.span.start == words.start) else panic("it's a mark")
+    expect made.label == shown and (made.role is :set_aside) == (press is :set_aside)
+  }
+}
+
+test "whatever the wording, a mark goes around the highlighted words, and changes no parent" (
+  claims: [Pieces; 3],
+  presses: List<Press>,
+) {
+  set_time_limit(120s)
+  texts = claims.map(pieces => wordings.joined(pieces))
+  var editor = Driver.new(texts, (600, 80))
+  for press in presses {
+    if editor.app.offer is none { editor.press("{home}m") }
+    if editor.app.offer is none { break }
+    expect_only_offer_marked(edit editor, press)
+  }
+
+  editor.press(escape)
+  editor.press("u".repeat(presses.size))
+  expect editor.texts() == texts
 }

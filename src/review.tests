@@ -1,6 +1,6 @@
 import ./driver { clamp_and_vise, combines, half_marked, kit, method }
 import ./model { Model, Plan }
-import ./wordings { Bridge, Cite }
+import ./wordings { Bridge, Cite, Piece }
 
 fn messages(texts: List<Text>) -> List<Text> {
   var lines = List<Text>()
@@ -344,4 +344,31 @@ test "an unmarked phrase is a gap even where a chain loops" {
     "1: It names itself as a parent.",
     "1: {Problem.broken_chain.message()}",
   ]
+}
+
+// Whether a 'the' before these pieces can lead to a mark that's checked or listed, or to a
+// citation.
+fn can_lead_somewhere(rest: [Piece]) -> Bool {
+  if rest is [:citation, ..] | [:preceding, :citation, ..] { return true }
+  next = rest.first_where(piece => {
+    piece is not :two | :digit | :bound | :group | :or_ | :to | :comma | :dash
+  })
+
+  next is some(:marked | :plus | :aside | :open)
+}
+
+test "whatever the wording, a 'the' that leads nowhere has a gap, or comes before an unclear mark" (
+  pieces: List<Piece>,
+) {
+  text = wordings.joined(pieces)
+  found = Review.new(Draft.of([text])).gaps[0]
+  marks = tokens.split(text).filter(token => token.kind is :mark).map(token => token.span)
+  for at, piece in pieces {
+    if piece is not :the | :said or can_lead_somewhere(pieces[at + 1..]) { continue }
+    start = wordings.joined(pieces[..at]).size + 1
+    next_mark = marks.first_where(span => start < span.end)
+    expect (next_mark is some(span) and span.start < start)
+      or found.any(gap => gap.span.start == start and gap.problem is :unmarked(_))
+      or found.any(gap => next_mark == gap.span and gap.problem is :unclear(_))
+  }
 }

@@ -127,3 +127,35 @@ pub table Bridge | text: Str                  | offers_choice: Bool {
   unnamed        | ", any claim or "          | false
   bare_unnamed   | " and claim, "             | false
 }
+
+// Scraps of a claim, which can come in any order.
+pub table Piece   | text: Str {
+  the             | " the"
+  said            | "\nSAID"
+  a               | " a"
+  each_           | " each"
+  two             | " two"
+  digit           | " 2"
+  bound           | " at least"
+  group           | " pair of"
+  of              | " of"
+  or_             | " or"
+  and_            | " and"
+  to              | " to"
+  with_           | " with"
+  jaw             | " jaw"
+  unit            | " mm"
+  accented        | " cafe\u{301}"
+  preceding       | " preceding"
+  citation        | " claim 1"
+  joined_citation | "\u{2011}claims 1"
+  comma           | ","
+  dash            | "-"
+  open            | " ["
+  close           | "]"
+  marked          | " [jaw]"
+  plus            | " [+oil]"
+  aside           | " [-way]"
+}
+
+pub fn joined(pieces: [Piece]) -> Text { pieces.map(piece => piece.text).join("") }
