@@ -23,6 +23,19 @@ pub fn Draft.set_text(edit self, number: Int, take text: Text) { @texts[number -
 // Puts these words of a claim in brackets, with a minus if they're set aside.
 pub fn Draft.mark(edit self, number: Int, words: Span, sets_aside: Bool) {
   require 1 <= number <= @texts.size
+  spec before = (old @texts)[number - 1].bytes
+  spec inserted = if sets_aside { "[-".bytes } else { "[".bytes }
+  claim @texts[number - 1].bytes
+    == before[..words.start]
+      + inserted
+      + before[words.start..words.end]
+      + [']']
+      + before[words.end..]
+
+  claim @texts.size == old @texts.size
+  claim every at, other in old @texts { at == number - 1 or @texts[at] == other }
+  claim parents_in(@texts[number - 1], @texts.size)
+    == parents_in((old @texts)[number - 1], @texts.size)
 
   text = @texts[number - 1]
   opening = if sets_aside { "[-" } else { "[" }
