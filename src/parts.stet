@@ -1,5 +1,6 @@
 // Finds the parts that a claim marks, as in "a [fixed jaw]" and "the [jaw]".
 import unicode
+import ./rules
 import ./tokens { Span, Token, word_at }
 
 // The words of a part's name, folded so that case and spacing don't count.
@@ -65,6 +66,17 @@ pub fn find_mentions(tokens: [Token]) -> List<Mention> {
     }
   }
 
+  // So is one after "the" and a quantity.
+  claim every at, token in tokens {
+    if token.kind is :mark
+        and not is_nameless(token)
+        and word_at(tokens, quantity_start(tokens[..at]) - 1) is "the" | "said" {
+      any mention in result {
+        mention.span == token.span and mention.role is :reference | :set_aside
+      }
+    }
+  }
+
   var mentions = List<Mention>()
   for at, token in tokens {
     if token.kind is not :mark { continue }
@@ -88,7 +100,7 @@ pub fn find_broken_marks(tokens: [Token]) -> List<Span> {
     .map(token => token.span)
 }
 
-fn is_nameless(mark: Token) -> Bool { label_of(mark.text).is_empty() }
+pub fn is_nameless(mark: Token) -> Bool { label_of(mark.text).is_empty() }
 
 // A plus introduces a part that takes no article, as in "packed with [+grease]".
 pub fn has_plus(marked: Str) -> Bool { marked.starts_with("+") }
@@ -120,6 +132,10 @@ const group_words: List<Text> = ["plurality", "pair", "set", "series"]
 fn role_of(marked: Str, before: [Token]) -> Role {
   claim (result is :set_aside) == marked.starts_with("-")
   claim if word_at(before, before.size - 1) is "the" | "said" | "each" {
+    result is :reference | :set_aside
+  }
+
+  claim if word_at(before, quantity_start(before) - 1) is "the" | "said" {
     result is :reference | :set_aside
   }
 
@@ -197,6 +213,10 @@ const linking_words: List<Text> = [
 // Returns where the quantity that ends these tokens starts, or their size if there's none. A count
 // can be on either side of a group, as in "one set of [pins]" and "a set of two [pins]".
 pub fn quantity_start(before: [Token]) -> Size {
+  claim result <= before.size
+  claim every at in result..before.size { not rules.is_mark_or_article(before[at]) }
+  claim if word_at(before, before.size - 1) is "the" | "said" | "each" { result == before.size }
+
   group_end = count_start(before)
   if ends_with_group(before[..group_end]) {
     count_start(before[..group_end - 2])
@@ -212,6 +232,9 @@ fn ends_with_group(before: [Token]) -> Bool {
 // Returns where the count that ends these tokens starts, or their size if there's none. A count is
 // a phrase such as "two", "at least one", "one or more" or "2 to 4".
 fn count_start(before: [Token]) -> Size {
+  claim result <= before.size
+  claim every at in result..before.size { not rules.is_mark_or_article(before[at]) }
+
   var start = before.size - if ends_with_words(before, "or", "more") { 3 } else { 1 }
   if not is_count(before, start) { return before.size }
   while is_count(before, start - 2) and links_counts(before[start - 1], before[start]) {

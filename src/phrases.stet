@@ -2,6 +2,7 @@
 import unicode
 import ./citations
 import ./parts { Mention }
+import ./rules
 import ./tokens { Span, Token, word_at }
 
 // Positions among a claim's tokens. `lead` is the article or the count that the phrase follows, and
@@ -12,6 +13,18 @@ data Phrase { lead: Size, start: Size, end: Size }
 pub data Unmarked { article: Span, quoted: Span }
 
 pub fn find_unmarked(tokens: [Token], mentions: [Mention]) -> List<Unmarked> {
+  // No "the" or "said" is passed over without a reason.
+  claim every at, token in tokens {
+    if rules.is_definite(token) {
+      (any each in result { each.article == token.span })
+        or rules.leads_to_claim(tokens, at)
+        or (any mention in mentions { mention.role is :unclear })
+        or any mark in at + 1..tokens.size {
+          tokens[mark].kind is :mark and parts.quantity_start(tokens[..mark]) == at + 1
+        }
+    }
+  }
+
   var found = List<Unmarked>()
   for at, token in tokens {
     if word_at(tokens, at) is not "the" | "said" { continue }
@@ -89,6 +102,10 @@ const longest_step = 3
 
 // Returns where a mark would go, which is after any quantity that follows or includes the lead.
 fn phrase_start(tokens: [Token], lead: Size) -> Size {
+  require lead < tokens.size
+  claim lead < result <= tokens.size
+  claim if rules.is_definite(tokens[lead]) { parts.quantity_start(tokens[..result]) == lead + 1 }
+
   follows_article = parts.is_article(word_at(tokens, lead))
   var start = lead + 1
   for end in lead + 2..tokens.size + 1 {

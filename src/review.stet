@@ -40,6 +40,13 @@ pub fn Review.new(draft: Draft) -> Review {
     )
   }
 
+  // A claim with no gaps has no "the" that went unchecked.
+  claim every at, text in draft.texts {
+    if result.gaps[at].is_empty() {
+      rules.leaves_nothing_unchecked(tokens.split(text), result.outlines[at].mentions)
+    }
+  }
+
   split = draft.texts.map(text => tokens.split(text))
   cited = split.map(each => citations.find_citations(each))
   outlines = List.filled_by(draft.count(), at => Outline {
@@ -114,7 +121,13 @@ fn claim_gaps(
       == any citation in cited { citation.names(parent, claims.size) }
   }
 
+  proved require parts.find_mentions(split) returns _
+  proved require claims[number - 1].mentions == parts.find_mentions(split)
   claim rules.are_right(claims, number, result)
+  claim if result.is_empty() {
+    rules.leaves_nothing_unchecked(split, claims[number - 1].mentions)
+  }
+
   claim rules.flags_combination(citations.first_combination(cited, split, claims.size), result)
 
   on_parents = cited.flat_map(citation => parent_gaps(citation, number, claims.size))
@@ -129,8 +142,7 @@ fn claim_gaps(
   prove rules.flags_forward_parents(claims, number, on_parents)
   prove every gap in on_parents { rules.is_real(claims, number, gap) }
 
-  var all = wording_gaps(split, claims[number - 1].mentions)
-  all += unmarked_gaps(text, split, claims[number - 1].mentions)
+  var all = wording_gaps(text, split, claims[number - 1].mentions)
   all += on_parents
   all += reference_gaps(claims, number, cited)
   prove every gap in all { gap.problem is not :combined_parents }
@@ -144,9 +156,14 @@ fn claim_gaps(
   all
 }
 
-fn wording_gaps(split: [tokens.Token], mentions: [Mention]) -> List<Gap> {
+fn wording_gaps(text: Str, split: [tokens.Token], mentions: [Mention]) -> List<Gap> {
+  proved require parts.find_mentions(split) returns _
+  proved require mentions == parts.find_mentions(split)
+  claim if result.is_empty() { rules.leaves_nothing_unchecked(split, mentions) }
   claim rules.flags_unclear_marks(mentions, result)
-  claim every gap in result { gap.problem is :blank | :broken_mark | :unclear(_) }
+  claim every gap in result {
+    gap.problem is :blank | :broken_mark | :unclear(_) | :unmarked(_)
+  }
 
   if split.is_empty() and mentions.is_empty() {
     return [Gap { span: Span { start: 0, end: 0 }, problem: :blank }]
@@ -154,13 +171,22 @@ fn wording_gaps(split: [tokens.Token], mentions: [Mention]) -> List<Gap> {
 
   broken = parts.find_broken_marks(split).map(span => Gap { span, problem: :broken_mark })
   unclear = mentions.filter(mention => mention.role is :unclear)
-  broken + unclear.map(mention => Gap { span: mention.span, problem: :unclear(mention.label) })
+  unmarked = phrases.find_unmarked(split, mentions)
+  prove if broken.is_empty() {
+    every token in split { token.kind is not :mark or not parts.is_nameless(token) }
+  }
+
+  prove if broken.is_empty() and unclear.is_empty() and unmarked.is_empty() {
+    rules.leaves_nothing_unchecked(split, mentions)
+  }
+
+  broken
+    + unclear.map(mention => Gap { span: mention.span, problem: :unclear(mention.label) })
+    + unmarked.map(found => unmarked_gap(found, text))
 }
 
-fn unmarked_gaps(text: Str, split: [tokens.Token], mentions: [Mention]) -> List<Gap> {
-  phrases.find_unmarked(split, mentions).map(found => {
-    Gap { span: found.article, problem: :unmarked(unicode.words(found.quoted.of(text)).join(" ")) }
-  })
+fn unmarked_gap(found: phrases.Unmarked, text: Str) -> Gap {
+  Gap { span: found.article, problem: :unmarked(unicode.words(found.quoted.of(text)).join(" ")) }
 }
 
 fn parent_gaps(citation: Citation, number: Int, count: Size) -> List<Gap> {

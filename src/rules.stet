@@ -3,7 +3,7 @@
 import ./chains { Outline, fitting, fitting_along, has_whole_chains, is_chain_to, parents_of }
 import ./gaps { Gap, Part }
 import ./parts { Mention, fits }
-import ./tokens { Span }
+import ./tokens { Span, Token }
 
 pub spec fn mentions_of(claims: [Outline], number: Int) -> [Mention] {
   if 1 <= number <= claims.size { claims[number - 1].mentions } else { [] }
@@ -77,6 +77,45 @@ pub spec fn flags_unclear_marks(mentions: [Mention], found: [Gap]) -> Bool {
 pub spec fn flags_combination(place: Span?, found: [Gap]) -> Bool {
   (place is none or any gap in found { gap.problem is :combined_parents })
     and every gap in found { gap.problem is not :combined_parents or place == gap.span }
+}
+
+// Rule 10: each "the" and "said" is the article of a mark that's judged or set aside, or leads to a
+// citation.
+pub spec fn leaves_nothing_unchecked(tokens: [Token], mentions: [Mention]) -> Bool {
+  every at, token in tokens {
+    if is_definite(token) {
+      leads_to_claim(tokens, at) or any mark in at + 1..tokens.size {
+        is_article_of(tokens, at, mark) and any mention in mentions {
+          mention.span == tokens[mark].span and mention.role is :reference | :set_aside
+        }
+      }
+    }
+  }
+}
+
+pub spec fn is_definite(token: Token) -> Bool {
+  token.kind is :word and token.text is "the" | "said"
+}
+
+// Whether the token at `mark` is the first mark after `at`, with no other article before it.
+pub spec fn is_article_of(tokens: [Token], at: Int, mark: Int) -> Bool {
+  0 <= at < mark < tokens.size
+    and tokens[mark].kind is :mark
+    and every between in at + 1..mark { not is_mark_or_article(tokens[between]) }
+}
+
+pub spec fn is_mark_or_article(token: Token) -> Bool {
+  token.kind is :mark
+    or (token.kind is :word and token.text is "a" | "an" | "another" | "the" | "said" | "each")
+}
+
+pub spec fn leads_to_claim(tokens: [Token], at: Int) -> Bool {
+  noun = at + if is_word(tokens, at + 1, "preceding") { 2 } else { 1 }
+  is_word(tokens, at, "the") and (is_word(tokens, noun, "claim") or is_word(tokens, noun, "claims"))
+}
+
+spec fn is_word(tokens: [Token], at: Int, word: Str) -> Bool {
+  tokens.get(at) is some(token) and token.kind is :word and token.text == word
 }
 
 // Rule 3: what a gap says about chains and parents is so.
