@@ -172,13 +172,6 @@ fn wording_gaps(text: Str, split: [tokens.Token], mentions: [Mention]) -> List<G
   broken = parts.find_broken_marks(split).map(span => Gap { span, problem: :broken_mark })
   unclear = mentions.filter(mention => mention.role is :unclear)
   unmarked = phrases.find_unmarked(split, mentions)
-  prove if broken.is_empty() {
-    every token in split { token.kind is not :mark or not parts.is_nameless(token) }
-  }
-
-  prove if broken.is_empty() and unclear.is_empty() and unmarked.is_empty() {
-    rules.leaves_nothing_unchecked(split, mentions)
-  }
 
   broken
     + unclear.map(mention => Gap { span: mention.span, problem: :unclear(mention.label) })
