@@ -1,5 +1,5 @@
 #!/usr/bin/env python3
-"""Edits, reorders and exports drafts far larger than real ones, in the built program."""
+"""Edits, reorders, marks and exports drafts far larger than real ones, in the built program."""
 import fcntl
 import os
 import pty
@@ -29,19 +29,18 @@ def wait_for(terminal, text):
     return time.monotonic() - started
 
 
-def check(name, count, parents_of, gaps_after_move):
+def start(contents):
     with open("large.txt", "w") as file:
-        file.write(draft(count, parents_of))
+        file.write(contents)
     pid, terminal = pty.fork()
     if pid == 0:
         fcntl.ioctl(0, termios.TIOCSWINSZ, struct.pack("HHHH", 24, 80, 0, 0))
         os.execve(os.environ["PROGRAM"], ["claims", "large.txt"], {"TERM": "xterm"})
+    return pid, terminal
 
-    wait_for(terminal, f"{count:,} claims, no gaps")
-    typed = " the [lost]"
-    os.write(terminal, f"\x1b[F\r{typed}\r".encode())
-    seconds = wait_for(terminal, "'the lost'")
-    os.write(terminal, b"-e")
+
+def export_and_quit(pid, terminal):
+    os.write(terminal, b"e")
     wait_for(terminal, "Exported")
     os.write(terminal, b"q")
     try:
@@ -50,14 +49,44 @@ def check(name, count, parents_of, gaps_after_move):
     except OSError:  # The program has closed the terminal.
         pass
     assert os.waitpid(pid, 0)[1] == 0
-
     with open("claim-tree.txt") as file:
-        exported = file.read()
+        return file.read()
+
+
+def check(name, count, parents_of, gaps_after_move):
+    pid, terminal = start(draft(count, parents_of))
+    wait_for(terminal, f"{count:,} claims, no gaps")
+    typed = " the [lost]"
+    os.write(terminal, f"\x1b[F\r{typed}\r".encode())
+    seconds = wait_for(terminal, "'the lost'")
+    os.write(terminal, b"-")
+    exported = export_and_quit(pid, terminal)
     assert exported.count("'the lost' hasn't been introduced") == 1
     assert exported.startswith(f"{count:,} claims, {gaps_after_move}.")
     print(f"{name}: {seconds / len(typed) * 1000:.0f} ms for each key")
 
 
+def check_marking(name, count, phrases):
+    """Sets aside the last 100 phrases of a draft, whose claims each have that many unmarked."""
+    def claim(n, aside):
+        pins = [f"[-pin {i}]" if i >= phrases - aside else f"pin {i}" for i in range(phrases)]
+        return f"{n}. A [clamp], the " + ", the ".join(pins) + ".\n"
+
+    pid, terminal = start("\n".join(claim(n, 0) for n in range(1, count + 1)))
+    wait_for(terminal, f"{count * phrases:,} gaps")
+    keys = "\t" * (phrases - 100) + "-" * 100
+    os.write(terminal, f"\x1b[Fm{keys}".encode())
+    seconds = wait_for(terminal, "Nothing more")
+    exported = export_and_quit(pid, terminal)
+    assert exported.count("isn't marked") == count * phrases - 100
+    assert exported.count(f"Claim {count}: pin ") == 100
+    with open("large.txt") as file:
+        assert file.read().endswith(claim(count, 100))
+    print(f"{name}: {seconds / len(keys) * 1000:.0f} ms for each key")
+
+
 check("1,000 claims in a tree", 1000, lambda n: n // 2, "1 gap")
 check("300 claims in one chain", 300, lambda n: n - 1, "2 gaps")
 check("100 claims, each on all those before", 100, lambda n: f"1 to {n - 1}", "2 gaps")
+check_marking("100 claims of 100 unmarked phrases", 100, 100)
+check_marking("one claim of 1,000 unmarked phrases", 1, 1000)
