@@ -15,7 +15,8 @@ or a power cut leaves no time for that check.
 
 ## Writing claims
 Put each part's name in square brackets, and name a claim's parents as you would on paper. Only the
-names in brackets are checked. Save this as clamp.txt to try it:
+names in brackets are checked, so a "the" or "said" that leads to no brackets is a gap. Save this as
+clamp.txt to try it:
 
 ```text
 1. A [clamp] comprising a [frame] and a [fixed jaw] on the [frame].
@@ -37,7 +38,12 @@ Tab then takes you to claim 4, which has two gaps:
 | `[+grease]` | introduce one that takes no article |
 | `the [jaw]`, `said [jaw]`, `each [pad]`, `the two [pins]` | refer to a part whose name ends that way |
 | `the [bolt]` | refer to a `[T-bolt]` too, as one word can follow a hyphen |
+| `the [-steps] of` | set aside words that name no part |
 | `of claim 1`, `of claim 2 or 3`, `of any of claims 1 to 3` | name the parent, or alternative parents |
+
+Words that are set aside neither introduce nor refer, and are never a gap. So that your attorney sees
+them, they're counted, as in "3 claims, no gaps, 2 set aside", and the export lists them under SET
+ASIDE.
 
 A number that could be a parent or a quantity, as in `of claim 1 and 4 pins`, is a gap. Until you
 write `and claim 4` or `and four pins`, a change of order that could rewrite it is refused.
@@ -48,12 +54,48 @@ that tells you to check the claim by hand. That goes by the words between two ci
 claims. There's no such gap if the first of them is "or", or if they're only "and" and "or", so
 `a kit of claim 1 and claim 3` passes as alternatives.
 
+## Parts that you haven't marked
+A phrase follows each article (a, an, another, the, said, each) and each count in words, outside
+brackets. It starts after any count or group, as in "the two pins" and "a plurality of teeth". It
+stops before punctuation, a bracket, a citation, an article, "of", "and", "or" or a common linking
+word, such as "is" or "with". Each "the" or "said" that isn't a mark's article gets a gap:
+
+```text
+'the swivel pad' isn't marked, so it wasn't checked.
+```
+
+The exceptions are "the claim", "the preceding claim" and their plurals, and a phrase that runs into
+a mark that's already flagged as unclear, as in `the upper [jaw]`.
+
+Press m to be offered each phrase in turn, from the start of the selected claim to the end of the
+draft. It passes over those exceptions, and empty phrases.
+
+| While marking | What it does |
+|-|-|
+| Enter | put the highlighted words in brackets, and go on |
+| - | set them aside, and go on |
+| Tab | leave them, and go on |
+| Left, Right | drop the last word, or add the next |
+| u | take back the last mark since m, and offer its phrase again |
+| Esc | stop |
+
+This is a simple rule, which knows no grammar:
+- A phrase can run long, as "the jaw grips" does. So does "the jaw 12 is steel", since a linking
+  word straight after a number, a count or "the" doesn't stop it. Left shortens it.
+- It can stop short, as in "an axis of rotation". Right lengthens it, but never past punctuation, so
+  type the brackets of "the user's hand" yourself.
+- An empty phrase, as in "the (upper) jaw", "a through hole" and "the set of claim 1", isn't
+  offered. Nor are words with no article, as in "with grease" and "its end", or after just a count
+  in digits or above twelve, as in "2 pins".
+- Only "the" and "said" get the gap. An unmarked "each pin" or "its end" passes unchecked.
+
 ## Keys
 | Key | What it does |
 |-|-|
 | Up, Down, Home, End | choose a claim |
 | Left, Right | move the caret |
 | Enter | start or finish editing. While editing, Ctrl-J starts a new line and Ctrl-Z undoes typing |
+| m | mark each phrase in turn, as above |
 | n, d | add a new claim, or one that depends on this one |
 | -, + | move the claim up or down. The numbers that claims cite are rewritten to match |
 | x | delete the claim |
@@ -70,7 +112,7 @@ claims. There's no such gap if the first of them is "or", or if they're only "an
 - A gap that calls a part missing or ambiguous is on that reference, and names a real chain, which
   has no fitting part or several. The parts that it lists are just the fitting ones on that chain.
 - A parent is flagged as pointing forward exactly when it's a later claim.
-- A mark that's neither an introduction nor a reference is flagged.
+- A mark that isn't an introduction, a reference or set aside is flagged.
 - A claim is flagged for combining or limiting its parents exactly when two neighboring citations
   with numbers aren't found to be alternatives, and the gap is on the second of the first such pair.
   Judging each pair, by its numbers and the words between, is only tested.
@@ -84,9 +126,17 @@ claims. There's no such gap if the first of them is "or", or if they're only "an
   but a citation's numbers, and the words between them. Telling those from a quantity is only tested.
 
 **Proved of reading,** once the text is split into words: a name in brackets straight after "the",
-"said" or "each" is a reference, each "claim" or "claims" outside brackets is part of a citation,
-each cited number is one that's written in the text, and a range within the draft names all that's
-between its ends.
+"said" or "each" is a reference unless a minus sets it aside, each "claim" or "claims" outside
+brackets is part of a citation, each cited number is one that's written in the text, and a range
+within the draft names all that's between its ends.
+
+In a claim with no gaps, each "the" and "said" outside brackets begins "the claim" or "the preceding
+claim", singular or plural, or else is the last article before a mark that's a reference or is set
+aside. That only a count or a group comes between the two is only tested, and so is the export's
+list of what's set aside.
+
+**Proved of marking:** a mark adds its two brackets and any minus around the span that it's given,
+and changes nothing else in any claim. That this span is the highlighted words is only tested.
 
 **Proved of files:**
 - A save replaces only a file that's missing, or that holds what the editor remembers reading or
@@ -102,12 +152,14 @@ and the save could still be lost. And no proof says that the program never panic
 
 **Checked on every move, addition and deletion:** each claim still cites the same claims, by their
 new numbers. If that check ever failed, the change wouldn't be made. It reads both texts as the rest
-of the program does, so it can't notice a misreading.
+of the program does, so it can't notice a misreading. Each mark is checked in the same way, to leave
+its claim's parents as they were.
 
 **Only tested:**
 - The rest of reading: splitting the text, folding names, the counts and articles before a mark, and
   which numbers after "claim" are parents. The tests build wordings from pieces whose meaning they
   know. Other wordings can be misread, and NOTES.md has the known ones.
+- Where a phrase starts and stops, which ones m offers, and that no other "the" gets a gap.
 - Flagging a number that's in doubt, and refusing to renumber it.
 - Drawing the panel, its ticks, and which of the claim's own parts come before the caret, against a
   model that lists every chain.
