@@ -41,9 +41,9 @@ Tab then takes you to claim 4, which has two gaps:
 | `the [-steps] of` | set aside words that name no part |
 | `of claim 1`, `of claim 2 or 3`, `of any of claims 1 to 3` | name the parent, or alternative parents |
 
-Words that are set aside neither introduce nor refer, and are never a gap. So that your attorney sees
-them, they're counted, as in "3 claims, no gaps, 2 set aside", and the export lists them under SET
-ASIDE.
+Words that are set aside neither introduce nor refer, and are never a gap. So that your attorney
+sees them, they're counted, as in "3 claims, no gaps, 2 set aside", and the export lists them under
+SET ASIDE.
 
 A number that could be a parent or a quantity, as in `of claim 1 and 4 pins`, is a gap. Until you
 write `and claim 4` or `and four pins`, a change of order that could rewrite it is refused.
