@@ -1,11 +1,9 @@
 # Notes
 
 ## Open questions about the spec
-- Should "said claim 1" pass as "the claim 1" does? The ticket names only "the claim" and "the
-  preceding claim", so for now that "said" is a gap.
-- Should a linking word end a phrase even straight after "the" or a count? The ticket says "that
-  ends a phrase today", and today it doesn't there. So "the through hole" is one phrase, but so is
-  "the jaw 12 is steel".
+- Should "any preceding claim" take in a claim that's added or moved above it? That would change its
+  parents, which the spec and rule 4 forbid, and the ticket doesn't lift them. So for now the phrase
+  is rewritten with the numbers of the parents that it had, as in "any of claims 1, 2 or 4".
 
 ## Rules that must always hold
 1. A part that I call "the" passes only if it's introduced earlier along every chain of parents.
@@ -25,6 +23,9 @@
     words that the export lists as set aside, or to a citation.
 11. Marking adds only brackets and a minus, around just the words that I was shown. It never changes
     my words, or any claim's parents.
+12. A claim that says "any preceding claim", "any of the preceding claims" or "one of the preceding
+    claims", with no number straight after, is checked along every chain through every claim before
+    it.
 
 ## Other rules that a user would notice
 - Case, spacing, invisible characters and the style of a hyphen or an apostrophe don't count in a
@@ -54,6 +55,9 @@
   [+grease]" the words before it are a gap, as they aren't marked.
 - The gap for an unmarked phrase underlines its "the" or "said". It's there even where a chain
   loops. It doesn't hold up renumbering, and the claim's dependents don't inherit it.
+- "Said claim 1" has that gap, though "the claim 1" doesn't.
+- A linking word straight after "the" or a count doesn't end a phrase. So "the through hole" is one
+  phrase, and so is "the jaw 12 is steel".
 - In a phrase, a number is a word, and any sign is punctuation, even an apostrophe. An accent, an
   invisible character or a hyphen of any style doesn't split a word.
 - Every number after "claim" or "claims" is an alternative parent, even if they're joined by "and".
@@ -72,7 +76,20 @@
   first such pair. It doesn't hold up renumbering, and the claim's dependents don't inherit it.
 - For that rule, a number or a marked part is a word, and any sign is punctuation, even "+". A
   citation with no number is just words between its neighbors.
-- "Claim" with no number, as in "any preceding claim", is a gap and names no parent.
+- Each wording of rule 12 is a citation from its first word, which in "any one of the preceding
+  claims" is "any". Next to another citation it counts as one with numbers. In claim 1 it names no
+  parent, and is a gap.
+- If a number comes straight after such a wording, just the numbers are read, so one in words, as in
+  "any of the preceding claims two to four", names no parent and is a gap.
+- A number a little further on is in doubt if, after "claims 1 to 8", it would be in doubt or a
+  parent. So it is in "any preceding claim, 2 pins" and "any of the preceding claims, 2 or 3". That
+  holds up any renumbering at or above its claim.
+- Such a wording stays as it is for as long as the same claims come before it. Otherwise it's given
+  numbers, and I'm told. It keeps its "any" or "one", as in "one of claims 1 to 3", unless it had
+  just one parent, when it becomes "claim 1". Only undo brings the wording back.
+- If numbers can't keep its parents, the move or the addition is refused. So a claim 1 that says
+  "any preceding claim" stays first until it's reworded.
+- Any other "claim" with no number, as in "the preceding claim", is a gap and names no parent.
 - If a chain loops, or reaches a claim that doesn't exist, the references in the claims on it aren't
   judged. Each of those claims gets a gap that says so.
 - A range whose claims stop being neighbors is spelled out, so "1 to 3" may become "1, 2 or 4".
