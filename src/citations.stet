@@ -5,7 +5,7 @@ import ./edits { Edit }
 import ./parts
 import ./tokens { Span, Token, word_at }
 
-part citations_end, citations_pairs
+part citations_end, citations_pairs, citations_preceding
 
 // What links a number to the one before it. The first has `alternative`. `addition` is "and".
 type Joiner = comma | alternative | slash | addition | range
@@ -14,22 +14,26 @@ type Joiner = comma | alternative | slash | addition | range
 data Cited { number: Int, joiner: Joiner, is_named: Bool, span: Span }
 
 // The word "claim" or "claims", and the numbers after it. It has none if they can't be read, as in
-// "any preceding claim".
+// "the last claim". Or else it's all of a wording such as "any preceding claim", which needs none.
 pub type Citation {
   pub readonly span: Span,
   cited: List<Cited>,
   // The numbers, at its end or just after it, that may or may not be claims. `cited` is a guess.
   pub readonly doubts: List<Int>,
+  preceding: Preceding? = none,
 }
 
-pub fn Citation.is_unnumbered(self) -> Bool { @cited.is_empty() }
+pub fn Citation.is_unnumbered(self) -> Bool { @cited.is_empty() and not @says_preceding() }
+
+pub fn Citation.says_preceding(self) -> Bool { @preceding is not none }
 
 // Whether renumbering the claims from this one on would act on a guess.
 pub fn Citation.is_unsure_from(self, number: Int) -> Bool {
   not @doubts.is_empty() and (@doubts + @cited.map(each => each.number)).any(each => each >= number)
 }
 
-pub fn find_citations(tokens: [Token]) -> List<Citation> {
+// `own_number` is that of the claim that these tokens are from.
+pub fn find_citations(tokens: [Token], own_number: Int) -> List<Citation> {
   claim every citation in result { are_written(citation.cited, tokens) }
 
   // The word "claim" is never passed over.
@@ -43,10 +47,15 @@ pub fn find_citations(tokens: [Token]) -> List<Citation> {
 
   var citations = List<Citation>()
   for at, token in tokens {
+    if read_preceding(tokens, at, own_number) is some(citation) {
+      citations.push(citation)
+      continue
+    }
+
     word = word_at(tokens, at)
     if not starts_citation(word) { continue }
 
-    // "Claim 1 to claim 3" is one citation.
+    // "Claim 1 to claim 3" is one citation, and so is "any preceding claim".
     if citations.last() is some(previous) and previous.goes_past(token) { continue }
     (cited, doubts) = if word is "claim" | "claims" {
       read_numbers(tokens[at + 1..], is_plural: word == "claims")
@@ -133,6 +142,7 @@ const dashes: List<Text> = ["-", "–", "—", "\u{2010}", "\u{2011}", "\u{2012}
 // Whether a citation names this number, in a draft of `count` claims. A range that runs outside the
 // draft is a slip, and names only its two ends.
 pub spec fn Citation.names(self, number: Int, count: Int) -> Bool {
+  if @preceding is some(wording) { return 1 <= number < wording.own_number }
   any at in 0..@cited.size { is_named_at(@cited, at, number, count) }
 }
 
@@ -149,6 +159,7 @@ spec fn is_named_at(cited: [Cited], at: Int, number: Int, count: Int) -> Bool {
 pub fn Citation.numbers(self, count: Size) -> List<Int> {
   claim every number: Int { result.has(number) == @names(number, count) }
 
+  if @preceding is some(wording) { return numbers_before(wording.own_number) }
   var numbers = List<Int>()
   for at, each in @cited {
     invariant every number: Int {
@@ -176,8 +187,8 @@ pub fn parents(citations: [Citation], count: Size) -> List<Int> {
   sorted_once(citations.flat_map(citation => citation.numbers(count)))
 }
 
-pub fn parents_in(text: Str, count: Size) -> List<Int> {
-  parents(find_citations(tokens.split(text)), count)
+pub fn parents_in(text: Str, own_number: Int, count: Size) -> List<Int> {
+  parents(find_citations(tokens.split(text), own_number), count)
 }
 
 fn sorted_once(take numbers: List<Int>) -> List<Int> {
@@ -197,19 +208,25 @@ pub fn spell_out(numbers: [Int], conjunction: Str) -> Text {
 
 // Returns `text` with each number that it cites replaced by `new_number`'s. Nothing else changes.
 // `count` and `new_count` are the sizes of the draft before and after.
-pub fn renumber(text: Str, count: Size, new_count: Size, new_number: fn(Int) -> Int) -> Text {
-  claim changes_only_citations(text, result)
+pub fn renumber(
+  text: Str,
+  own_number: Int,
+  count: Size,
+  new_count: Size,
+  new_number: fn(Int) -> Int,
+) -> Text {
+  claim changes_only_citations(text, own_number, result)
 
-  found = find_citations(tokens.split(text))
+  found = find_citations(tokens.split(text), own_number)
   changes = found.flat_map(citation => citation.renumbering(count, new_count, new_number))
   prove are_inside(changes, found)
   edits.apply(text, changes)
 }
 
 // Whether every byte that's outside a citation is the same in `after`.
-pub spec fn changes_only_citations(before: Str, after: Str) -> Bool {
+pub spec fn changes_only_citations(before: Str, own_number: Int, after: Str) -> Bool {
   any changes: [Edit] {
-    are_inside(changes, find_citations(tokens.split(before)))
+    are_inside(changes, find_citations(tokens.split(before), own_number))
       and edits.are_in_order(before, changes)
       and after.bytes == edits.applied(before, changes)
   }
@@ -235,6 +252,7 @@ fn Citation.renumbering(
 ) -> List<Edit> {
   claim every change in result { @covers(change.span) }
 
+  if @says_preceding() { return [] }
   wanted = sorted_once(@numbers(count).map(number => new_number(number)))
   if @numbers(new_count) == wanted { return [] }
 

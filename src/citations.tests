@@ -1,6 +1,6 @@
-import ./wordings { Ending, Link, Wording }
+import ./wordings { Ending, Link, Preceding, Wording }
 
-fn parents_of(text: Str) -> List<Int> { parents_in(text, count: 9) }
+fn parents_of(text: Str) -> List<Int> { parents_in(text, own_number: 9, count: 9) }
 
 test "a claim that cites none is independent" {
   expect parents_of("A [clamp] with 2 [jaws], as reclaimed in 3 ways.") == []
@@ -33,8 +33,8 @@ test "a range that runs outside the draft names only its ends" {
 }
 
 test "a citation with no number that can be read is unnumbered" {
-  text = each("any preceding claim", "of claim one", "of claim 1 or 99999999999999999999")
-  expect find_citations(tokens.split(text)).map(citation => citation.is_unnumbered()) == [true]
+  text = each("the preceding claim", "of claim one", "of claim 1 or 99999999999999999999")
+  expect find_citations(tokens.split(text), 9).map(citation => citation.is_unnumbered()) == [true]
 }
 
 test "numbers are spelled out as a list" {
@@ -71,7 +71,8 @@ test "where a number could be a count or a parent, the reading doesn't drift" {
 fn expect_read(wording: Wording) {
   text = "The 2 [jaws] {wording.text()}"
   for spelling in [text, text.upper_ascii(), text.replace(" ", "\n\u{a0}")] {
-    expect (spelling, parents_in(spelling, wordings.claim_count)) == (spelling, wording.parents())
+    expect (spelling, parents_in(spelling, 1, wordings.claim_count))
+      == (spelling, wording.parents())
   }
 }
 
@@ -124,7 +125,7 @@ test "only the word 'claim' cites a claim" (other: Text) {
 }
 
 fn doubts_in(text: Str) -> List<Int> {
-  find_citations(tokens.split(text)).flat_map(citation => citation.doubts)
+  find_citations(tokens.split(text), 9).flat_map(citation => citation.doubts)
 }
 
 test "the usual wordings are never in doubt" {
@@ -151,4 +152,30 @@ test "the usual wordings are never in doubt" {
 test "a number before words that are set aside is a count, as before any other mark" {
   expect parents_of("of claim 1 and 2 [-steps]") == [1]
   expect doubts_in("of claim 1 and 2 [-steps]") == []
+}
+
+test "'any preceding claim' is one citation, and names every claim before its own" {
+  (wording, number) = (each(Preceding.all).text, each(1, 2, 9, 12))
+  for ending in Ending.all {
+    text = "The 2 [jaws] of {wording}{ending.text}"
+    expect find_citations(tokens.split(text), number).map(each => each.span.of(text)) == [wording]
+    expect parents_in(text, number, count: 12) == List.filled_by(number - 1, at => at + 1)
+  }
+}
+
+test "numbers straight after 'any preceding claim' name the parents" {
+  wording = each(Preceding.all).text
+  expect parents_of("of {wording} 2 to 3") == [2, 3]
+  expect parents_of("of {wording} {each("two to four", "99999999999999999999")}") == []
+}
+
+test "a number soon after 'any preceding claim' is in doubt, unless it's plainly a quantity" {
+  wording = each(Preceding.all).text
+  for ending in [", 2 pins", " and 2 pins", " except 2", " (2 to 3)", " or 2", ", 2 wherein"] {
+    expect (ending, doubts_in("of {wording}{ending}")) == (ending, [2])
+  }
+
+  for ending in [", 2 [pins]", ", 1/2 inch", " to 20 Nm", " with 2 pins", " to claim 2 or 3"] {
+    expect (ending, doubts_in("of {wording}{ending}")) == (ending, [])
+  }
 }

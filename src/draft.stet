@@ -16,7 +16,9 @@ pub fn Draft.count(self) -> Size { @texts.size }
 
 pub fn Draft.text(self, number: Int) -> Str { @texts[number - 1] }
 
-pub fn Draft.parents(self, number: Int) -> List<Int> { parents_in(@texts[number - 1], @texts.size) }
+pub fn Draft.parents(self, number: Int) -> List<Int> {
+  parents_in(@texts[number - 1], number, @texts.size)
+}
 
 pub fn Draft.set_text(edit self, number: Int, take text: Text) { @texts[number - 1] = text }
 
@@ -34,13 +36,13 @@ pub fn Draft.mark(edit self, number: Int, words: Span, sets_aside: Bool) {
 
   claim @texts.size == old @texts.size
   claim every at, other in old @texts { at == number - 1 or @texts[at] == other }
-  claim parents_in(@texts[number - 1], @texts.size)
-    == parents_in((old @texts)[number - 1], @texts.size)
+  claim parents_in(@texts[number - 1], number, @texts.size)
+    == parents_in((old @texts)[number - 1], number, @texts.size)
 
   text = @texts[number - 1]
   opening = if sets_aside { "[-" } else { "[" }
   marked = "{text[..words.start]}{opening}{words.of(text)}]{text[words.end..]}"
-  if parents_in(marked, @texts.size) != @parents(number) {
+  if parents_in(marked, number, @texts.size) != @parents(number) {
     panic("marking changed a claim's parents")
   }
 
@@ -100,10 +102,12 @@ fn Draft.dependents(self, number: Int) -> List<Int> {
   var dependents = List<Int>()
   for at, text in @texts {
     invariant dependents.is_empty() == every i in 0..at {
-      i + 1 == number or not parents_in(@texts[i], @texts.size).has(number)
+      i + 1 == number or not parents_in(@texts[i], i + 1, @texts.size).has(number)
     }
 
-    if at + 1 != number and parents_in(text, @texts.size).has(number) { dependents.push(at + 1) }
+    if at + 1 != number and parents_in(text, at + 1, @texts.size).has(number) {
+      dependents.push(at + 1)
+    }
   }
 
   dependents
@@ -111,7 +115,7 @@ fn Draft.dependents(self, number: Int) -> List<Int> {
 
 spec fn is_cited_by_another(texts: List<Text>, number: Int) -> Bool {
   any i in 0..texts.size {
-    i + 1 != number and parents_in(texts[i], texts.size).has(number)
+    i + 1 != number and parents_in(texts[i], i + 1, texts.size).has(number)
   }
 }
 
@@ -137,10 +141,10 @@ fn Change.new_count(self, count: Size) -> Size {
   }
 }
 
-// Whether `after` cites just the claims that `before` did, by their new numbers.
-fn cites_the_same(before: Str, after: Str, count: Size, change: Change) -> Bool {
-  Set.of(parents_in(after, change.new_count(count)))
-    == Set.of(parents_in(before, count).map(parent => change.new_number(parent)))
+// Whether `after` cites just the claims that `before` did as claim `number`, by their new numbers.
+fn cites_the_same(before: Str, after: Str, number: Int, count: Size, change: Change) -> Bool {
+  Set.of(parents_in(after, change.new_number(number), change.new_count(count)))
+    == Set.of(parents_in(before, number, count).map(parent => change.new_number(parent)))
 }
 
 spec fn keeps_parents(before: List<Text>, after: List<Text>, change: Change) -> Bool {
@@ -149,6 +153,7 @@ spec fn keeps_parents(before: List<Text>, after: List<Text>, change: Change) -> 
       or cites_the_same(
         before[number - 1],
         after[change.new_number(number) - 1],
+        number,
         before.size,
         change,
       )
@@ -159,16 +164,16 @@ spec fn keeps_parents(before: List<Text>, after: List<Text>, change: Change) -> 
 spec fn keeps_words(before: List<Text>, after: List<Text>, change: Change) -> Bool {
   every number in 1..=before.size {
     change == :remove(number)
-      or changes_only_citations(before[number - 1], after[change.new_number(number) - 1])
+      or changes_only_citations(before[number - 1], number, after[change.new_number(number) - 1])
   }
 }
 
 // Returns the texts in their old order, with the numbers that they cite brought up to date.
 fn renumbered(texts: [Text], change: Change) -> List<Text> {
   claim result.size == texts.size
-  claim every i in 0..texts.size { changes_only_citations(texts[i], result[i]) }
+  claim every i in 0..texts.size { changes_only_citations(texts[i], i + 1, result[i]) }
   claim every i in 0..texts.size {
-    change == :remove(i + 1) or cites_the_same(texts[i], result[i], texts.size, change)
+    change == :remove(i + 1) or cites_the_same(texts[i], result[i], i + 1, texts.size, change)
   }
 
   count = texts.size
@@ -176,8 +181,9 @@ fn renumbered(texts: [Text], change: Change) -> List<Text> {
   for at, text in texts {
     invariant updated.size == at
 
-    after = citations.renumber(text, count, change.new_count(count), n => change.new_number(n))
-    if change != :remove(at + 1) and not cites_the_same(text, after, count, change) {
+    after =
+      citations.renumber(text, at + 1, count, change.new_count(count), n => change.new_number(n))
+    if change != :remove(at + 1) and not cites_the_same(text, after, at + 1, count, change) {
       panic("renumbering changed a claim's parents")
     }
 

@@ -137,7 +137,7 @@ fn expect_only_renumbered(written: Written, text: Str, order: [Int]) {
 
     wording = written.citations[at / 2]
     moved = wording.parents().map(parent => (order.find(parent) else panic("it's cited")) + 1)
-    expect parents_in(after[at], order.size) == moved.sorted()
+    expect parents_in(after[at], 1, order.size) == moved.sorted()
     expect after[at].starts_with("of claim") and after[at].ends_with(wording.ending.text)
     if not wording.more.any(((link, _)) => link.is_range) {
       expect without_digits(after[at]) == without_digits(piece)

@@ -26,6 +26,13 @@ pub const clamp_and_vise: List<Text> = [
   "A [vise] with a [jaw].",
 ]
 
+pub const clamp_and_spring: List<Text> = [
+  "A [clamp] with a [base].",
+  "The [clamp] of claim 1, with a [spring].",
+]
+
+pub const on_any = "The [clamp] of any preceding claim, wherein the [base] is steel."
+
 pub const method =
   "A [method] comprising the [-steps] of drilling a [-hole] and tapping the [hole]."
 

@@ -15,6 +15,7 @@ pub type Problem =
   | missing(label: Text, chain: Chain)
   | ambiguous(label: Text, chain: Chain, candidates: List<Part>)
   | unnumbered_parent
+  | nothing_precedes
   | doubtful_parents(List<Int>)
   | combined_parents
   | forward_parent(Int)
@@ -48,6 +49,7 @@ pub fn Problem.message(self) -> Text {
       "'the {label}' is ambiguous{along(chain)}: {choices}."
     }
     :unnumbered_parent => "Name the parents by number, as in 'claim 1 or 2'."
+    :nothing_precedes => "There's no claim before this one."
     :doubtful_parents(numbers) =>
       "Is {citations.spell_out(numbers, "or")} a parent? Put 'claim' before a parent, "
         + "and a word such as 'with' or 'about' before a quantity."

@@ -24,7 +24,7 @@ pub fn Review.new(draft: Draft) -> Review {
   claim result.outlines.size == draft.texts.size
   claim every at, text in draft.texts {
     result.outlines[at].parents
-        == citations.parents(citations.find_citations(tokens.split(text)), draft.texts.size)
+        == citations.parents(citations.find_citations(tokens.split(text), at + 1), draft.texts.size)
       and result.outlines[at].mentions == parts.find_mentions(tokens.split(text))
   }
 
@@ -32,7 +32,7 @@ pub fn Review.new(draft: Draft) -> Review {
   claim every at, text in draft.texts {
     rules.flags_combination(
       citations.first_combination(
-        citations.find_citations(tokens.split(text)),
+        citations.find_citations(tokens.split(text), at + 1),
         tokens.split(text),
         draft.texts.size,
       ),
@@ -48,7 +48,7 @@ pub fn Review.new(draft: Draft) -> Review {
   }
 
   split = draft.texts.map(text => tokens.split(text))
-  cited = split.map(each => citations.find_citations(each))
+  cited = List.filled_by(draft.count(), at => citations.find_citations(split[at], at + 1))
   outlines = List.filled_by(draft.count(), at => Outline {
     parents: citations.parents(cited[at], draft.count()),
     mentions: parts.find_mentions(split[at]),
@@ -186,6 +186,7 @@ fn parent_gaps(citation: Citation, number: Int, count: Size) -> List<Gap> {
   require 1 <= number <= count
   claim every gap in result {
     gap.problem is :unnumbered_parent
+      | :nothing_precedes
       | :doubtful_parents(_)
       | :forward_parent(_)
       | :own_parent
@@ -199,6 +200,7 @@ fn parent_gaps(citation: Citation, number: Int, count: Size) -> List<Gap> {
 
   span = citation.span
   if citation.is_unnumbered() { return [Gap { span, problem: :unnumbered_parent }] }
+  if citation.says_preceding() and number == 1 { return [Gap { span, problem: :nothing_precedes }] }
   var problems =
     citation.numbers(count).filter_map(parent => gaps.parent_problem(number, parent, count))
   if not citation.doubts.is_empty() { problems.insert(0, :doubtful_parents(citation.doubts)) }

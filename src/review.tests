@@ -1,6 +1,6 @@
-import ./driver { clamp_and_vise, combines, half_marked, kit, method }
+import ./driver { clamp_and_spring, clamp_and_vise, combines, half_marked, kit, method }
 import ./model { Model, Plan }
-import ./wordings { Bridge, Cite, Piece }
+import ./wordings { Bridge, Cite, Piece, Preceding }
 
 fn messages(texts: List<Text>) -> List<Text> {
   var lines = List<Text>()
@@ -54,7 +54,7 @@ test "no claim at or below a broken chain is passed in silence" {
 }
 
 test "wording that can't be checked is a gap" {
-  expect messages([" ", "A steel [jaw] and a [pin, as in any preceding claim."]) == [
+  expect messages([" ", "A steel [jaw] and a [pin, as in any earlier claim."]) == [
     "1: The claim is empty.",
     "2: Is [jaw] new? Put 'a' or 'the' right before its bracket, or write [+jaw] if it is.",
     "2: A part's name goes between a pair of brackets.",
@@ -370,5 +370,64 @@ test "whatever the wording, a 'the' that leads nowhere has a gap, or comes befor
     expect (next_mark is some(span) and span.start < start)
       or found.any(gap => gap.span.start == start and gap.problem is :unmarked(_))
       or found.any(gap => next_mark == gap.span and gap.problem is :unclear(_))
+  }
+}
+
+test "'any preceding claim' is checked along each chain" {
+  text = "The [clamp] of {each(Preceding.all).text}, wherein the [spring] is steel."
+  expect messages(clamp_and_spring + [text])
+    == ["3: 'the spring' hasn't been introduced along claims 1 → 3."]
+  expect messages([
+    clamp_and_spring[0],
+    "The [clamp] of claim 1, with a [swivel base].",
+    driver.on_any,
+  ])
+    == [
+      "3: 'the base' is ambiguous along claims 1 → 2 → 3: base (claim 1) or swivel base (claim 2).",
+    ]
+}
+
+test "no claim precedes claim 1" {
+  expect messages(["A [clamp] of {each(Preceding.all).text}."])
+    == ["1: There's no claim before this one."]
+}
+
+test "numbers after 'the preceding claims' are the only parents" {
+  texts = clamp_and_spring + [
+    "The [clamp] of claim 2.",
+    "The [clamp] of any of the preceding claims 2 to 3, wherein the [spring] is steel.",
+  ]
+  expect messages(texts) == [] and Review.new(Draft.of(texts)).outlines[3].parents == [2, 3]
+}
+
+test "other wordings with no number name no parent, and are a gap" {
+  wording = each([
+    "the preceding claim",
+    "any preceding method claim",
+    "all of the preceding claims",
+    "none of the preceding claims",
+    "any preceding claims",
+    "any of the preceding claim",
+    "any, preceding claim",
+    "a [-any] preceding claim",
+  ])
+  texts = clamp_and_spring + ["A [kit] of {wording}."]
+  expect messages(texts) == ["3: Name the parents by number, as in 'claim 1 or 2'."]
+  expect Review.new(Draft.of(texts)).outlines[2].parents == []
+}
+
+test "'any preceding claim' combines with another citation as one with numbers does" {
+  expect messages(clamp_and_spring + ["The [clamp] of any preceding claim except claim 2."])
+    == ["3: {combines}"]
+
+  (wording, cite) = (each(Preceding.all).text, each(Cite.all))
+  for bridge in Bridge.all {
+    for (first, second) in [(wording, cite.text), (cite.text, wording)] {
+      text = "A tool of {first}{bridge.text}{second}"
+      flagged = gaps_after_clamp_and_vise([text]).filter(((message, _)) => message == combines)
+      is_fine = bridge.offers_choice or cite.meaning == "123"
+      expect (text, flagged.map(((_, words)) => words[..]).join(""))
+        == (text, Text(if is_fine { "" } else { second }))
+    }
   }
 }

@@ -91,6 +91,15 @@ fn Wording.names(self, number: Int) -> Bool {
   number == @first
 }
 
+// Each names every claim before the one that it's in.
+pub table Preceding | text: Str {
+  any_              | "any preceding claim"
+  any_of            | "any of the preceding claims"
+  one_of            | "one of the preceding claims"
+  any_one_of        | "any one of the preceding claims"
+  loud              | "ANY Preceding\n \u{a0}claim"
+}
+
 // Whole citations. Those with the same `meaning` name the same claims.
 pub table Cite | text: Str            | meaning: Str {
   one          | "claim 1"            | "1"

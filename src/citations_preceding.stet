@@ -1,0 +1,48 @@
+// Reads the wordings that name every claim before their own, such as "any preceding claim".
+part of citations
+
+// `own_number` is that of the claim that the wording is in.
+data Preceding { own_number: Int }
+
+// Returns the position after such a wording, if one starts here.
+fn preceding_end(tokens: [Token], at: Size) -> Size? {
+  if word_at(tokens, at) is not "any" | "one" { return none }
+  size = match List.filled_by(6, i => word_at(tokens, at + i)) {
+    ["any", "preceding", "claim", ..] => 3
+    ["any", "of", "the", "preceding", "claims", ..] => 5
+    ["any", "one", "of", "the", "preceding", "claims"] => 6
+    ["one", "of", "the", "preceding", "claims", ..] if word_at(tokens, at - 1) != "any" => 5
+    else => return none
+  }
+
+  // In "any of the preceding claims 2 to 3", the numbers name the parents.
+  end = at + size
+  if tokens.get(end)?.kind is :number or parts.is_number_word(word_at(tokens, end)) { return none }
+  end
+}
+
+fn read_preceding(tokens: [Token], at: Size, own_number: Int) -> Citation? {
+  end = try preceding_end(tokens, at)
+  Citation {
+    span: Span { start: tokens[at].span.start, end: tokens[end - 1].span.end },
+    cited: [],
+    doubts: doubts_after(tokens[end - 1], tokens[end..]),
+    preceding: Preceding { own_number },
+  }
+}
+
+// What follows the wording's `last` word is read as it would be after a number. A number that would
+// then be a parent, as in "any of the preceding claims, 2 or 3", may be meant to limit them.
+fn doubts_after(last: Token, after: [Token]) -> List<Int> {
+  stand_in: List<Token> = [Token { kind: :number, text: "1", span: last.span }]
+  (cited, doubts) = read_numbers(stand_in + after, is_plural: false)
+  next = cited.get(1) else return doubts
+  if next.is_named { return [] }  // It starts a citation of its own.
+  if doubts.is_empty() { cited[1..].map(each => each.number) } else { doubts }
+}
+
+fn numbers_before(number: Int) -> List<Int> {
+  var numbers = List<Int>()
+  for earlier in 1..number { numbers.push(earlier) }
+  numbers
+}
