@@ -1,4 +1,4 @@
-import ./driver { clamp, method }
+import ./driver { clamp, clamp_and_spring, method, on_any }
 
 test "the export has the tree, the gaps and the claims" {
   expect write(Draft.of(clamp)) == """
@@ -179,4 +179,11 @@ test "the export lists what was set aside, in order, after the gaps" {
     1. A method comprising the steps of drilling a hole and tapping the hole.
 
     """)
+}
+
+test "a claim of 'any preceding claim' hangs under each claim before it, and keeps its wording" {
+  exported = write(Draft.of(clamp_and_spring + [on_any]))
+  expect exported.starts_with("3 claims, no gaps.")
+  expect drawn_links(section(exported, "CLAIM TREE", "GAPS")) == [(1, 0), (2, 1), (3, 1), (3, 2)]
+  expect exported.ends_with("\n3. The clamp of any preceding claim, wherein the base is steel.\n")
 }

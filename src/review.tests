@@ -1,6 +1,6 @@
 import ./driver { clamp_and_spring, clamp_and_vise, combines, half_marked, kit, method }
 import ./model { Model, Plan }
-import ./wordings { Bridge, Cite, Piece, Preceding }
+import ./wordings { Bridge, Cite, Ending, Piece, Preceding }
 
 fn messages(texts: List<Text>) -> List<Text> {
   var lines = List<Text>()
@@ -430,4 +430,31 @@ test "'any preceding claim' combines with another citation as one with numbers d
         == (text, Text(if is_fine { "" } else { second }))
     }
   }
+}
+
+test "'any preceding claim' has the gaps of a range, whatever follows it" {
+  (wording, ending) = (each(Preceding.all).text, each(Ending.all).text)
+  earlier = driver.clamp + clamp_and_vise + [method]
+  opening = "The [clamp] with the [jaw] of"
+  expect messages(earlier + ["{opening} {wording}{ending}"])
+    == messages(earlier + ["{opening} any of claims 1 to 8{ending}"])
+}
+
+test "'any preceding claim' is checked along every chain that the model lists" (
+  plan: Plan,
+  wordings_used: [Preceding?; 8],
+) {
+  // Each claim stays where it was planned, so no chain loops.
+  var model = Model.of(Plan { ..plan, ranks: [0; 8] }), texts = model.texts()
+  for at in 1..8 {
+    wording = wordings_used[at] else continue
+    edit own = model.claims[at]
+    own.parents = List.filled_by(at, earlier => earlier + 1)
+    texts[at] = own.text().replace("claim {own.parents.map(n => "{n}").join(" or ")}", wording.text)
+  }
+
+  found = Review.new(Draft.of(texts))
+  expect found.outlines.map(each => each.parents) == model.claims.map(each => each.parents)
+  expect messages(texts) == messages(model.texts())
+  for at, own in found.gaps { expect own.size == model_gaps(model, at + 1).size }
 }
