@@ -17,6 +17,7 @@ pub const guide: List<(Text, Text)> = [
   ("the [jaw]", "refers to a part whose name ends in 'jaw'"),
   ("the [-steps]", "sets aside words that name no part"),
   ("of claim 2 or 3", "names the parents, as does 'claims 1 to 3'"),
+  ("any preceding claim", "names every claim before this one as a parent"),
   ("", ""),
   ("Up, Down", "choose a claim, as do Home and End"),
   ("Left, Right", "move the caret"),

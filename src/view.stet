@@ -49,10 +49,10 @@ pub fn show(edit app: App) {
 }
 
 fn help() {
-  ui.dialog("help", "Help (Esc closes it)", width: :fixed(72), () => {
+  ui.dialog("help", "Help (Esc closes it)", width: :fixed(74), () => {
     for (subject, meaning) in keys.guide {
       ui.row(() => {
-        ui.label(subject, style: Style { bold: true }, width: :fixed(18))
+        ui.label(subject, style: Style { bold: true }, width: :fixed(20))
         ui.text(meaning, width: :fill)
       })
     }

@@ -1,4 +1,6 @@
-import ./driver { Driver, backspace, clamp, down, escape, home, left, method, right, up }
+import ./driver {
+  Driver, backspace, clamp, clamp_and_spring, down, escape, home, left, method, on_any, right, up,
+}
 import ./model { Model, Noun, Plan }
 
 test "a gap appears as it's typed, and goes when it's mended" {
@@ -257,4 +259,27 @@ test "the help covers m and the minus" {
   var editor = Driver.new(["A"])
   editor.press("?")
   expect editor.shows("mark each phrase") and editor.shows("[-steps]") and editor.shows("quit. The")
+}
+
+test "'any preceding claim' is colored as a citation, and inherits from each claim before it" {
+  var editor = Driver.new(clamp_and_spring + [on_any], (200, 24))
+  editor.press("{down}{down}")
+  expect editor.shows("3 claims, no gaps")
+  expect inherited(edit editor) == [
+    "From claim 1",
+    "✓ clamp",
+    "✓ base",
+    "From claim 2",
+    "✗ spring (some chains)",
+    "1. {clamp_and_spring[0]}",
+    "2. {clamp_and_spring[1]}",
+  ]
+  cited = editor.frame().runs().flat_map(row => row.filter(run => run.style.color is :magenta))
+  expect Set.of(cited.map(run => run.text)).keys() == ["claim 1", "any preceding claim"]
+}
+
+test "the help covers 'any preceding claim'" {
+  var editor = Driver.new(["A"])
+  editor.press("?")
+  expect editor.shows("any preceding claim names every claim before this one as a parent")
 }
