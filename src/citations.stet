@@ -53,7 +53,7 @@ pub fn find_citations(tokens: [Token], own_number: Int) -> List<Citation> {
     }
 
     word = word_at(tokens, at)
-    if not starts_citation(word) { continue }
+    if not is_claim_word(word) { continue }
 
     // "Claim 1 to claim 3" is one citation, and so is "any preceding claim".
     if citations.last() is some(previous) and previous.goes_past(token) { continue }
@@ -70,7 +70,11 @@ pub fn find_citations(tokens: [Token], own_number: Int) -> List<Citation> {
   citations
 }
 
-pub fn starts_citation(word: Str) -> Bool {
+pub fn starts_citation(tokens: [Token], at: Size) -> Bool {
+  is_claim_word(word_at(tokens, at)) or preceding_end(tokens, at) is not none
+}
+
+fn is_claim_word(word: Str) -> Bool {
   word is "claim" | "claims" or split_at_digits(word).0 is "claim" | "claims"
 }
 

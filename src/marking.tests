@@ -1,7 +1,7 @@
 // Marking by m, from the keys to the screen.
 import unicode
 import ./driver { Driver, down, escape, home, left, right, unmarked, up }
-import ./wordings { Piece }
+import ./wordings { Piece, Preceding }
 
 const enter = "\r"
 const tab = "\t"
@@ -59,6 +59,14 @@ test "marking starts at the selected claim, and leaves its citation alone" {
   expect editor.texts()
     == unmarked + ["The [clamp] of claim 1 or 2, wherein it weighs 2 kg, with two [pins]."]
   expect editor.app.draft.parents(3) == [1, 2]
+}
+
+test "Right never takes in a word of 'any preceding claim'" {
+  wording = each(Preceding.all).text
+  var editor = Driver.new(["A [clamp].", "The clamp of {wording}, with a pin."])
+  expect_offers(edit editor, [("m", "clamp"), (right.repeat(7), "clamp of"), (enter, "pin")])
+  expect editor.texts()[1] == "The [clamp of] {wording}, with a pin."
+  expect editor.app.draft.parents(2) == [1]
 }
 
 test "with nothing to mark, m says so and changes nothing" {

@@ -135,7 +135,7 @@ fn word_end(tokens: [Token], start: Size) -> Size? {
 }
 
 fn is_plain_word(tokens: [Token], at: Size) -> Bool {
-  tokens.get(at)?.kind is :word | :number and not citations.starts_citation(word_at(tokens, at))
+  tokens.get(at)?.kind is :word | :number and not citations.starts_citation(tokens, at)
 }
 
 fn touches_previous(tokens: [Token], at: Size) -> Bool {

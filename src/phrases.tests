@@ -1,3 +1,5 @@
+import ./wordings { Preceding }
+
 fn quotes(text: Str) -> List<Str> {
   split = tokens.split(text)
   find_unmarked(split, parts.find_mentions(split)).map(found => found.quoted.of(text))
@@ -115,4 +117,10 @@ test "an offer keeps one word, and never reaches punctuation, a bracket or a cit
     offer.add_word()
     expect offer.span().of(text) == "upper face{more}"
   }
+}
+
+test "a phrase stops before 'any preceding claim', and nothing inside that is offered" {
+  text = "the jaw per {each(Preceding.all).text}"
+  expect quotes(text) == ["the jaw per"] and offers(text) == ["jaw per"]
+  expect quotes("the jaw per any one pin") == ["the jaw per any one pin"]
 }

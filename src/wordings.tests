@@ -157,6 +157,10 @@ pub table Piece   | text: Str {
   accented        | " cafe\u{301}"
   preceding       | " preceding"
   citation        | " claim 1"
+  any_            | " any"
+  one             | " one"
+  any_preceding   | " any preceding claim"
+  of_preceding    | " of the preceding claims"
   joined_citation | "\u{2011}claims 1"
   comma           | ","
   dash            | "-"
