@@ -2,7 +2,7 @@
 import extra/tui { Editor, Event }
 import ./chains
 import ./citations
-import ./draft { Draft }
+import ./draft { Change, Draft }
 import ./gaps { Gap }
 import ./parts
 import ./phrases { Offer }
@@ -211,7 +211,7 @@ pub fn App.add_dependent(edit self) {
 }
 
 fn App.insert(edit self, number: Int, text: Str) {
-  if not @can_renumber_from(number) { return }
+  if not @can_renumber_from(number) or not @can_keep_parents(:insert(number)) { return }
   var changed = copy @draft.value
   changed.insert(number)
   changed.set_text(number, text)
@@ -223,7 +223,7 @@ pub fn App.move_claim(edit self, is_down: Bool) {
   target = if is_down { @selected + 1 } else { @selected - 1 }
   if not 1 <= target <= @draft.count() { return }
   upper = min(@selected, target)
-  if not @can_renumber_from(upper) { return }
+  if not @can_renumber_from(upper) or not @can_keep_parents(:swap(upper)) { return }
   var changed = copy @draft.value
   changed.move_down(upper)
   @apply(changed, selected: target)
@@ -269,6 +269,23 @@ fn App.can_renumber_from(edit self, number: Int, leaving: Int? = none) -> Bool {
   }
 
   true
+}
+
+fn App.can_keep_parents(edit self, change: Change) -> Bool {
+  number = @claims_on_preceding().first_where(each => not @draft.can_keep_parents(each, change))
+    else return true
+  @notice = "First reword claim {number}, or its parents would change."
+  false
+}
+
+// Returns the claims that have a wording such as "any preceding claim".
+fn App.claims_on_preceding(self) -> List<Int> {
+  var numbers = List<Int>()
+  for at, cited in @review.citations {
+    if cited.any(citation => citation.says_preceding()) { numbers.push(at + 1) }
+  }
+
+  numbers
 }
 
 fn claim_list(numbers: [Int]) -> Text {

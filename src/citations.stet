@@ -29,7 +29,9 @@ pub fn Citation.says_preceding(self) -> Bool { @preceding is not none }
 
 // Whether renumbering the claims from this one on would act on a guess.
 pub fn Citation.is_unsure_from(self, number: Int) -> Bool {
-  not @doubts.is_empty() and (@doubts + @cited.map(each => each.number)).any(each => each >= number)
+  if @doubts.is_empty() { return false }
+  if @preceding is some(wording) and wording.own_number >= number { return true }
+  (@doubts + @cited.map(each => each.number)).any(each => each >= number)
 }
 
 // `own_number` is that of the claim that these tokens are from.
@@ -210,8 +212,9 @@ pub fn spell_out(numbers: [Int], conjunction: Str) -> Text {
   if others.is_empty() { "{last}" } else { "{others} {conjunction} {last}" }
 }
 
-// Returns `text` with each number that it cites replaced by `new_number`'s. Nothing else changes.
-// `count` and `new_count` are the sizes of the draft before and after.
+// Returns `text` with each number that it cites replaced by `new_number`'s, and with numbers for
+// an "any preceding claim" that would come to name other claims. Nothing else changes. `count` and
+// `new_count` are the sizes of the draft before and after.
 pub fn renumber(
   text: Str,
   own_number: Int,
@@ -242,8 +245,10 @@ spec fn are_inside(changes: [Edit], citations: [Citation]) -> Bool {
   }
 }
 
-// Whether this span runs from one of the cited numbers to another, or the same one.
+// Whether this span runs from one of the cited numbers to another, or the same one. With "any
+// preceding claim", it's inside those words.
 spec fn Citation.covers(self, span: Span) -> Bool {
+  if @says_preceding() { return @span.start <= span.start and span.end == @span.end }
   (any each in @cited { each.span.start == span.start })
     and any each in @cited { each.span.end == span.end }
 }
@@ -256,8 +261,11 @@ fn Citation.renumbering(
 ) -> List<Edit> {
   claim every change in result { @covers(change.span) }
 
-  if @says_preceding() { return [] }
   wanted = sorted_once(@numbers(count).map(number => new_number(number)))
+  if @preceding is some(wording) {
+    return wording.renumbering(@span, new_number(wording.own_number), wanted)
+  }
+
   if @numbers(new_count) == wanted { return [] }
 
   // The user's own wording stays, unless the claims in a range have stopped being neighbors.

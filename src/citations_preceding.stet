@@ -1,8 +1,9 @@
 // Reads the wordings that name every claim before their own, such as "any preceding claim".
 part of citations
 
-// `own_number` is that of the claim that the wording is in.
-data Preceding { own_number: Int }
+// `own_number` is that of the claim that the wording is in. It opens with "any", "one" or both,
+// which take `opening_size` bytes with the space after them.
+data Preceding { own_number: Int, opening_size: Size }
 
 // Returns the position after such a wording, if one starts here.
 fn preceding_end(tokens: [Token], at: Size) -> Size? {
@@ -23,11 +24,13 @@ fn preceding_end(tokens: [Token], at: Size) -> Size? {
 
 fn read_preceding(tokens: [Token], at: Size, own_number: Int) -> Citation? {
   end = try preceding_end(tokens, at)
+  span = Span { start: tokens[at].span.start, end: tokens[end - 1].span.end }
+  rest = tokens[at + if word_at(tokens, at + 1) == "one" { 2 } else { 1 }]
   Citation {
-    span: Span { start: tokens[at].span.start, end: tokens[end - 1].span.end },
+    span,
     cited: [],
     doubts: doubts_after(tokens[end - 1], tokens[end..]),
-    preceding: Preceding { own_number },
+    preceding: Preceding { own_number, opening_size: rest.span.start - span.start },
   }
 }
 
@@ -45,4 +48,17 @@ fn numbers_before(number: Int) -> List<Int> {
   var numbers = List<Int>()
   for earlier in 1..number { numbers.push(earlier) }
   numbers
+}
+
+// Returns what makes the wording at `span` name the `wanted` claims, once its own has `new_number`.
+// No numbers can name none.
+fn Preceding.renumbering(self, span: Span, new_number: Int, wanted: [Int]) -> List<Edit> {
+  if wanted == numbers_before(new_number) { return [] }
+  (some(first), some(last)) = (wanted.first(), wanted.last()) else return []
+  if first == last { return [Edit { span, text: "claim {first}" }] }
+
+  is_range = wanted.size > 2 and last - first == wanted.size - 1
+  numbers = if is_range { "{first} to {last}" } else { spell_out(wanted, "or") }
+  rest = Span { start: span.start + @opening_size, end: span.end }
+  [Edit { span: rest, text: "of claims {numbers}" }]
 }

@@ -119,7 +119,7 @@ spec fn is_cited_by_another(texts: List<Text>, number: Int) -> Bool {
   }
 }
 
-type Change = insert(Int) | swap(Int) | remove(Int)
+pub type Change = insert(Int) | swap(Int) | remove(Int)
 
 // A cited number that's past the end moves too, so a slip never becomes a parent. The largest Int
 // can't, but no draft reaches it.
@@ -139,6 +139,17 @@ fn Change.new_count(self, count: Size) -> Size {
     :swap(_) => count
     :remove(_) => count - 1
   }
+}
+
+// Whether this claim can be renumbered to keep its parents. One that says "any preceding claim"
+// can't if it has none, or if the numbers would run on into its other words.
+pub fn Draft.can_keep_parents(self, number: Int, change: Change) -> Bool {
+  text = @texts[number - 1]
+  cites_the_same(text, change.rewrite(text, number, @texts.size), number, @texts.size, change)
+}
+
+fn Change.rewrite(self, text: Str, number: Int, count: Size) -> Text {
+  citations.renumber(text, number, count, @new_count(count), cited => @new_number(cited))
 }
 
 // Whether `after` cites just the claims that `before` did as claim `number`, by their new numbers.
@@ -181,8 +192,7 @@ fn renumbered(texts: [Text], change: Change) -> List<Text> {
   for at, text in texts {
     invariant updated.size == at
 
-    after =
-      citations.renumber(text, at + 1, count, change.new_count(count), n => change.new_number(n))
+    after = change.rewrite(text, at + 1, count)
     if change != :remove(at + 1) and not cites_the_same(text, after, at + 1, count, change) {
       panic("renumbering changed a claim's parents")
     }

@@ -240,3 +240,39 @@ test "adding a claim doesn't change a measurement" {
   draft.insert(2)
   expect draft.text(4) == text
 }
+
+test "'any preceding claim' stays for as long as the same claims come before it" {
+  text = "D of {each(wordings.Preceding.all).text}."
+  var draft = Draft.of(["A", "B", "C", text, "E"])
+  draft.move_down(1)
+  draft.insert(5)
+  draft.move_down(5)
+  draft.remove(5)
+  expect draft.texts == ["B", "A", "C", text, ""]
+  expect draft.remove(2) fails :has_dependents([4])
+}
+
+test "'any preceding claim' is given numbers when other claims would come before it" {
+  texts: List<Text> = ["A", "B", "C", "D of any preceding claim, with", "E"]
+  var added = Draft.of(texts), raised = Draft.of(texts), lowered = Draft.of(texts)
+  added.insert(3)
+  expect added.text(5) == "D of any of claims 1, 2 or 4, with"
+  raised.move_down(3)
+  expect raised.text(3) == "D of any of claims 1, 2 or 4, with"
+  lowered.move_down(4)
+  expect lowered.text(5) == "D of any of claims 1 to 3, with"
+}
+
+test "'any preceding claim' keeps its opening words, unless it has just one parent" {
+  (wording, spelled) = each([
+    ("ANY\nPreceding claim", "ANY\nof claims 1 or 2"),
+    ("any of the preceding claims", "any of claims 1 or 2"),
+    ("at least one of the preceding claims", "at least one of claims 1 or 2"),
+    ("Any one of the preceding claims", "Any one of claims 1 or 2"),
+  ])
+  var draft = Draft.of(["A", "B of {each(wordings.Preceding.all).text}.", "C of {wording}."])
+  draft.insert(3)
+  expect draft.text(4) == "C of {spelled}."
+  draft.move_down(1)
+  expect draft.text(1) == "B of claim 2."
+}

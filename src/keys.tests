@@ -3,6 +3,7 @@ import ./driver {
 }
 import ./report
 import ./review { Review }
+import ./wordings { Ending, Preceding }
 
 test "d starts a dependent claim, after the others in its family" {
   var editor = Driver.new(["A [clamp].", "Of claim 1.", "A [vise].", "Of claim 3."])
@@ -97,6 +98,7 @@ table Press | keys: Str {
   bracket   | "["
   accent    | "\u{301}"
   cite      | "\x1b[200~ of claim 3\x1b[201~"
+  cite_all  | "\x1b[200~ of any preceding claim\x1b[201~"
   refer     | "\x1b[200~ the [é 顎]\x1b[201~"
   page_down | "\x1b[6~"
   wheel     | "\x1b[<65;9;3M"
@@ -252,5 +254,81 @@ test "an unmarked phrase doesn't hold up renumbering, and has its gap for Tab an
     message = "'{words}' isn't marked"
     expect editor.app.editor.after_cursor.starts_with(words) and editor.shows(message)
     expect report.write(editor.app.draft.value).contains("\nClaim 1: {message}")
+  }
+}
+
+test "a claim that's moved above a parent of 'any preceding claim' keeps it, and it's flagged" {
+  texts = driver.clamp_and_spring + [driver.on_any]
+  var editor = Driver.new(texts)
+  editor.press("{down}{down}-")
+  expect editor.texts()[1] == "The [clamp] of any of claims 1 or 3, wherein the [base] is steel."
+  expect editor.shows("A parent now points forward in claim 2.")
+  editor.press("u")
+  expect editor.texts() == texts
+}
+
+test "a claim 1 that says 'any preceding claim' stays first, or it would gain a parent" {
+  texts: List<Text> = ["A of any preceding claim", "B"]
+  var editor = Driver.new(texts)
+  editor.press(each("+", "{down}-"))
+  expect editor.texts() == texts
+    and editor.shows("First reword claim 1, or its parents would change.")
+  editor.press("nC\r")
+  expect editor.texts().size == 3 and editor.texts()[0] == texts[0]
+}
+
+test "numbers that would run on from another citation aren't written" {
+  texts: List<Text> = ["A", "Of claim 4 to any preceding claim", "C", "D"]
+  var editor = Driver.new(texts)
+  editor.press("n")
+  expect editor.texts() == texts and editor.shows("First reword claim 2")
+}
+
+test "whatever follows 'any preceding claim' is left alone, or else it's flagged and holds up a change" {
+  wording = each(Preceding.all).text
+  spaced = odd_endings.map(each => each.replace("wherein", " wherein"))
+  for ending in spaced + Ending.all.map(each => Text(each.text)) + [" or 2", ", 2 to 3"] {
+    text = "Of {wording}{ending}"
+    var editor = Driver.new(["A", "B", "C", text])
+    is_flagged = not editor.app.review.gaps[3].is_empty()
+    editor.press("{down}{down}n")
+    if editor.texts().size == 5 {
+      expect editor.texts()[4].ends_with("of claims 1 to 3{ending}")
+      expect editor.app.draft.parents(5) == [1, 2, 3]
+      expect editor.app.review.gaps[4].is_empty() != is_flagged
+    } else {
+      expect is_flagged and editor.texts()[3] == text and editor.shows("numbers in claim 4")
+    }
+  }
+}
+
+table Reorder | keys: Str {
+  go_up       | up
+  go_down     | down
+  raise       | "-"
+  lower       | "+"
+  new         | "n\r"
+  delete      | "x"
+}
+
+type Reorders = List<Reorder> where it.size <= 20
+
+test "whatever is moved, added or deleted, 'any preceding claim' keeps the parents that it had" (
+  used: [Preceding?; 5],
+  presses: Reorders,
+) {
+  names: List<Text> = ["A", "B", "C", "D", "E"]
+  var editor = Driver.new(
+    List.filled_by(5, at => "{names[at]}: of {used[at]?.text else "steel"}, with 2 pins")
+  )
+  for press in presses {
+    editor.press(press.keys)
+    texts = editor.texts()
+    for at, text in texts {
+      first = names.find(Text(text.cut(':').0)) else continue
+      parents = editor.app.draft.parents(at + 1).map(parent => Text(texts[parent - 1].cut(':').0))
+      expect parents.sorted() == names[..if used[first] is none { 0 } else { first }]
+      expect text.starts_with("{names[first]}: of ") and text.ends_with(", with 2 pins")
+    }
   }
 }
