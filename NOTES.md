@@ -85,8 +85,9 @@
   parent. So it is in "any preceding claim, 2 pins" and "any of the preceding claims, 2 or 3". That
   holds up any renumbering at or above its claim.
 - Such a wording stays as it is for as long as the same claims come before it. Otherwise it's given
-  numbers, and I'm told. It keeps its "any" or "one", as in "one of claims 1 to 3", unless it had
-  just one parent, when it becomes "claim 1". Only undo brings the wording back.
+  numbers, and the bottom line says so, unless a move has a forward parent to report. It keeps its
+  "any" or "one", as in "one of claims 1 to 3", but with just one parent it becomes "claim 1". Undo
+  brings the wording back, and moving the claim back doesn't.
 - If numbers can't keep its parents, the move or the addition is refused. So a claim 1 that says
   "any preceding claim" stays first until it's reworded.
 - Any other "claim" with no number, as in "the preceding claim", is a gap and names no parent.

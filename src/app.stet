@@ -215,7 +215,7 @@ fn App.insert(edit self, number: Int, text: Str) {
   var changed = copy @draft.value
   changed.insert(number)
   changed.set_text(number, text)
-  @apply(changed, selected: number)
+  @apply_order(changed, selected: number)
   @start_editing()
 }
 
@@ -226,18 +226,29 @@ pub fn App.move_claim(edit self, is_down: Bool) {
   if not @can_renumber_from(upper) or not @can_keep_parents(:swap(upper)) { return }
   var changed = copy @draft.value
   changed.move_down(upper)
-  @apply(changed, selected: target)
-  @notice = @order_notice()
+  @apply_order(changed, selected: target)
+  if @order_notice() is some(notice) { @notice = notice }
+}
+
+// The user may expect "any preceding claim" to stay, and the claims that lose it can be out of
+// sight.
+fn App.apply_order(edit self, take draft: Draft, selected: Int) {
+  before = @claims_on_preceding().size
+  @apply(draft, selected)
+  reworded = before - @claims_on_preceding().size
+  if reworded > 0 {
+    @notice = "To keep the same parents, numbers replaced 'preceding' in {reworded.with_noun("claim", "claims")}."
+  }
 }
 
 // A move can leave some other claim pointing forward, and that one's gaps aren't on the screen.
-fn App.order_notice(self) -> Text {
+fn App.order_notice(self) -> Text? {
   var numbers = List<Int>()
   for at, found in @review.gaps {
     if found.any(gap => gap.problem is :forward_parent(_)) { numbers.push(at + 1) }
   }
 
-  if numbers.is_empty() { "" } else { "A parent now points forward in {claim_list(numbers)}." }
+  if numbers.is_empty() { none } else { "A parent now points forward in {claim_list(numbers)}." }
 }
 
 pub fn App.delete_claim(edit self) {

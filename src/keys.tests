@@ -267,6 +267,20 @@ test "a claim that's moved above a parent of 'any preceding claim' keeps it, and
   expect editor.texts() == texts
 }
 
+test "the user is told when 'any preceding claim' is given numbers" {
+  var editor = Driver.new(["A", "B", "C of any preceding claim", "D of any preceding claim"])
+  editor.press("+")
+  expect not editor.shows("To keep")
+  editor.press("nNew")
+  expect editor.texts()[3..] == ["C of any of claims 1 or 2", "D of any of claims 1, 2 or 4"]
+  editor.press("\ruun")
+  expect editor.shows("To keep the same parents, numbers replaced 'preceding' in 2 claims.")
+
+  var lowered = Driver.new(["A", "B of any preceding claim", "C"])
+  lowered.press("{down}+")
+  expect lowered.texts()[2] == "B of claim 1" and lowered.shows("'preceding' in 1 claim.")
+}
+
 test "a claim 1 that says 'any preceding claim' stays first, or it would gain a parent" {
   texts: List<Text> = ["A of any preceding claim", "B"]
   var editor = Driver.new(texts)
