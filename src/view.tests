@@ -283,3 +283,11 @@ test "the help covers 'any preceding claim'" {
   editor.press("?")
   expect editor.shows("any preceding claim names every claim before this one as a parent")
 }
+
+test "forty claims of 'any preceding claim' have no gaps, and the last can be typed in" {
+  texts = clamp_and_spring[..1] + List.filled(39, Text("The [clamp] of any preceding claim."))
+  var editor = Driver.new(texts)
+  expect editor.shows("40 claims, no gaps")
+  editor.press("\x1b[F\r the [pin]")
+  expect editor.shows("40 claims, 1 gap") and editor.shows("Gaps in claim 40")
+}

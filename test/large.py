@@ -11,11 +11,11 @@ import time
 PATIENCE_SECONDS = 120
 
 
-def draft(count, parents_of):
+def draft(count, citation_of):
     claims = ["1. A [clamp] with a [part 1]."]
     for n in range(2, count + 1):
         claims.append(
-            f"{n}. The [clamp] of claim {parents_of(n)}, wherein a [part {n}] and a [pin {n}] hold"
+            f"{n}. The [clamp] of {citation_of(n)}, wherein a [part {n}] and a [pin {n}] hold"
             f" the [part 1], the [pin {n}] passing through the [part {n}]."
         )
     return "\n\n".join(claims) + "\n"
@@ -53,8 +53,8 @@ def export_and_quit(pid, terminal):
         return file.read()
 
 
-def check(name, count, parents_of, gaps_after_move):
-    pid, terminal = start(draft(count, parents_of))
+def check(name, count, citation_of, gaps_after_move):
+    pid, terminal = start(draft(count, citation_of))
     wait_for(terminal, f"{count:,} claims, no gaps")
     typed = " the [lost]"
     os.write(terminal, f"\x1b[F\r{typed}\r".encode())
@@ -85,8 +85,10 @@ def check_marking(name, count, phrases):
     print(f"{name}: {seconds / len(keys) * 1000:.0f} ms for each key")
 
 
-check("1,000 claims in a tree", 1000, lambda n: n // 2, "1 gap")
-check("300 claims in one chain", 300, lambda n: n - 1, "2 gaps")
-check("100 claims, each on all those before", 100, lambda n: f"1 to {n - 1}", "2 gaps")
+check("1,000 claims in a tree", 1000, lambda n: f"claim {n // 2}", "1 gap")
+check("300 claims in one chain", 300, lambda n: f"claim {n - 1}", "2 gaps")
+check("100 claims, each on all those before", 100, lambda n: f"claim 1 to {n - 1}", "2 gaps")
+check("40 claims of any preceding claim", 40, lambda n: "any preceding claim", "2 gaps")
+check("100 claims of any preceding claim", 100, lambda n: "any preceding claim", "2 gaps")
 check_marking("100 claims of 100 unmarked phrases", 100, 100)
 check_marking("one claim of 1,000 unmarked phrases", 1, 1000)
