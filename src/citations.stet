@@ -3,6 +3,7 @@
 import unicode
 import ./edits { Edit }
 import ./parts
+import ./rules
 import ./tokens { Span, Token, word_at }
 
 part citations_end, citations_pairs, citations_preceding
@@ -47,8 +48,18 @@ pub fn find_citations(tokens: [Token], own_number: Int) -> List<Citation> {
     }
   }
 
+  // A wording such as "any preceding claim" is found exactly when the claim has one.
+  claim (any at in 0..tokens.size { rules.says_preceding(tokens, at) })
+    == any citation in result { citation.says_preceding() }
+  claim every citation in result {
+    if citation.preceding is some(wording) { wording.own_number == own_number }
+  }
+
   var citations = List<Citation>()
   for at, token in tokens {
+    invariant (any start in 0..at { preceding_end(tokens, start) is not none })
+      == any citation in citations { citation.says_preceding() }
+
     if read_preceding(tokens, at, own_number) is some(citation) {
       citations.push(citation)
       continue

@@ -28,6 +28,13 @@ pub fn Review.new(draft: Draft) -> Review {
       and result.outlines[at].mentions == parts.find_mentions(tokens.split(text))
   }
 
+  // A claim that says "any preceding claim" has every claim before it as a parent.
+  claim every at, text in draft.texts {
+    if any start in 0..tokens.split(text).size { rules.says_preceding(tokens.split(text), start) } {
+      every earlier in 1..=at { result.outlines[at].parents.has(earlier) }
+    }
+  }
+
   // A claim is flagged for combining its parents exactly where it first does so.
   claim every at, text in draft.texts {
     rules.flags_combination(
@@ -200,9 +207,12 @@ fn parent_gaps(citation: Citation, number: Int, count: Size) -> List<Gap> {
 
   span = citation.span
   if citation.is_unnumbered() { return [Gap { span, problem: :unnumbered_parent }] }
-  if citation.says_preceding() and number == 1 { return [Gap { span, problem: :nothing_precedes }] }
-  var problems =
-    citation.numbers(count).filter_map(parent => gaps.parent_problem(number, parent, count))
+  numbers = citation.numbers(count)
+  if citation.says_preceding() and numbers.is_empty() {
+    return [Gap { span, problem: :nothing_precedes }]
+  }
+
+  var problems = numbers.filter_map(parent => gaps.parent_problem(number, parent, count))
   if not citation.doubts.is_empty() { problems.insert(0, :doubtful_parents(citation.doubts)) }
   problems.map(problem => Gap { span, problem })
 }

@@ -114,6 +114,24 @@ pub spec fn leads_to_claim(tokens: [Token], at: Int) -> Bool {
   is_word(tokens, at, "the") and (is_word(tokens, noun, "claim") or is_word(tokens, noun, "claims"))
 }
 
+// Rule 12: whether a wording that names every earlier claim starts at this position.
+pub spec fn says_preceding(tokens: [Token], at: Int) -> Bool {
+  is_singular = is_word(tokens, at, "any")
+    and is_word(tokens, at + 1, "preceding")
+    and is_word(tokens, at + 2, "claim")
+  is_plural = (is_word(tokens, at, "any") or is_word(tokens, at, "one"))
+    and is_word(tokens, at + 1, "of")
+    and is_word(tokens, at + 2, "the")
+    and is_word(tokens, at + 3, "preceding")
+    and is_word(tokens, at + 4, "claims")
+  (is_singular and not is_number(tokens, at + 3)) or (is_plural and not is_number(tokens, at + 5))
+}
+
+spec fn is_number(tokens: [Token], at: Int) -> Bool {
+  tokens.get(at) is some(token)
+    and (token.kind is :number or (token.kind is :word and parts.is_number_word(token.text)))
+}
+
 spec fn is_word(tokens: [Token], at: Int, word: Str) -> Bool {
   tokens.get(at) is some(token) and token.kind is :word and token.text == word
 }
