@@ -75,7 +75,7 @@
   Otherwise the claim combines or limits its parents. That's one gap, at the second citation of the
   first such pair. It doesn't hold up renumbering, and the claim's dependents don't inherit it.
 - For that rule, a number or a marked part is a word, and any sign is punctuation, even "+". A
-  citation with no number is just words between its neighbors.
+  "claim" that gets the gap for having no number is just words between its neighbors.
 - Each wording of rule 12 is a citation from its first word, which in "any one of the preceding
   claims" is "any". Next to another citation it counts as one with numbers. In claim 1 it names no
   parent, and is a gap.

@@ -40,10 +40,19 @@ Tab then takes you to claim 4, which has two gaps:
 | `the [bolt]` | refer to a `[T-bolt]` too, as one word can follow a hyphen |
 | `the [-steps] of` | set aside words that name no part |
 | `of claim 1`, `of claim 2 or 3`, `of any of claims 1 to 3` | name the parent, or alternative parents |
+| `of any preceding claim`, `of any of the preceding claims`, `of one of the preceding claims` | name every claim before this one as an alternative parent |
 
 Words that are set aside neither introduce nor refer, and are never a gap. So that your attorney
 sees them, they're counted, as in "3 claims, no gaps, 2 set aside", and the export lists them under
 SET ASIDE.
+
+In claim 9, `any preceding claim` is checked as `any of claims 1 to 8` is. In claim 1 it's a gap. If
+numbers come straight after, as in `any of the preceding claims 2 to 3`, they name the parents. Any
+other "claim" with no number, as in `the preceding claim`, is a gap.
+
+A change of order never changes a claim's parents. So if you add a claim above one that says `any
+preceding claim`, or move one past it, those words are replaced by its parents' numbers, as in `any
+of claims 1, 2 or 4`. Type them again to take in the new claim.
 
 A number that could be a parent or a quantity, as in `of claim 1 and 4 pins`, is a gap. Until you
 write `and claim 4` or `and four pins`, a change of order that could rewrite it is refused.
@@ -114,8 +123,9 @@ This is a simple rule, which knows no grammar:
 - A parent is flagged as pointing forward exactly when it's a later claim.
 - A mark that isn't an introduction, a reference or set aside is flagged.
 - A claim is flagged for combining or limiting its parents exactly when two neighboring citations
-  with numbers aren't found to be alternatives, and the gap is on the second of the first such pair.
-  Judging each pair, by its numbers and the words between, is only tested.
+  aren't found to be alternatives, and the gap is on the second of the first such pair. That counts
+  those with numbers, and "any preceding claim". Judging each pair, by its numbers and the words
+  between, is only tested.
 - The editor's list of gaps is always that of the draft as it stands.
 - What a claim is found to inherit is every claim on any of its chains and no other, with all the
   parts that those introduce. Showing that in the panel is only tested.
@@ -123,12 +133,17 @@ This is a simple rule, which knows no grammar:
   and no other. Drawing them is only tested.
 - Deleting is refused exactly when another claim cites the claim, or it's the only one.
 - A move, an addition or a deletion puts each claim that stays at its new number. It changes no text
-  but a citation's numbers, and the words between them. Telling those from a quantity is only tested.
+  but a citation's numbers, the words between them, and a wording such as "any preceding claim".
+  Telling those from a quantity, and where that wording starts and ends, is only tested.
 
 **Proved of reading,** once the text is split into words: a name in brackets straight after "the",
 "said" or "each" is a reference unless a minus sets it aside, each "claim" or "claims" outside
 brackets is part of a citation, each cited number is one that's written in the text, and a range
 within the draft names all that's between its ends.
+
+A claim that says "any preceding claim", "any of the preceding claims" or "one of the preceding
+claims", with no number straight after, has every claim before it as a parent. So the first rule
+above covers every chain through them. No claim without those words is read that way.
 
 In a claim with no gaps, each "the" and "said" outside brackets begins "the claim" or "the preceding
 claim", singular or plural, or else is the last article before a mark that's a reference or is set
@@ -164,6 +179,7 @@ its claim's parents as they were.
 - Drawing the panel, its ticks, and which of the claim's own parts come before the caret, against a
   model that lists every chain.
 - Drawing the tree and writing the rest of the export, which the tests read back.
+- The numbers that replace "any preceding claim", and that it's left alone if they aren't needed.
 - The other kinds of gap, the words of each message, undo, the keys and the rest of the screen.
 - The file's format, knowing whether the draft has changed, and saving through crashes, signals, a
   full disk, two editors on one file, and a file that's replaced or deleted.
