@@ -62,7 +62,7 @@ fn numbers_before(number: Int) -> List<Int> {
 }
 
 // Returns what makes the wording at `span` name the `wanted` claims, once its own has `new_number`.
-// No numbers can name none.
+// In claim 1 it names no claim, which numbers can't say, so it's left as it is.
 fn Preceding.renumbering(self, span: Span, new_number: Int, wanted: [Int]) -> List<Edit> {
   if wanted == numbers_before(new_number) { return [] }
   (some(first), some(last)) = (wanted.first(), wanted.last()) else return []
