@@ -114,7 +114,12 @@ This is a simple rule, which knows no grammar:
 | e, ?, q | export, help, quit |
 
 ## How sure it is
-**Proved, given the parents and the marked parts that were read from each claim:**
+The proofs start from the parents and the marked parts that were read from each claim, and most of
+that reading is only tested. A parent can be missed with no gap, as the 4 is in `claim 2 or
+preferably 4`. Its chains then aren't checked, and a change of order doesn't keep it. So make sure
+that each parent's number is colored. NOTES.md and REVIEWS.md have the known misreadings.
+
+**Proved, given what was read:**
 - A reference has no gap only if exactly one fitting part is introduced before it along every chain.
   The exception is a claim with a chain that loops or reaches a missing claim. Exactly those claims
   get a gap that says that they weren't checked.
@@ -122,33 +127,32 @@ This is a simple rule, which knows no grammar:
   has no fitting part or several. The parts that it lists are just the fitting ones on that chain.
 - A parent is flagged as pointing forward exactly when it's a later claim.
 - A mark that isn't an introduction, a reference or set aside is flagged.
-- A claim is flagged for combining or limiting its parents exactly when two neighboring citations
-  aren't found to be alternatives, and the gap is on the second of the first such pair. That counts
-  those with numbers, and "any preceding claim". Judging each pair, by its numbers and the words
-  between, is only tested.
+- A claim is flagged for combining or limiting its parents exactly when two neighboring citations,
+  with numbers or a wording such as "any preceding claim", aren't judged to be alternatives. How
+  each pair is judged is only tested.
 - The editor's list of gaps is always that of the draft as it stands.
 - What a claim is found to inherit is every claim on any of its chains and no other, with all the
   parts that those introduce. Showing that in the panel is only tested.
 - The links that are worked out for the exported tree put each claim under each parent that exists,
   and no other. Drawing them is only tested.
-- Deleting is refused exactly when another claim cites the claim, or it's the only one.
+- A claim can't be deleted if another claim cites it, or it's the only one.
 - A move, an addition or a deletion puts each claim that stays at its new number. It changes no text
   but a citation's numbers, the words between them, and a wording such as "any preceding claim".
   Telling those from a quantity, and where that wording starts and ends, is only tested.
 
-**Proved of reading,** once the text is split into words: a name in brackets straight after "the",
-"said" or "each" is a reference unless a minus sets it aside, each "claim" or "claims" outside
-brackets is part of a citation, each cited number is one that's written in the text, and a range
-within the draft names all that's between its ends.
-
-A claim that says "any preceding claim", "any of the preceding claims" or "one of the preceding
-claims", with no number straight after, has every claim before it as a parent. So the first rule
-above covers every chain through them. No claim without those words is read that way.
-
-In a claim with no gaps, each "the" and "said" outside brackets begins "the claim" or "the preceding
-claim", singular or plural, or else is the last article before a mark that's a reference or is set
-aside. That only a count or a group comes between the two is only tested, and so is the export's
-list of what's set aside.
+**Proved of reading,** once the text is split into words:
+- A name in brackets straight after "the", "said" or "each" is a reference, unless a minus sets it
+  aside.
+- Each "claim" or "claims" outside brackets is read as part of a citation, and each number that's
+  read there is one that you wrote. What's read as a range within the draft names every claim
+  between its ends.
+- A claim that says "any preceding claim", "any of the preceding claims" or "one of the preceding
+  claims", with no number straight after, has every claim before it as a parent. That's so even in
+  "all but one of the preceding claims". No claim without those words is read that way.
+- In a claim with no gaps, each "the" and "said" outside brackets leads to a mark that was checked
+  or set aside, with no other article between. The exceptions are "the claim", "the preceding claim"
+  and their plurals. It's only tested that nothing but a count or a group comes between, as in "the
+  two [pins]".
 
 **Proved of marking:** a mark adds its two brackets and any minus around the span that it's given,
 and changes nothing else in any claim. That this span is the highlighted words is only tested.
@@ -156,8 +160,10 @@ and changes nothing else in any claim. That this span is the highlighted words i
 **Proved of files:**
 - A save replaces only a file that's missing, or that holds what the editor remembers reading or
   writing. It writes only the draft, and counts as done only if the write succeeded.
-- An export is written only to a path that was just found not to be the draft's, and the rescue file
-  never replaces a file. Nothing else writes one.
+- An export is written only after a check that its path isn't the draft's. That check misses a draft
+  that's a link to a file that isn't there yet.
+- The rescue file, unsaved-claims.txt, never replaces a file.
+- Nothing but a save, an export or a rescue writes a file.
 - When the screen closes, a draft that you've changed is found in its file, saved, put in a rescue
   file or printed, and one that you haven't isn't written. If no file can be written and the
   terminal has gone, printing doesn't keep it.
@@ -173,12 +179,14 @@ its claim's parents as they were.
 **Only tested:**
 - The rest of reading: splitting the text, folding names, the counts and articles before a mark, and
   which numbers after "claim" are parents. The tests build wordings from pieces whose meaning they
-  know. Other wordings can be misread, and NOTES.md has the known ones.
+  know.
 - Where a phrase starts and stops, which ones m offers, and that no other "the" gets a gap.
-- Flagging a number that's in doubt, and refusing to renumber it.
+- Flagging a number that's in doubt, and refusing a move, an addition or a deletion that could touch
+  it. In `claims 1; 2; 4`, only the 2 is noticed.
 - Drawing the panel, its ticks, and which of the claim's own parts come before the caret, against a
   model that lists every chain.
-- Drawing the tree and writing the rest of the export, which the tests read back.
+- Drawing the tree and writing the rest of the export, such as its list of what's set aside. The
+  tests read it back.
 - The numbers that replace "any preceding claim", and that it's left alone if they aren't needed.
 - The other kinds of gap, the words of each message, undo, the keys and the rest of the screen.
 - The file's format, knowing whether the draft has changed, and saving through crashes, signals, a
