@@ -1,5 +1,9 @@
 // Numbers that may or may not be parents, from their gap to the keys that they hold up.
+import ./app { App }
+import ./draft { Draft }
 import ./driver { Driver, down, home }
+import ./gaps { Problem }
+import ./wordings { Closer, Link, Number, Opening, Wording }
 
 const clamps: List<Text> = driver.clamp_and_spring
   + ["The [clamp] of claim 2, with a [pad].", "The [clamp] of claim 1, with a [pin]."]
@@ -44,4 +48,57 @@ test "a number that ends an aside or the claim is a parent, as is one before a l
   expect questions(editor) == []
   press_on(edit editor, 4, "-")
   expect editor.texts()[4] == text.replace("4", "3")
+}
+
+type Reorder = move | add | delete
+
+// Checks a last claim of `citing` and then `rest`, which is all that follows its last parent. Its
+// gap names just the `doubts`, and no change of order alters `rest` or what any number means.
+fn expect_kept(citing: Str, rest: Str, parents: [Int], doubts: List<Int>) {
+  text = "Last: {citing}{rest}"
+  start = App.new(Draft.of(List.filled_by(wordings.claim_count, at => "No. {at + 1}") + [text]))
+  own = start.draft.count()
+  asked =
+    start.review.gaps[own - 1].map(gap => gap.problem).filter(each => each is :doubtful_parents(_))
+  expected: List<Problem> = if doubts.is_empty() { [] } else { [:doubtful_parents(doubts)] }
+  expect (text, start.draft.parents(own), asked) == (text, copy parents, expected)
+
+  for number in 1..own {
+    for reorder in Reorder.all {
+      var changed = copy start
+      changed.select(number)
+      match reorder {
+        :move => changed.move_claim(is_down: true)
+        :add => changed.add_claim()
+        :delete => changed.delete_claim()
+      }
+
+      texts = changed.draft.texts
+      at = texts.find_where(each => each.starts_with("Last:")) else panic("it isn't deleted")
+      expect texts[at].ends_with(rest) and doubts.all(doubt => texts[doubt - 1] == "No. {doubt}")
+      expect Set.of(changed.draft.parents(at + 1).map(parent => texts[parent - 1]))
+        == Set.of(parents.map(parent => "No. {parent}"))
+      if reorder is not :delete and (doubts.is_empty() or (doubts + parents).all(n => n < number)) {
+        expect texts != start.draft.texts
+      }
+    }
+  }
+}
+
+test "a later number is a parent unless it could be a label, and either way keeps its meaning" (
+  opening: Opening,
+  earlier: Wording,
+  link: Link,
+  number: Number,
+  closer: Closer,
+) {
+  before = Wording { ..earlier, ending: :nothing }
+  citing = "{opening.text} {before.text()}"
+  is_label = if opening.is_open { closer.labels_when_open } else { closer.labels }
+  if is_label and not link.text.contains("claim") {
+    expect_kept(citing, "{link.text}{number}{closer.text}", before.parents(), [number])
+  } else {
+    whole = Wording { ..before, more: before.more + [(link, number)] }
+    expect_kept("{citing}{link.text}{number}", closer.text, whole.parents(), [])
+  }
 }
