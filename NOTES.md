@@ -68,6 +68,11 @@
   alternatives.
 - A number that could be a parent or a quantity is in doubt, which is a gap: "claim 1, 2 pins",
   "claim 1, 2 mounted on", "claims 1; 2", "claim 1 (or 2)" and "claim 1 or2".
+- A citation's later number is a list's label if the next thing after it is a ")" that closes no "(",
+  or a period with more words anywhere after that. A number or a mark counts as a word. A label is in
+  doubt, and isn't a parent.
+- A number straight after "claim" is never a label. So if the range in "claim 1 to claim 3) a" is
+  spelled out, it keeps that word, as in "claim 1, 2 or claim 4) a".
 - A number in doubt holds up any renumbering that could touch it. With "claim 1 and 4 pins", a move,
   an addition or a deletion at or above claim 4 is refused until it's reworded.
 - Two neighboring citations that have numbers are fine if they name the same claims, or the first
@@ -89,7 +94,8 @@
   "any" or "one", as in "one of claims 1 to 3", but with just one parent it becomes "claim 1". Undo
   brings the wording back, and moving the claim back doesn't.
 - If numbers can't keep its parents, the move or the addition is refused. So a claim 1 that says
-  "any preceding claim" stays first until it's reworded.
+  "any preceding claim" stays first until it's reworded. It's refused too if the last number would
+  be a label, as in "any preceding claim. It's red".
 - Any other "claim" with no number, as in "the preceding claim", is a gap and names no parent.
 - If a chain loops, or reaches a claim that doesn't exist, the references in the claims on it aren't
   judged. Each of those claims gets a gap that says so.

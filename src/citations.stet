@@ -4,15 +4,16 @@ import unicode
 import ./edits { Edit }
 import ./parts
 import ./rules
-import ./tokens { Span, Token, word_at }
+import ./tokens { Span, Token, symbol_at, word_at }
 
 part citations_end, citations_pairs, citations_preceding
 
 // What links a number to the one before it. The first has `alternative`. `addition` is "and".
 type Joiner = comma | alternative | slash | addition | range
 
-// `is_named` is whether the word "claim" comes right before it, so that it can't be a count.
-data Cited { number: Int, joiner: Joiner, is_named: Bool, span: Span }
+// `is_named` is whether the word "claim" comes right before it, so that it can't be a count or a
+// list's label.
+data Cited { number: Int, joiner: Joiner, is_named: Bool, ends_like_label: Bool, span: Span }
 
 // The word "claim" or "claims", and the numbers after it. It has none if they can't be read, as in
 // "the last claim". Or else it's all of a wording such as "any preceding claim", which needs none.
@@ -55,10 +56,16 @@ pub fn find_citations(tokens: [Token], own_number: Int) -> List<Citation> {
     if citation.preceding is some(wording) { wording.own_number == own_number }
   }
 
-  var citations = List<Citation>()
+  var citations = List<Citation>(), open_parens = 0
   for at, token in tokens {
     invariant (any start in 0..at { preceding_end(tokens, start) is not none })
       == any citation in citations { citation.says_preceding() }
+
+    match symbol_at(tokens, at) {
+      "(" => open_parens += 1
+      ")" if open_parens > 0 => open_parens -= 1
+      else => {}
+    }
 
     if read_preceding(tokens, at, own_number) is some(citation) {
       citations.push(citation)
@@ -71,7 +78,7 @@ pub fn find_citations(tokens: [Token], own_number: Int) -> List<Citation> {
     // "Claim 1 to claim 3" is one citation, and so is "any preceding claim".
     if citations.last() is some(previous) and previous.goes_past(token) { continue }
     (cited, doubts) = if word is "claim" | "claims" {
-      read_numbers(tokens[at + 1..], is_plural: word == "claims")
+      read_parents(tokens[at + 1..], is_plural: word == "claims", is_in_parens: open_parens > 0)
     } else {
       (List<Cited>(), numbers_in_doubt([], tokens[at..], is_plural: false))  // as in "claim2"
     }
@@ -103,7 +110,24 @@ spec fn are_written(cited: [Cited], tokens: [Token]) -> Bool {
 }
 
 // Returns the numbers that these tokens start by citing, and those that are in doubt.
-fn read_numbers(tokens: [Token], is_plural: Bool) -> (List<Cited>, List<Int>) {
+fn read_parents(tokens: [Token], is_plural: Bool, is_in_parens: Bool) -> (List<Cited>, List<Int>) {
+  claim are_written(result.0, tokens)
+
+  var (cited, doubts) = read_numbers(tokens, is_plural, is_in_parens)
+  if cited.last() is some(last) and last.ends_like_label and not last.is_named {
+    doubts.insert(0, last.number)
+    _ = cited.pop()
+  }
+
+  (cited, doubts)
+}
+
+// The same, but it takes a list's label for one more claim.
+fn read_numbers(
+  tokens: [Token],
+  is_plural: Bool,
+  is_in_parens: Bool = false,
+) -> (List<Cited>, List<Int>) {
   claim are_written(result.0, tokens)
 
   var cited = List<Cited>(), end = 0
@@ -123,6 +147,7 @@ fn read_numbers(tokens: [Token], is_plural: Bool) -> (List<Cited>, List<Int>) {
       number,
       joiner,
       is_named: cited.is_empty() or repeats_claim,
+      ends_like_label: closes_label(tokens[at + 1..], is_in_parens),
       span: token.span,
     })
 
@@ -285,8 +310,10 @@ fn Citation.renumbering(
     return List.filled_by(@cited.size, at => Edit { span: @cited[at].span, text: "{numbers[at]}" })
   }
 
-  span = Span { start: @cited[0].span.start, end: @cited[@cited.size - 1].span.end }
-  [Edit { span, text: spell_out(wanted, "or") }]
+  // Only its "claim" keeps the last number of "claim 1 to claim 3) a" from being a label.
+  last = @cited[@cited.size - 1]
+  span = Span { start: @cited[0].span.start, end: last.span.end }
+  [Edit { span, text: spell_out(wanted, if last.ends_like_label { "or claim" } else { "or" }) }]
 }
 
 fn Citation.with_numbers(take self, numbers: [Int]) -> Citation {

@@ -93,7 +93,7 @@ test "a citation of any length names the parents that were meant" (wording: Word
 
 test "a citation of twelve claims names them all" {
   more = List.filled_by(11, i => (Link.or_, wordings.Number(i + 2)))
-  expect_read(Wording { is_plural: false, first: 1, more, ending: :stop })
+  expect_read(Wording { is_plural: false, first: 1, more, ending: :semicolon })
 }
 
 test "no word that carries a claim on is taken for something counted" {
@@ -149,6 +149,13 @@ test "the usual wordings are never in doubt" {
   expect doubts_in("of claim 1, 2 or 3{each(",", " wherein", " adapted to", " when")}") == []
 }
 
+test "a citation's first number is never a label" {
+  sign = each(".", ")")
+  expect parents_of("claim 2{sign} 7 pins") == [2] and doubts_in("claim 2{sign} 7 pins") == [7]
+  expect parents_of("claim 2 or 5{sign} 7 pins") == [2]
+  expect doubts_in("claim 2 or 5{sign} 7 pins") == [5, 7]
+}
+
 test "a number before words that are set aside is a count, as before any other mark" {
   expect parents_of("of claim 1 and 2 [-steps]") == [1]
   expect doubts_in("of claim 1 and 2 [-steps]") == []
@@ -156,8 +163,8 @@ test "a number before words that are set aside is a count, as before any other m
 
 test "'any preceding claim' is one citation, and names every claim before its own" {
   (wording, number) = (each(Preceding.all).text, each(1, 2, 9, 12))
-  for ending in Ending.all {
-    text = "The 2 [jaws] of {wording}{ending.text}"
+  for ending in Ending.all.map(each => Text(each.text)) + [". 7 pins"] {
+    text = "The 2 [jaws] of {wording}{ending}"
     expect find_citations(tokens.split(text), number).map(each => each.span.of(text)) == [wording]
     expect parents_in(text, number, count: 12) == List.filled_by(number - 1, at => at + 1)
   }

@@ -83,6 +83,15 @@ fn split_at_digits(word: Str) -> (Str, Str, Str) {
   (before, digits, after)
 }
 
+// Whether the number before these tokens could label an item of a list, as in "2) a" and "2. a".
+fn closes_label(after: [Token], is_in_parens: Bool) -> Bool {
+  match symbol_at(after, 0) {
+    ")" => not is_in_parens
+    "." => after.any(token => token.kind is :word | :number | :mark)
+    else => false
+  }
+}
+
 // Whether a citation could end after these numbers, which "claims 1, 2" couldn't.
 fn is_complete(cited: [Cited], is_plural: Bool) -> Bool {
   not is_plural or cited.count(each => each.joiner is not :comma) >= 2

@@ -50,6 +50,17 @@ test "a number that ends an aside or the claim is a parent, as is one before a l
   expect editor.texts()[4] == text.replace("4", "3")
 }
 
+test "renumbering never turns a parent into a label" {
+  rest = each(". It's red.", ") a [wrench].")
+  var editor = with_claim_5("Of claim 1 to claim 3{rest}")
+  press_on(edit editor, 2, "n")
+  expect editor.texts()[5] == "Of claim 1, 2 or claim 4{rest}"
+
+  var on_any = with_claim_5("Of any preceding claim{rest}")
+  press_on(edit on_any, 2, "n")
+  expect on_any.texts().size == 5 and on_any.shows("First reword claim 5")
+}
+
 type Reorder = move | add | delete
 
 // Checks a last claim of `citing` and then `rest`, which is all that follows its last parent. Its

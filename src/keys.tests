@@ -301,7 +301,9 @@ test "numbers that would run on from another citation aren't written" {
 test "whatever follows 'any preceding claim' is left alone, or else it's flagged and holds up a change" {
   wording = each(Preceding.all).text
   spaced = odd_endings.map(each => each.replace("wherein", " wherein"))
-  for ending in spaced + Ending.all.map(each => Text(each.text)) + [" or 2", ", 2 to 3"] {
+  for ending in spaced
+      + Ending.all.map(each => Text(each.text))
+      + [" or 2", ", 2 to 3", ". 7 pins"] {
     text = "Of {wording}{ending}"
     var editor = Driver.new(["A", "B", "C", text])
     is_flagged = not editor.app.review.gaps[3].is_empty()

@@ -73,3 +73,8 @@ fn continues_word(run: Str, after: Str) -> Bool {
 pub fn word_at(tokens: [Token], at: Int) -> Str {
   if tokens.get(at) is some(token) and token.kind is :word { token.text } else { "" }
 }
+
+// The same for a symbol.
+pub fn symbol_at(tokens: [Token], at: Int) -> Str {
+  if tokens.get(at) is some(token) and token.kind is :symbol { token.text } else { "" }
+}

@@ -34,7 +34,6 @@ pub table Link | text: Str       | is_range: Bool {
 // None of these cites a claim.
 pub table Ending | text: Str {
   nothing        | ""
-  stop           | ". 7 pins"
   semicolon      | "; 7 pins"
   comma          | ", wherein 7 pins"
   wherein        | " wherein 7 pins"
@@ -92,29 +91,29 @@ fn Wording.names(self, number: Int) -> Bool {
 }
 
 // What can come before a citation, and whether it leaves a "(" open.
-pub table Opening | text: Str | is_open: Bool {
-  plain | "a kit" | false
-  first_item | "1) a kit" | false
-  closed | "(1) a kit (12)" | false
-  in_a_mark | "a [kit (]" | false
-  aside | "a kit (" | true
-  item_aside | "a) a box, b) a kit (" | true
-  nested | "a box (or a kit (12)" | true
+pub table Opening | text: Str              | is_open: Bool {
+  plain           | "a kit"                | false
+  first_item      | "1) a kit"             | false
+  closed          | "(1) a kit (12)"       | false
+  in_a_mark       | "a [kit (]"            | false
+  aside           | "a kit ("              | true
+  item_aside      | "a) a box, b) a kit (" | true
+  nested          | "a box (or a kit (12)" | true
 }
 
 // What can come straight after a number, and whether it makes that a list's label, with no "(" open
 // and with one.
-pub table Closer | text: Str | labels: Bool | labels_when_open: Bool {
-  comma | ", wherein" | false | false
-  paren | ") a [wrench]." | true | false
-  last_paren | " )" | true | false
-  later_paren | " above) a pin" | false | false
-  period | ". a [wrench]." | true | true
-  period_mark | ".\n[+grease]" | true | true
-  period_aside | ". (spare)" | true | true
-  period_count | ". 7 [pins]" | true | true
-  last_period | ". " | false | false
-  period_signs | ".)\"" | false | false
+pub table Closer | text: Str       | labels: Bool | labels_when_open: Bool {
+  comma          | ", wherein"     | false        | false
+  paren          | ") a [wrench]." | true         | false
+  last_paren     | " )"            | true         | false
+  later_paren    | ", red) a pin"  | false        | false
+  period         | ". a [wrench]." | true         | true
+  period_mark    | ".\n[+grease]"  | true         | true
+  period_aside   | ". (spare)"     | true         | true
+  period_count   | ". 7 [pins]"    | true         | true
+  last_period    | ". "            | false        | false
+  period_signs   | ".)\""          | false        | false
 }
 
 // Each names every claim before the one that it's in.
