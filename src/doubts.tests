@@ -61,6 +61,51 @@ test "renumbering never turns a parent into a label" {
   expect on_any.texts().size == 5 and on_any.shows("First reword claim 5")
 }
 
+test "a number after an extra word is asked about, and its claim stays where it is" {
+  (cited, asked) = each([
+    ("claim 2 or preferably 4", "4"),
+    ("claim 2 above or 4", "4"),
+    ("claims 2 to 3 inclusive or 4", "4"),
+    ("claims 2 to 3 inclusive and 4", "4"),
+    ("claim 2 or cl. 4", "4"),
+    ("claim 2 or any one of 3 to 4", "3 or 4"),
+  ])
+  var editor = with_claim_5("The [clamp] of {cited}, wherein the [base] is steel.")
+  expect questions(editor) == ["Is {asked} a parent"]
+  expect_refused(edit editor, 4, "-")
+  expect_refused(edit editor, 4, "x")
+}
+
+test "each of several numbers in doubt is asked about, and holds up a change" {
+  cited = each("claims 1; 2; 4", "claim 1 (or 2 or 4)", "claim 1 (or 2 to 4)")
+  var editor = with_claim_5("The [clamp] of {cited}, wherein the [base] is steel.")
+  expect questions(editor) == ["Is 2 or 4 a parent"]
+  expect_refused(edit editor, 4, "-")
+  expect_refused(edit editor, 4, "x")
+  expect_refused(edit editor, 3, "n")
+  press_on(edit editor, 4, "n")
+  expect editor.texts().size == 6
+}
+
+test "a plain quantity after a citation has no gap, and holds up no move" {
+  rest = each([
+    ", made of 4140 steel",
+    ", weighing 2 kg",
+    ", measuring 2 or 3 mm",
+    ", having 2 or 3 pins",
+    ", wherein n is 2 or 3",
+    " and four pins",
+    " and about 4 pins",
+    " and exactly 2 [bolts]",
+    " or any one of claims 2 to 4",
+  ])
+  var editor = with_claim_5("The [clamp] of claim 1{rest}.")
+  expect questions(editor) == []
+  number = each(1..5)
+  press_on(edit editor, number, "+")
+  expect editor.app.selected == number + 1
+}
+
 type Reorder = move | add | delete
 
 // Checks a last claim of `citing` and then `rest`, which is all that follows its last parent. Its
