@@ -3,7 +3,7 @@ import ./app { App }
 import ./draft { Draft }
 import ./driver { Driver, down, home }
 import ./gaps { Problem }
-import ./wordings { Closer, Link, Number, Opening, Wording }
+import ./wordings { Closer, Filler, Link, Number, Opening, Stop, Wording }
 
 const clamps: List<Text> = driver.clamp_and_spring
   + ["The [clamp] of claim 2, with a [pad].", "The [clamp] of claim 1, with a [pin]."]
@@ -157,4 +157,34 @@ test "a later number is a parent unless it could be a label, and either way keep
     whole = Wording { ..before, more: before.more + [(link, number)] }
     expect_kept("{citing}{link.text}{number}", closer.text, whole.parents(), [])
   }
+}
+
+type Later = words(Filler) | number(Number)
+
+test "every number after 'or', 'and' or a doubt is asked about, and keeps its meaning" (
+  first: Number,
+  stray: Number?,
+  later: List<Later>,
+  stop: Stop,
+) {
+  var rest = " above", doubts = List<Int>(), is_joined = stray is not none
+  if stray is some(number) {
+    rest = "; {number} above"
+    doubts.push(number)
+  }
+
+  for piece in later {
+    match piece {
+      :words(filler) => {
+        rest.add(filler.text)
+        is_joined = is_joined or filler.joins
+      }
+      :number(number) => {
+        rest.add(" {number}")
+        if is_joined { doubts.push_unique(number) }
+      }
+    }
+  }
+
+  expect_kept("a kit or a set of claim {first}", rest + stop.text, [first], doubts)
 }
