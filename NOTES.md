@@ -26,6 +26,8 @@
 12. A claim that says "any preceding claim", "any of the preceding claims" or "one of the preceding
     claims", with no number straight after, is checked along every chain through every claim before
     it.
+13. A number that's in doubt has a gap, and no move, addition or deletion rewrites it or changes which
+    claim it would mean.
 
 ## Other rules that a user would notice
 - Case, spacing, invisible characters and the style of a hyphen or an apostrophe don't count in a
@@ -73,8 +75,14 @@
   doubt, and isn't a parent.
 - A number straight after "claim" is never a label. So if the range in "claim 1 to claim 3) a" is
   spelled out, it keeps that word, as in "claim 1, 2 or claim 4) a".
-- A number in doubt holds up any renumbering that could touch it. With "claim 1 and 4 pins", a move,
-  an addition or a deletion at or above claim 4 is refused until it's reworded.
+- In reading on from a citation's last parent, as README.md describes, a linking word straight after
+  that parent ends the stretch. One straight after any other number doesn't, as in a phrase. The
+  stretch follows "any preceding claim" too, but not a "claim" that has no number.
+- A quantity in that stretch is anything that can count a part, or a measurement such as "1 1/2" or
+  "2 through 4.5". A number that has lost a space, as in "or4", is still a number.
+- A citation's gap names each number in doubt once, however often it's written.
+- A number in doubt holds up any renumbering that could touch it or its citation. With "claim 1 and 4
+  pins", a move, an addition or a deletion at or above claim 4 is refused until it's reworded.
 - Two neighboring citations that have numbers are fine if they name the same claims, or the first
   word between them is "or", or there's nothing between them but punctuation, "and" and "or".
   Otherwise the claim combines or limits its parents. That's one gap, at the second citation of the

@@ -55,7 +55,25 @@ preceding claim`, or move one past it, those words are replaced by its parents' 
 of claims 1, 2 or 4`. Type them again to take in the new claim.
 
 A number that could be a parent or a quantity, as in `of claim 1 and 4 pins`, is a gap. Until you
-write `and claim 4` or `and four pins`, a change of order that could rewrite it is refused.
+write `and claim 4` or `and four pins`, a change of order that could rewrite it, or change which
+claim it means, is refused. These are in doubt too:
+- A citation's later number that could be a list's label, as in `claim 4 and 2) a [wrench]`. That's
+  one before a ")" that closes no "(", or before a period with more words after it.
+- A number further on, as in `claim 2 or preferably 4` and `claims 1; 2; 4`. A citation is read on
+  from its last parent to the next square bracket, article, citation, "about", or linking word other
+  than "to" and "through". There, each number in digits that comes after "or", "and" or another
+  number in doubt is in doubt, unless it's part of a quantity before a unit or a marked part.
+
+Both are simple rules, which know no grammar:
+- A parent is missed, with no gap, if it's in words (`claim 2 or four`), comes after a linking word
+  (`claim 2 or in particular 4`), or has no "or" or "and" before it (`claim 2, preferably 4`). So is
+  one that looks like a quantity (`claim 2 or preferably "4"`).
+- A label is taken for a parent if it has another sign (`and 2: a`), if a "(" is still open, or if
+  it comes straight after "claim".
+- A parent that ends a sentence is asked about (`claim 2 or 4. It's red`). Write `or claim 4`.
+- So are some quantities (`claim 1 and weighing 2 kg`, and the 2 of `and measuring 2 x 4 mm`). Write
+  `about 2`. The only units are mm, cm, inch, inches, degrees, percent, Nm, psi, %, °, and the signs
+  for feet and inches.
 
 Every cited claim is checked as an alternative, so a claim can't build on two at once, or leave one
 out. `a clamp of claim 1 and a vise of claim 3` and `claims 1 to 3 except claim 2` each get a gap
@@ -115,9 +133,10 @@ This is a simple rule, which knows no grammar:
 
 ## How sure it is
 The proofs start from the parents and the marked parts that were read from each claim, and most of
-that reading is only tested. A parent can be missed with no gap, as the 4 is in `claim 2 or
+that reading is only tested. A parent can be missed with no gap, as the 4 is in `claim 2,
 preferably 4`. Its chains then aren't checked, and a change of order doesn't keep it. So make sure
-that each parent's number is colored. NOTES.md and REVIEWS.md have the known misreadings.
+that each parent's number is colored. The limits above, NOTES.md and REVIEWS.md have the known
+misreadings.
 
 **Proved, given what was read:**
 - A reference has no gap only if exactly one fitting part is introduced before it along every chain.
@@ -182,7 +201,7 @@ its claim's parents as they were.
   know.
 - Where a phrase starts and stops, which ones m offers, and that no other "the" gets a gap.
 - Flagging a number that's in doubt, and refusing a move, an addition or a deletion that could touch
-  it. In `claims 1; 2; 4`, only the 2 is noticed.
+  it.
 - Drawing the panel, its ticks, and which of the claim's own parts come before the caret, against a
   model that lists every chain.
 - Drawing the tree and writing the rest of the export, such as its list of what's set aside. The

@@ -6,7 +6,7 @@ import ./parts
 import ./rules
 import ./tokens { Span, Token, symbol_at, word_at }
 
-part citations_end, citations_pairs, citations_preceding
+part citations_end, citations_later, citations_pairs, citations_preceding
 
 // What links a number to the one before it. The first has `alternative`. `addition` is "and".
 type Joiner = comma | alternative | slash | addition | range
@@ -20,7 +20,7 @@ data Cited { number: Int, joiner: Joiner, is_named: Bool, ends_like_label: Bool,
 pub type Citation {
   pub readonly span: Span,
   cited: List<Cited>,
-  // The numbers, at its end or just after it, that may or may not be claims. `cited` is a guess.
+  // The numbers, at its end or soon after it, that may or may not be claims. `cited` is a guess.
   pub readonly doubts: List<Int>,
   preceding: Preceding? = none,
 }
@@ -119,7 +119,9 @@ fn read_parents(tokens: [Token], is_plural: Bool, is_in_parens: Bool) -> (List<C
     _ = cited.pop()
   }
 
-  (cited, doubts)
+  end = cited.last()?.span.end else return (cited, doubts)
+  after = tokens[tokens.partition_point(token => token.span.start < end)..]
+  (cited, with_later_doubts(doubts, after))
 }
 
 // The same, but it takes a list's label for one more claim.

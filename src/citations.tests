@@ -156,6 +156,29 @@ test "a citation's first number is never a label" {
   expect doubts_in("claim 2 or 5{sign} 7 pins") == [5, 7]
 }
 
+test "a linking word straight after a parent ends what's read, but not one after a count" {
+  cited = each("claim 1", "claims 1 or 2", "any preceding claim")
+  expect doubts_in("of {cited} {each("with", "having", "wherein")} 7 or 8 pins") == []
+  expect doubts_in("of {cited} and oak 7 by 8 studs") == [7, 8]
+}
+
+test "a later number is in doubt after a label, a guess, a lost space or 'any preceding claim'" {
+  text = each(
+    "claim 1 and 2) preferably 4",
+    "claim 1 and 2 above, preferably 4",
+    "claim 1 or2 or4",
+    "claim 1 above or2, 4wherein",
+    "any preceding claim or 2, preferably 4",
+    "any preceding claim, and preferably 2 to 4",
+  )
+  expect doubts_in(text) == [2, 4]
+}
+
+test "a quantity doesn't take in the number before it" {
+  rest = each(", 3 mm thick", " and 2 [bolts]", "\ntwo [pins]", " 3 [pins]", " or [+grease]")
+  expect doubts_in("claim 2 or preferably 4{rest}") == [4]
+}
+
 test "a number before words that are set aside is a count, as before any other mark" {
   expect parents_of("of claim 1 and 2 [-steps]") == [1]
   expect doubts_in("of claim 1 and 2 [-steps]") == []
@@ -178,10 +201,11 @@ test "numbers straight after 'any preceding claim' name the parents" {
 
 test "a number soon after 'any preceding claim' is in doubt, unless it's plainly a quantity" {
   wording = each(Preceding.all).text
-  for ending in [", 2 pins", " and 2 pins", " except 2", " (2 to 3)", " or 2", ", 2 wherein"] {
+  for ending in [", 2 pins", " and 2 pins", " except 2", " or 2", ", 2 wherein"] {
     expect (ending, doubts_in("of {wording}{ending}")) == (ending, [2])
   }
 
+  expect doubts_in("of {wording} (2 to 3)") == [2, 3]
   for ending in [", 2 [pins]", ", 1/2 inch", " to 20 Nm", " with 2 pins", " to claim 2 or 3"] {
     expect (ending, doubts_in("of {wording}{ending}")) == (ending, [])
   }

@@ -40,7 +40,7 @@ fn read_preceding(tokens: [Token], at: Size, own_number: Int) -> Citation? {
   Citation {
     span,
     cited: [],
-    doubts: doubts_after(tokens[end - 1], tokens[end..]),
+    doubts: with_later_doubts(doubts_after(tokens[end - 1], tokens[end..]), tokens[end..]),
     preceding: Preceding { own_number, opening_size: rest.span.start - span.start },
   }
 }

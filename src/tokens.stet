@@ -78,3 +78,9 @@ pub fn word_at(tokens: [Token], at: Int) -> Str {
 pub fn symbol_at(tokens: [Token], at: Int) -> Str {
   if tokens.get(at) is some(token) and token.kind is :symbol { token.text } else { "" }
 }
+
+// Whether the word at this position is a number such as "2.5".
+pub fn is_decimal(tokens: [Token], at: Int) -> Bool {
+  word = word_at(tokens, at)
+  not word.is_empty() and word.bytes.all(byte => byte.is_digit() or byte == '.')
+}

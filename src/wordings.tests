@@ -118,39 +118,39 @@ pub table Closer | text: Str       | labels: Bool | labels_when_open: Bool {
 
 // Words that a citation is read on through, and whether they have an "or" or an "and". Their own
 // numbers are all quantities.
-pub table Filler | text: Str | joins: Bool {
-  adverb | " preferably" | false
-  short | " cl." | false
-  signs | ": (#" | false
-  any_of | " any one of" | false
-  to | " thence to" | false
-  through | " right through" | false
-  decimal | " 2.5 M6" | false
-  length | "; 7 mm" | false
-  fraction | "; 1 1/2\"" | false
-  thousands | ", 3,000 psi" | false
-  range | "; 2 through 4.5 cm" | false
-  dashed | "; 2—4°" | false
-  bounded | "; 2 up to 4%" | false
-  choice | "; 2 or 2.5 or 3 inches" | true
-  or_ | " OR" | true
-  and_ | ", and" | true
+pub table Filler | text: Str                | joins: Bool {
+  adverb         | " preferably"            | false
+  short          | " cl."                   | false
+  signs          | ": (#"                   | false
+  any_of         | " any one of"            | false
+  to             | " thence to"             | false
+  through        | " right through"         | false
+  decimal        | " 2.5 M6"                | false
+  length         | "; 7 mm"                 | false
+  fraction       | "; 1 1/2\""              | false
+  thousands      | ", 3,000 psi"            | false
+  range          | "; 2 through 4.5 cm"     | false
+  dashed         | "; 2—4°"                 | false
+  bounded        | "; 2 up to 4%"           | false
+  choice         | "; 2 or 2.5 or 3 inches" | true
+  or_            | " OR"                    | true
+  and_           | ", and"                  | true
 }
 
 // A citation is read no further than any of these.
 pub table Stop | text: Str {
-  end | "."
-  mark | "; [+oil] or 7"
-  counted | "; 7 [pins] or 8"
-  open_count | " and 7 or more [-steps] or 8"
-  group | "; 1 pair of [+jaws] or 8"
-  bracket | "; ] or 7"
-  article | " a 7 or 8"
-  said | " said 7 or 8"
-  about | " about 7 or 8"
-  link | ", having 7 or 8"
-  between | ", between 7 and 8"
-  citation | "; claim no. 7 or 8"
+  end          | "."
+  mark         | "; [+oil] or 7"
+  counted      | "; 7 [pins] or 8"
+  open_count   | " and 7 or more [-steps] or 8"
+  group        | "; 1 pair of [+jaws] or 8"
+  bracket      | "; ] or 7"
+  article      | " a 7 or 8"
+  said         | " said 7 or 8"
+  about        | " about 7 or 8"
+  link         | ", having 7 or 8"
+  between      | ", between 7 and 8"
+  citation     | "; claim no. 7 or 8"
 }
 
 // Each names every claim before the one that it's in.
