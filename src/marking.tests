@@ -37,6 +37,36 @@ test "m offers each phrase in turn, and Enter marks it" {
     == ["'the swivel pad' hasn't been introduced along claims 1 → 2."]
 }
 
+test "m takes a size into a name, so a bolt of another size doesn't pass" {
+  var editor = Driver.new([
+    "A clamp with a 1/4 inch bolt, a 3 mm pin and a 5 mm pin.",
+    "The clamp of claim 1, wherein the 3/8 inch bolt is steel and the 5 mm pin is brass.",
+  ])
+  editor.press("m{enter.repeat(7)}")
+  expect editor.texts() == [
+    "A [clamp] with a [1/4 inch bolt], a [3 mm pin] and a [5 mm pin].",
+    "The [clamp] of claim 1, wherein the [3/8 inch bolt] is steel and the [5 mm pin] is brass.",
+  ]
+  expect editor.app.review.gaps.flat_map(found => found.map(gap => gap.problem.message()))
+    == ["'the 3/8 inch bolt' hasn't been introduced along claims 1 → 2."]
+}
+
+test "m offers all of a fraction or a range, and Left keeps it and one word" {
+  var editor = Driver.new([
+    "A clamp with two 3 mm pins, a pair of 1/4 inch bolts, a 2 to 4 mm gap and a 30° chamfer.",
+  ])
+  expect_offers(edit editor, [
+    ("m", "clamp"),
+    (tab, "3 mm pins"),
+    (tab, "1/4 inch bolts"),
+    (left.repeat(2), "1/4 inch"),
+    (enter, "2 to 4 mm gap"),
+    ("u", "1/4 inch bolts"),
+    (tab, "2 to 4 mm gap"),
+    (tab, ""),
+  ])
+}
+
 test "Tab goes on, Right adds words, and minus sets them aside" {
   var editor = Driver.new(["A shaft with an axis of rotation, the same being level."])
   editor.press("m\t{right.repeat(3)}\r")
