@@ -1,7 +1,7 @@
 // Marking by m, from the keys to the screen.
 import unicode
 import ./driver { Driver, down, escape, home, left, right, unmarked, up }
-import ./wordings { Piece, Preceding }
+import ./wordings { Measure, Piece, Preceding }
 
 const enter = "\r"
 const tab = "\t"
@@ -193,6 +193,31 @@ test "u goes back past skipped phrases and into earlier claims, but not past m" 
   ])
   expect editor.texts() == ["A [jaw]", "A pad, a pin", "A nut, a red bolt"]
   expect editor.shows("u undo  Esc stop")
+}
+
+test "once m has marked them, a reference passes only if a part of its size was introduced" {
+  (new, known) = each([
+    ("a", "the"),
+    ("two", "said two"),
+    ("a pair of", "each"),
+    ("at least one", "the at least one"),
+    ("one set of", "the set of"),
+  ])
+  (size, keys) = (each(Measure.all), each(enter, "{left.repeat(5)}{enter}"))
+  for other in Measure.all {
+    text = "With {new} {size.text} mm pins on {known} {other.text} mm pins."
+    var editor = Driver.new([text])
+    editor.press("m{keys}{keys}")
+    noun = if keys == enter { "mm pins" } else { "mm" }
+    missing: List<Text> = if other == size {
+      []
+    } else {
+      ["'the {other.text} {noun}' hasn't been introduced."]
+    }
+
+    expect (text, editor.app.selected_gaps().map(gap => gap.problem.message())) == (text, missing)
+    expect editor.app.offer is none
+  }
 }
 
 table Press | keys: Str {

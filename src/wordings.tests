@@ -199,6 +199,22 @@ pub table Bridge | text: Str                  | offers_choice: Bool {
   bare_unnamed   | " and claim, "             | false
 }
 
+// Sizes in digits. None ends with the words of another.
+pub table Measure | text: Str {
+  whole | "3"
+  fraction | "1/4"
+  mixed | "1 1/2"
+  thread | "1/4-20"
+  thousands | "1,000"
+  range | "2 to 4"
+  choice | "2 or 5"
+  dashed | "2–6"
+  fractions | "1/8 to 3/8"
+  decimal | "2.5"
+  to_decimal | "2 to 4.5"
+  from_decimal | "2.5-7"
+}
+
 // Scraps of a claim, which can come in any order.
 pub table Piece   | text: Str {
   the             | " the"
