@@ -114,6 +114,9 @@
 - Editing lasts until Enter, Esc or a click on another claim. Tab carries it on to the next gap.
 - Phrases that start at one place, as after "the" and "two" in "the two pins", are offered once. One
   that starts inside another is offered next, unless it has been put in brackets with that one.
+- m leaves a count outside if any of it is in words, as in "the two to 4 pins" and "the 2 or more
+  pins". A size after another count, as in "two 1/4 inch bolts", is offered whole, and so is one with
+  a decimal point. Left keeps a word after each.
 - While I mark, Page Up and Page Down scroll the panel, Ctrl-C quits, and a click on another claim
   stops the marking. When it stops, I'm left at the last phrase that was offered.
 - Each mark is one step to undo, and r can bring back one that u took back while I was marking.

@@ -97,6 +97,10 @@ a mark that's already flagged as unclear, as in `the upper [jaw]`.
 Press m to be offered each phrase in turn, from the start of the selected claim to the end of the
 draft. It passes over those exceptions, and empty phrases.
 
+Digits may be a size, so a count in digits is offered with the phrase that follows it, as in
+`a [1/4 inch bolt]` and `a [2 to 4 mm gap]`. Left keeps that count and at least one word. A count
+with a bound stays outside, as in `the at least 2 [pins]`.
+
 | While marking | What it does |
 |-|-|
 | Enter | put the highlighted words in brackets, and go on |
@@ -111,9 +115,12 @@ This is a simple rule, which knows no grammar:
   word straight after a number, a count or "the" doesn't stop it. Left shortens it.
 - It can stop short, as in "an axis of rotation". Right lengthens it, but never past punctuation, so
   type the brackets of "the user's hand" yourself.
-- An empty phrase, as in "the (upper) jaw", "a through hole" and "the set of claim 1", isn't
-  offered. Nor are words with no article, as in "with grease" and "its end", or after just a count
-  in digits or above twelve, as in "2 pins".
+- It can't tell a size from a count. So "the 2 pins" becomes `the [2 pins]`, which doesn't fit
+  `two [pins]`, and "an up to 4 mm gap" loses its size. Type those brackets yourself.
+- A size is just more words of a name, so `the [1/2 inch bolt]` fits `a [1 1/2 inch bolt]`.
+- An empty phrase, as in "the (upper) jaw", "a through hole", "a 30° chamfer", "a 1/4-inch bolt" and
+  "the set of claim 1", isn't offered. Nor are words with no article, as in "with grease" and "its
+  end", or after just a count in digits or above twelve, as in "2 pins".
 - Only "the" and "said" get the gap. An unmarked "each pin" or "its end" passes unchecked.
 
 ## Keys

@@ -244,8 +244,15 @@ fn count_start(before: [Token]) -> Size {
   if is_bound(word_at(before, start - 2), word_at(before, start - 1)) { start - 2 } else { start }
 }
 
+// The same, for a count that may be a part's size, as it's all in digits and has no bound.
+pub fn size_start(before: [Token]) -> Size {
+  start = count_start(before)
+  has_words = before[start..].any(token => token.kind is :word and token.text is not "or" | "to")
+  if has_words { before.size } else { start }
+}
+
 // The comma of "1,000" is inside a count, but not that of "claim 1, 2 [pins]".
-fn links_counts(link: Token, next: Token) -> Bool {
+pub fn links_counts(link: Token, next: Token) -> Bool {
   if link.kind is :mark { return false }
   link.text is "or" | "to" | "-" | "–" | "/"
     or (link.text == "," and link.span.end == next.span.start)

@@ -3,7 +3,7 @@ import unicode
 import ./citations
 import ./parts { Mention }
 import ./rules
-import ./tokens { Span, Token, word_at }
+import ./tokens { Span, Token, is_decimal, word_at }
 
 // Positions among a claim's tokens. `lead` is the article or the count that the phrase follows, and
 // the phrase is empty if it ends where it starts.
@@ -37,7 +37,8 @@ pub fn find_unmarked(tokens: [Token], mentions: [Mention]) -> List<Unmarked> {
   found
 }
 
-// The words that a mark would go around. `ends` is where each word that it could take in ends.
+// The words that a mark would go around. `ends` is where each word that it could take in ends, and
+// a size goes with the first of them.
 pub type Offer { start: Size, ends: List<Size>, word_count: Size }
 
 pub fn Offer.span(self) -> Span { Span { start: @start, end: @ends[@word_count - 1] } }
@@ -56,15 +57,43 @@ pub fn first_offer(tokens: [Token], mentions: [Mention], offset: Size) -> Offer?
     word = word_at(tokens, lead)
     if not parts.is_article(word) and not parts.is_number_word(word) { continue }
     phrase = phrase_after(tokens, lead)
-    if phrase.start == phrase.end or tokens[phrase.start].span.start < offset { continue }
-    if not is_excused(phrase, tokens, mentions) { return offer_of(phrase, tokens) }
+    if phrase.start == phrase.end { continue }
+    sized = with_size(phrase, tokens)
+    if tokens[sized.start].span.start < offset { continue }
+    if not is_excused(sized, tokens, mentions) { return offer_of(sized, tokens) }
   }
 
   none
 }
 
+// The digits of "a 1/4 inch bolt" read as a count, but they tell that bolt from others.
+fn with_size(phrase: Phrase, tokens: [Token]) -> Phrase {
+  start = parts.size_start(tokens[..phrase.start])
+  Phrase { ..phrase, start, end: phrase_end(tokens, first_word_end(tokens, start)) }
+}
+
+// Returns the position after any size that starts this phrase, and after one word if it has any.
+fn first_word_end(tokens: [Token], start: Size) -> Size {
+  var at = start
+  while tokens[at].kind is :number or is_decimal(tokens, at) {
+    if tokens.get(at + 2) is some(next)
+        and next.kind is not :mark
+        and next.text[0].is_digit()
+        and parts.links_counts(tokens[at + 1], next) {
+      at += 2
+    } else if phrase_word_end(tokens, at + 1) is not none {
+      at += 1
+    } else {
+      break
+    }
+  }
+
+  word_end(tokens, at) else panic("a phrase that isn't empty has a word here")
+}
+
 fn offer_of(phrase: Phrase, tokens: [Token]) -> Offer {
-  var ends = List<Size>(), word_count = 0, end = phrase.start
+  var end = first_word_end(tokens, phrase.start), word_count = 1
+  var ends: List<Size> = [tokens[end - 1].span.end]
   while word_end(tokens, end) is some(next) {
     end = next
     ends.push(tokens[end - 1].span.end)
@@ -88,13 +117,19 @@ fn is_excused(phrase: Phrase, tokens: [Token], mentions: [Mention]) -> Bool {
 
 fn phrase_after(tokens: [Token], lead: Size) -> Phrase {
   start = phrase_start(tokens, lead)
-  var end = start
-  while word_end(tokens, end) is some(next) {
-    if next == end + 1 and stops_phrase(tokens, end) { break }
-    end = next
-  }
+  Phrase { lead, start, end: phrase_end(tokens, start) }
+}
 
-  Phrase { lead, start, end }
+fn phrase_end(tokens: [Token], start: Size) -> Size {
+  var end = start
+  while phrase_word_end(tokens, end) is some(next) { end = next }
+  end
+}
+
+// Returns the position after the word that starts here, unless a phrase stops before it.
+fn phrase_word_end(tokens: [Token], start: Size) -> Size? {
+  end = try word_end(tokens, start)
+  if end == start + 1 and stops_phrase(tokens, start) { none } else { end }
 }
 
 // A quantity grows by at most this many tokens at a time, as "set of" does by "at least one".

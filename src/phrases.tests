@@ -85,10 +85,27 @@ fn offers(text: Str) -> List<Str> {
 
 test "the phrase after each article and each count in words is offered, once" {
   lead = each([
-    "a", "An", "another", "the", "said", "each", "two", "Twelve", "the two", "the 2", "one or more",
+    "a", "An", "another", "the", "said", "each", "two", "Twelve", "the two", "one or more",
     "at least one", "two or three", "two to 4", "2 or three", "a plurality of", "one set of two",
   ])
   expect offers("with {lead} steel pins, and") == ["steel pins"]
+}
+
+test "a count in digits is offered with its phrase, unless it has a bound or a word" {
+  expect offers("the 2 steel pins, a 2 by 4 stud, the 2 3 mm pins")
+    == ["2 steel pins", "2 by 4 stud", "2 3 mm pins"]
+  count = each("at least 2", "up to 2", "more than 1/2", "2 or more", "two to 4", "1 pair of")
+  expect offers("the {count} pins") == ["pins"]
+}
+
+test "a size isn't cut short where it runs into a word, and doesn't take in a parent" {
+  expect offers("two 1/4-inch bolts, two 3\u{2011}jaw chucks, two 1/4\" pins")
+    == ["1/4-inch bolts", "3\u{2011}jaw chucks", "1/4"]
+  expect offers("claim 1 or two or 3 pins") == ["pins"]
+}
+
+test "a count in digits isn't offered if its phrase is empty" {
+  expect offers("a 30° chamfer, the 2, a 1/4 [inch bolt], the 2 of them, a 3 mm [pin]") == []
 }
 
 test "nothing is offered after a count in digits, or any other word" {

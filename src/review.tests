@@ -351,7 +351,7 @@ test "an unmarked phrase is a gap even where a chain loops" {
 fn can_lead_somewhere(rest: [Piece]) -> Bool {
   if rest is [:citation, ..] | [:preceding, :citation, ..] { return true }
   next = rest.first_where(piece => {
-    piece is not :one | :two | :digit | :bound | :group | :or_ | :to | :comma | :dash
+    piece is not :one | :two | :digit | :fraction | :bound | :group | :or_ | :to | :comma | :dash
   })
 
   next is some(:marked | :plus | :aside | :open)

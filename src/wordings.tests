@@ -201,18 +201,18 @@ pub table Bridge | text: Str                  | offers_choice: Bool {
 
 // Sizes in digits. None ends with the words of another.
 pub table Measure | text: Str {
-  whole | "3"
-  fraction | "1/4"
-  mixed | "1 1/2"
-  thread | "1/4-20"
-  thousands | "1,000"
-  range | "2 to 4"
-  choice | "2 or 5"
-  dashed | "2–6"
-  fractions | "1/8 to 3/8"
-  decimal | "2.5"
-  to_decimal | "2 to 4.5"
-  from_decimal | "2.5-7"
+  whole           | "3"
+  fraction        | "1/4"
+  mixed           | "1 1/2"
+  thread          | "1/4-20"
+  thousands       | "1,000"
+  range           | "2 to 4"
+  choice          | "2 or 5"
+  dashed          | "2–6"
+  fractions       | "1/8 to 3/8"
+  decimal         | "2.5"
+  to_decimal      | "2 to 4.5"
+  from_decimal    | "2.5-7"
 }
 
 // Scraps of a claim, which can come in any order.
@@ -223,6 +223,8 @@ pub table Piece   | text: Str {
   each_           | " each"
   two             | " two"
   digit           | " 2"
+  fraction        | "/4"
+  decimal         | " 2.5"
   bound           | " at least"
   group           | " pair of"
   of              | " of"
@@ -242,6 +244,9 @@ pub table Piece   | text: Str {
   joined_citation | "\u{2011}claims 1"
   comma           | ","
   dash            | "-"
+  period          | "."
+  open_paren      | " ("
+  close_paren     | ")"
   open            | " ["
   close           | "]"
   marked          | " [jaw]"
