@@ -281,6 +281,23 @@ test "the user is told when 'any preceding claim' is given numbers" {
   expect lowered.texts()[2] == "B of claim 1" and lowered.shows("'preceding' in 1 claim.")
 }
 
+test "a move that points a parent forward and replaces 'any preceding claim' says both" {
+  texts = driver.clamp_and_spring + [
+    "The [clamp] of any preceding claim, with a [pad].",
+    "The [clamp] of any preceding claim, with a [pin].",
+  ]
+  var editor = Driver.new(texts)
+  editor.press("{down}{down}+")
+  expect editor.texts()[2..] == [
+    "The [clamp] of any of claims 1, 2 or 4, with a [pin].",
+    "The [clamp] of any of claims 1 or 2, with a [pad].",
+  ]
+  expect editor.shows("A parent now points forward in claim 3.")
+  expect editor.shows("To keep the same parents, numbers replaced 'preceding' in 2 claims.")
+  editor.press("u")
+  expect editor.texts() == texts and not editor.shows("replaced")
+}
+
 test "a claim 1 that says 'any preceding claim' stays first, or it would gain a parent" {
   texts: List<Text> = ["A of any preceding claim", "B"]
   var editor = Driver.new(texts)
