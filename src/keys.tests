@@ -340,8 +340,10 @@ table Reorder | keys: Str {
   go_down     | down
   raise       | "-"
   lower       | "+"
-  new         | "n\r"
+  new         | "n"
   delete      | "x"
+  undo        | "u"
+  redo        | "r"
 }
 
 type Reorders = List<Reorder> where it.size <= 20
@@ -356,6 +358,7 @@ test "whatever is moved, added or deleted, 'any preceding claim' keeps the paren
   )
   for press in presses {
     editor.press(press.keys)
+    editor.app.stop_editing()
     texts = editor.texts()
     for at, text in texts {
       first = names.find(Text(text.cut(':').0)) else continue
@@ -363,5 +366,33 @@ test "whatever is moved, added or deleted, 'any preceding claim' keeps the paren
       expect parents.sorted() == names[..if used[first] is none { 0 } else { first }]
       expect text.starts_with("{names[first]}: of ") and text.ends_with(", with 2 pins")
     }
+  }
+}
+
+fn count_wordings(texts: [Text]) -> Int {
+  texts.count(text => text.lower_ascii().contains("preceding"))
+}
+
+test "whichever key puts numbers for 'any preceding claim', the screen says so" (
+  used: [Preceding?; 4],
+  presses: Reorders,
+) {
+  var editor = Driver.new([Text("A")] + used.map(wording => "Of {wording?.text else "claim 1"}"))
+  for press in presses {
+    before = editor.texts()
+    editor.press(press.keys)
+    if editor.texts().size < before.size {
+      // Only the claim that's gone can have lost the wording.
+      expect count_wordings(editor.texts()) >= count_wordings(before) - 1
+      continue
+    }
+
+    lost = count_wordings(before) - count_wordings(editor.texts())
+    expect editor.shows("numbers replaced") == (lost > 0)
+    if lost > 0 {
+      expect editor.shows("'preceding' in {lost.with_noun("claim", "claims")}.")
+    }
+
+    editor.app.stop_editing()
   }
 }
