@@ -1,9 +1,7 @@
 # Notes
 
 ## Open questions about the spec
-- Should "any preceding claim" take in a claim that's added or moved above it? That would change its
-  parents, which the spec and rule 4 forbid, and the ticket doesn't lift them. So for now the phrase
-  is rewritten with the numbers of the parents that it had, as in "any of claims 1, 2 or 4".
+None.
 
 ## Rules that must always hold
 1. A part that I call "the" passes only if it's introduced earlier along every chain of parents.
@@ -28,6 +26,7 @@
     it.
 13. A number that's in doubt has a gap, and no move, addition or deletion rewrites it or changes which
     claim it would mean.
+14. Whenever numbers replace "any preceding claim", I'm told.
 
 ## Other rules that a user would notice
 - Case, spacing, invisible characters and the style of a hyphen or an apostrophe don't count in a
@@ -98,9 +97,10 @@
   parent. So it is in "any preceding claim, 2 pins" and "any of the preceding claims, 2 or 3". That
   holds up any renumbering at or above its claim.
 - Such a wording stays as it is for as long as the same claims come before it. Otherwise it's given
-  numbers, and the bottom line says so, unless a move has a forward parent to report. It keeps its
-  "any" or "one", as in "one of claims 1 to 3", but with just one parent it becomes "claim 1". Undo
-  brings the wording back, and moving the claim back doesn't.
+  numbers. It keeps its "any" or "one", as in "one of claims 1 to 3", but with just one parent it
+  becomes "claim 1". Undo brings the wording back, and moving the claim back doesn't.
+- The bottom of the screen tells of those numbers until the next key, and does so again on a redo. If
+  the move also has a forward parent to report, that's told below, on as many rows as it takes.
 - If numbers can't keep its parents, the move or the addition is refused. So a claim 1 that says
   "any preceding claim" stays first until it's reworded. It's refused too if the last number would
   be a label, as in "any preceding claim. It's red".

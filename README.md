@@ -52,7 +52,7 @@ other "claim" with no number, as in `the preceding claim`, is a gap.
 
 A change of order never changes a claim's parents. So if you add a claim above one that says `any
 preceding claim`, or move one past it, those words are replaced by its parents' numbers, as in `any
-of claims 1, 2 or 4`. Type them again to take in the new claim.
+of claims 1, 2 or 4`, and the screen says so. Type them again to take in the new claim.
 
 A number that could be a parent or a quantity, as in `of claim 1 and 4 pins`, is a gap. Until you
 write `and claim 4` or `and four pins`, a change of order that could rewrite it, or change which
@@ -213,7 +213,8 @@ its claim's parents as they were.
   model that lists every chain.
 - Drawing the tree and writing the rest of the export, such as its list of what's set aside. The
   tests read it back.
-- The numbers that replace "any preceding claim", and that it's left alone if they aren't needed.
+- The numbers that replace "any preceding claim", that you're told of them, and that it's left alone
+  if they aren't needed.
 - The other kinds of gap, the words of each message, undo, the keys and the rest of the screen.
 - The file's format, knowing whether the draft has changed, and saving through crashes, signals, a
   full disk, two editors on one file, and a file that's replaced or deleted.

@@ -20,7 +20,7 @@ pub type App {
   // The words of the selected claim that are highlighted, for as long as the user is marking.
   pub readonly offer: Offer? = none,
   pub shows_help: Bool = false,
-  // What the last key did, or why it couldn't.
+  // What the last key did, or why it couldn't. It has a line for each thing that there is to tell.
   pub notice: Text = "",
   // Why the draft isn't in its file, for as long as that lasts.
   pub save_trouble: Text? = none,
@@ -38,7 +38,8 @@ pub type App {
   // The gaps on the screen are never those of an earlier draft.
   claim identical(@review.value, Review.new(@draft.value))
 
-data Version { draft: Frozen<Draft>, selected: Int }
+// What undoing or redoing a step leads to. `redo_notice` is told whenever that step is redone.
+data Version { draft: Frozen<Draft>, selected: Int, redo_notice: Text = "" }
 
 pub fn App.new(take draft: Draft) -> App {
   App {
@@ -227,7 +228,7 @@ pub fn App.move_claim(edit self, is_down: Bool) {
   var changed = copy @draft.value
   changed.move_down(upper)
   @apply_order(changed, selected: target)
-  if @order_notice() is some(notice) { @notice = notice }
+  if @order_notice() is some(notice) { @tell(notice) }
 }
 
 // The user may expect "any preceding claim" to stay, and the claims that lose it can be out of
@@ -237,8 +238,15 @@ fn App.apply_order(edit self, take draft: Draft, selected: Int) {
   @apply(draft, selected)
   reworded = before - @claims_on_preceding().size
   if reworded > 0 {
-    @notice = "To keep the same parents, numbers replaced 'preceding' in {reworded.with_noun("claim", "claims")}."
+    notice = "To keep the same parents, numbers replaced 'preceding' in {reworded.with_noun("claim", "claims")}."
+    @tell(notice)
+    @past[@past.size - 1].redo_notice = notice
   }
+}
+
+fn App.tell(edit self, line: Str) {
+  if not @notice.is_empty() { @notice.add("\n") }
+  @notice.add(line)
 }
 
 // A move can leave some other claim pointing forward, and that one's gaps aren't on the screen.
@@ -309,7 +317,7 @@ pub fn App.undo(edit self) {
     return
   }
 
-  @future.push(@version())
+  @future.push(Version { ..@version(), redo_notice: version.redo_notice })
   @restore(version)
 }
 
@@ -319,8 +327,9 @@ pub fn App.redo(edit self) {
     return
   }
 
-  @past.push(@version())
+  @past.push(Version { ..@version(), redo_notice: version.redo_notice })
   @restore(version)
+  @notice = version.redo_notice
 }
 
 fn App.version(self) -> Version { Version { draft: @draft, selected: @selected } }

@@ -296,6 +296,16 @@ test "a move that points a parent forward and replaces 'any preceding claim' say
   expect editor.shows("To keep the same parents, numbers replaced 'preceding' in 2 claims.")
   editor.press("u")
   expect editor.texts() == texts and not editor.shows("replaced")
+  editor.press("rur")
+  expect editor.shows("numbers replaced 'preceding' in 2 claims.")
+}
+
+test "both are shown whole, though many claims point forward" {
+  forward = List.filled(40, Text("Of claim 43"))
+  var editor = Driver.new([Text("A"), "Of any preceding claim"] + forward + ["B"])
+  editor.press("+")
+  expect editor.shows("numbers replaced 'preceding' in 1 claim.")
+  expect editor.shows("points forward in claims 1, 3, 4,") and editor.shows("41 and 42.")
 }
 
 test "a claim 1 that says 'any preceding claim' stays first, or it would gain a parent" {

@@ -217,6 +217,9 @@ fn wording(app: App, number: Int) {
 
 fn status_line(app: App) {
   if app.save_trouble is some(reason) { ui.text("NOT SAVED: {reason}", style: alarm) }
-  if not app.notice.is_empty() { return ui.label(app.notice, style: Style { color: :yellow }) }
-  ui.label(mode_of(app).help, style: muted)
+  if app.notice.is_empty() { return ui.label(mode_of(app).help, style: muted) }
+
+  // One that has two things to tell takes as many rows as it needs to be read whole.
+  notice = Run { text: app.notice, style: Style { color: :yellow } }
+  ui.styled_text([notice], wraps: app.notice.has('\n'))
 }
