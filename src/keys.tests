@@ -237,12 +237,29 @@ test "a claim that combines two others is renumbered, and keeps its gap for Tab 
   expect report.write(editor.app.draft.value).contains("GAPS\n\nClaim 4: {combines}\n\n")
 }
 
-test "d names its parent's first part, and not words that are set aside" {
-  (parent, subject) = each(("A [-kind] of [+clamp]", "[clamp]"), ("A [+-5 V rail]", "[+-5 V rail]"))
+test "d names the part that its parent starts with" {
+  (parent, subject) = each([
+    ("A [clamp] with a [base].", "[clamp]"),
+    ("[+Apparatus] with a [base].", "[Apparatus]"),
+    ("A [+-5 V rail]", "[+-5 V rail]"),
+    ("A [++5 V rail].", "[++5 V rail]"),
+  ])
   var editor = Driver.new([parent])
   editor.press("d")
   expect editor.texts()[1] == "The {subject} of claim 1, wherein "
   expect editor.app.selected_gaps() == []
+}
+
+test "d says 'the invention' if its parent doesn't start with a part" {
+  parent = each(
+    "A clamp.",
+    "A clamp comprising a [base].",
+    "A [-method] of making a [clamp].",
+    "A [-kind] of [+clamp]",
+  )
+  var editor = Driver.new([parent])
+  editor.press("d")
+  expect editor.texts()[1] == "The invention of claim 1, wherein "
 }
 
 test "an unmarked phrase doesn't hold up renumbering, and has its gap for Tab and the export" {
