@@ -110,6 +110,7 @@ None.
 - A range whose claims stop being neighbors is spelled out, so "1 to 3" may become "1, 2 or 4".
 - A claim that's another's parent can't be deleted.
 - A new claim goes after the selected one. A new dependent goes after those that already build on it.
+- When d counts the words before a mark, only spaces divide them, and signs alone aren't a word.
 - Tab visits each gap, even where several are at one place. The panel grows for a long message.
 - Editing lasts until Enter, Esc or a click on another claim. Tab carries it on to the next gap.
 - Phrases that start at one place, as after "the" and "two" in "the two pins", are offered once. One

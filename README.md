@@ -138,6 +138,10 @@ This is a simple rule, which knows no grammar:
 | Page Up, Page Down | scroll what's inherited |
 | e, ?, q | export, help, quit |
 
+d starts the new claim with its parent's first mark, as in `The [clamp] of claim 1`, if at most one
+word comes before that mark and it isn't set aside. Otherwise it starts `The invention of claim 1`,
+as it does after `An improved [+clamp]`.
+
 ## How sure it is
 The proofs start from the parents and the marked parts that were read from each claim, and most of
 that reading is only tested. A parent can be missed with no gap, as the 4 is in `claim 2,

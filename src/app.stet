@@ -201,13 +201,7 @@ pub fn App.add_dependent(edit self) {
   }
 
   mentions = @review.outlines[@selected - 1].mentions
-  subject = match mentions.first_where(mention => mention.role is not :set_aside) {
-    // The plus keeps a name such as "-5 V rail" from being set aside.
-    some(first) if parts.has_minus(first.label) => "[+{first.label}]"
-    some(first) => "[{first.label}]"
-    none => "invention"
-  }
-
+  subject = parts.subject(@draft.text(@selected), mentions) else "invention"
   @insert(last + 1, "The {subject} of claim {@selected}, wherein ")
 }
 

@@ -112,6 +112,21 @@ fn without_sign(marked: Str) -> Str {
   if has_plus(marked) or has_minus(marked) { marked[1..] } else { marked }
 }
 
+// Returns what to put in brackets to name a part. A plus protects a sign of the name's own.
+fn with_sign(label: Str) -> Text {
+  claim without_sign(result) == label and not has_minus(result)
+
+  if has_plus(label) or has_minus(label) { "+{label}" } else { label }
+}
+
+// Returns a mark for the part that a claim is about, if it starts with one.
+pub fn subject(text: Str, mentions: [Mention]) -> Text? {
+  first = try mentions.first()
+  words_before =
+    unicode.words(text[..first.span.start]).count(word => word.chars.any(tokens.is_alphanumeric))
+  if words_before > 1 or first.role is :set_aside { none } else { "[{with_sign(first.label)}]" }
+}
+
 table article_role(word: Str) -> Role? {
   "a" or "an" or "another"  => :introduction
   "the" or "said" or "each" => :reference

@@ -48,7 +48,7 @@ fn first_token(rest: Str, first: Char) -> (Kind, Size) {
 
 const brackets = ascii_set("[]")
 
-fn is_alphanumeric(char: Char) -> Bool { char.is_digit() or unicode.is_letter(char) }
+pub fn is_alphanumeric(char: Char) -> Bool { char.is_digit() or unicode.is_letter(char) }
 
 fn word_size(rest: Str) -> Size {
   var size = 0
