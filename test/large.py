@@ -85,6 +85,19 @@ def check_marking(name, count, phrases):
     print(f"{name}: {seconds / len(keys) * 1000:.0f} ms for each key")
 
 
+def check_doubts(count):
+    """Tries a move under a citation that's followed by this many numbers, and as many lengths."""
+    numbers = range(2, count + 2)
+    later = "".join(f"; {n}; 1/{n} inch" for n in numbers)
+    pid, terminal = start(f"1. A [clamp].\n\n2. The [clamp] of claim 1{later}.\n")
+    seconds = wait_for(terminal, "2 claims, 1 gap")
+    os.write(terminal, b"+")
+    wait_for(terminal, "First")
+    exported = " ".join(export_and_quit(pid, terminal).split())
+    assert f"Is {', '.join(map(str, numbers[:-1]))} or {numbers[-1]} a parent?" in exported
+    print(f"{count:,} numbers in doubt: {seconds * 1000:.0f} ms to open")
+
+
 check("1,000 claims in a tree", 1000, lambda n: f"claim {n // 2}", "1 gap")
 check("300 claims in one chain", 300, lambda n: f"claim {n - 1}", "2 gaps")
 check("100 claims, each on all those before", 100, lambda n: f"claim 1 to {n - 1}", "2 gaps")
@@ -92,3 +105,4 @@ check("40 claims of any preceding claim", 40, lambda n: "any preceding claim", "
 check("100 claims of any preceding claim", 100, lambda n: "any preceding claim", "2 gaps")
 check_marking("100 claims of 100 unmarked phrases", 100, 100)
 check_marking("one claim of 1,000 unmarked phrases", 1, 1000)
+check_doubts(10_000)
