@@ -24,8 +24,8 @@ None.
 12. A claim that says "any preceding claim", "any of the preceding claims" or "one of the preceding
     claims", with no number straight after, is checked along every chain through every claim before
     it.
-13. A number that's in doubt has a gap, and no move, addition or deletion rewrites it or changes which
-    claim it would mean.
+13. A number that's in doubt has a gap, and no move, addition or deletion rewrites it or changes
+    which claim it would mean.
 14. Whenever numbers replace "any preceding claim", I'm told.
 
 ## Other rules that a user would notice
@@ -69,9 +69,9 @@ None.
   alternatives.
 - A number that could be a parent or a quantity is in doubt, which is a gap: "claim 1, 2 pins",
   "claim 1, 2 mounted on", "claims 1; 2", "claim 1 (or 2)" and "claim 1 or2".
-- A citation's later number is a list's label if the next thing after it is a ")" that closes no "(",
-  or a period with more words anywhere after that. A number or a mark counts as a word. A label is in
-  doubt, and isn't a parent.
+- A citation's later number is a list's label if the next thing after it is a ")" that closes no
+  "(", or a period with more words anywhere after that. A number or a mark counts as a word. A label
+  is in doubt, and isn't a parent.
 - A number straight after "claim" is never a label. So if the range in "claim 1 to claim 3) a" is
   spelled out, it keeps that word, as in "claim 1, 2 or claim 4) a".
 - In reading on from a citation's last parent, as README.md describes, a linking word straight after
@@ -80,8 +80,8 @@ None.
 - A quantity in that stretch is anything that can count a part, or a measurement such as "1 1/2" or
   "2 through 4.5". A number that has lost a space, as in "or4", is still a number.
 - A citation's gap names each number in doubt once, however often it's written.
-- A number in doubt holds up any renumbering that could touch it or its citation. With "claim 1 and 4
-  pins", a move, an addition or a deletion at or above claim 4 is refused until it's reworded.
+- A number in doubt holds up any renumbering that could touch it or its citation. With "claim 1 and
+  4 pins", a move, an addition or a deletion at or above claim 4 is refused until it's reworded.
 - Two neighboring citations that have numbers are fine if they name the same claims, or the first
   word between them is "or", or there's nothing between them but punctuation, "and" and "or".
   Otherwise the claim combines or limits its parents. That's one gap, at the second citation of the
@@ -99,8 +99,8 @@ None.
 - Such a wording stays as it is for as long as the same claims come before it. Otherwise it's given
   numbers. It keeps its "any" or "one", as in "one of claims 1 to 3", but with just one parent it
   becomes "claim 1". Undo brings the wording back, and moving the claim back doesn't.
-- The bottom of the screen tells of those numbers until the next key, and does so again on a redo. If
-  the move also has a forward parent to report, that's told below, on as many rows as it takes.
+- The bottom of the screen tells of those numbers until the next key, and does so again on a redo.
+  If the move also has a forward parent to report, that's told below, on as many rows as it takes.
 - If numbers can't keep its parents, the move or the addition is refused. So a claim 1 that says
   "any preceding claim" stays first until it's reworded. It's refused too if the last number would
   be a label, as in "any preceding claim. It's red".
@@ -109,15 +109,16 @@ None.
   judged. Each of those claims gets a gap that says so.
 - A range whose claims stop being neighbors is spelled out, so "1 to 3" may become "1, 2 or 4".
 - A claim that's another's parent can't be deleted.
-- A new claim goes after the selected one. A new dependent goes after those that already build on it.
+- A new claim goes after the selected one. A new dependent goes after those that already build on
+  it.
 - When d counts the words before a mark, only spaces divide them, and signs alone aren't a word.
 - Tab visits each gap, even where several are at one place. The panel grows for a long message.
 - Editing lasts until Enter, Esc or a click on another claim. Tab carries it on to the next gap.
 - Phrases that start at one place, as after "the" and "two" in "the two pins", are offered once. One
   that starts inside another is offered next, unless it has been put in brackets with that one.
 - m leaves a count outside if any of it is in words, as in "the two to 4 pins" and "the 2 or more
-  pins". A size after another count, as in "two 1/4 inch bolts", is offered whole, and so is one with
-  a decimal point. Left keeps a word after each.
+  pins". A size after another count, as in "two 1/4 inch bolts", is offered whole, and so is one
+  with a decimal point. Left keeps a word after each.
 - While I mark, Page Up and Page Down scroll the panel, Ctrl-C quits, and a click on another claim
   stops the marking. When it stops, I'm left at the last phrase that was offered.
 - Each mark is one step to undo, and r can bring back one that u took back while I was marking.

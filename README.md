@@ -67,7 +67,7 @@ claim it means, is refused. These are in doubt too:
 Both are simple rules, which know no grammar:
 - A parent is missed, with no gap, if it's in words (`claim 2 or four`), comes after a linking word
   (`claim 2 or in particular 4`), or has no "or" or "and" before it (`claim 2, preferably 4`). So is
-  one that looks like a quantity (`claim 2 or preferably "4"`).
+  one that looks like a quantity (`or preferably "4"`), or is part of a word (`or claim-4`).
 - A label is taken for a parent if it has another sign (`and 2: a`), if a "(" is still open, or if
   it comes straight after "claim".
 - A parent that ends a sentence is asked about (`claim 2 or 4. It's red`). Write `or claim 4`.
@@ -168,7 +168,7 @@ misreadings.
 - A claim can't be deleted if another claim cites it, or it's the only one.
 - A move, an addition or a deletion puts each claim that stays at its new number. It changes no text
   but a citation's numbers, the words between them, and a wording such as "any preceding claim".
-  Telling those from a quantity, and where that wording starts and ends, is only tested.
+  Telling those from a quantity or a label, and where that wording starts and ends, is only tested.
 
 **Proved of reading,** once the text is split into words:
 - A name in brackets straight after "the", "said" or "each" is a reference, unless a minus sets it
@@ -210,7 +210,8 @@ its claim's parents as they were.
 - The rest of reading: splitting the text, folding names, the counts and articles before a mark, and
   which numbers after "claim" are parents. The tests build wordings from pieces whose meaning they
   know.
-- Where a phrase starts and stops, which ones m offers, and that no other "the" gets a gap.
+- Where a phrase starts and stops, which ones m offers and with what size, and that no other "the"
+  gets a gap.
 - Flagging a number that's in doubt, and refusing a move, an addition or a deletion that could touch
   it.
 - Drawing the panel, its ticks, and which of the claim's own parts come before the caret, against a
@@ -219,6 +220,7 @@ its claim's parents as they were.
   tests read it back.
 - The numbers that replace "any preceding claim", that you're told of them, and that it's left alone
   if they aren't needed.
-- The other kinds of gap, the words of each message, undo, the keys and the rest of the screen.
+- The other kinds of gap, the words of each message, the subject that d starts with, undo, the keys
+  and the rest of the screen.
 - The file's format, knowing whether the draft has changed, and saving through crashes, signals, a
   full disk, two editors on one file, and a file that's replaced or deleted.

@@ -1,5 +1,8 @@
 # Reviews
 
+Bugs 2, 4, 5 and 6 below have been fixed since, and so has bug 1, within the limits that README.md
+gives. Bug 3 stands.
+
 ## 2027-01-09, at 07ee389
 
 **Tried,** in the built program: about 100 wordings of citations and articles; moving, adding and
