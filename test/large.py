@@ -60,6 +60,7 @@ def check(name, count, citation_of, gaps_after_move):
     os.write(terminal, f"\x1b[F\r{typed}\r".encode())
     seconds = wait_for(terminal, "'the lost'")
     os.write(terminal, b"-")
+    wait_for(terminal, f"Gaps in claim {count - 1} ")
     exported = export_and_quit(pid, terminal)
     assert exported.count("'the lost' hasn't been introduced") == 1
     assert exported.startswith(f"{count:,} claims, {gaps_after_move}.")
