@@ -3,12 +3,14 @@
 import fcntl
 import os
 import pty
+import re
 import select
 import struct
 import termios
 import time
 
 PATIENCE_SECONDS = 120
+ROWS, COLUMNS = 24, 80
 
 
 def draft(count, citation_of):
@@ -21,47 +23,82 @@ def draft(count, citation_of):
     return "\n\n".join(claims) + "\n"
 
 
-def wait_for(terminal, text):
-    started, seen = time.monotonic(), b""
-    while text.encode() not in seen:
-        assert select.select([terminal], [], [], PATIENCE_SECONDS)[0], f"no {text!r} on the screen"
-        seen += os.read(terminal, 1 << 16)
-    return time.monotonic() - started
+class Screen:
+    """What the program has drawn. It sends only the cells that change, so the bytes of a word that
+    is on the screen may never have come together. Every character here is one cell wide."""
+
+    END_OF_FRAME = b"\x1b[?2026l"
+
+    def __init__(self):
+        self.cells = [[" "] * COLUMNS for _ in range(ROWS)]
+        self.row = self.column = 0
+        self.unfinished = b""
+
+    def text(self):
+        return "\n".join("".join(row) for row in self.cells)
+
+    def push(self, output):
+        frames, _, self.unfinished = (self.unfinished + output).rpartition(self.END_OF_FRAME)
+        for code, char in re.findall(r"\x1b\[([?\d;]*[A-Za-z])|(.)", frames.decode(), re.DOTALL):
+            if char.isprintable() and not code:
+                self.cells[self.row][self.column] = char
+                self.column += 1
+            elif code.endswith("H"):
+                self.row, self.column = (int(n) - 1 for n in code[:-1].split(";"))
+            elif code == "2K":
+                self.cells[self.row] = [" "] * COLUMNS
+            elif code == "2J":
+                self.cells = [[" "] * COLUMNS for _ in range(ROWS)]
+            else:  # Styles and modes change no text.
+                assert code.endswith(("m", "h", "l")), f"can't draw {code or char!r}"
 
 
-def start(contents):
-    with open("large.txt", "w") as file:
-        file.write(contents)
-    pid, terminal = pty.fork()
-    if pid == 0:
-        fcntl.ioctl(0, termios.TIOCSWINSZ, struct.pack("HHHH", 24, 80, 0, 0))
-        os.execve(os.environ["PROGRAM"], ["claims", "large.txt"], {"TERM": "xterm"})
-    return pid, terminal
+class Editor:
+    """The built program, on a terminal of its own, with these contents in large.txt."""
 
+    def __init__(self, contents):
+        with open("large.txt", "w") as file:
+            file.write(contents)
+        self.screen = Screen()
+        self.pid, self.terminal = pty.fork()
+        if self.pid == 0:
+            fcntl.ioctl(0, termios.TIOCSWINSZ, struct.pack("HHHH", ROWS, COLUMNS, 0, 0))
+            os.execve(os.environ["PROGRAM"], ["claims", "large.txt"], {"TERM": "xterm"})
 
-def export_and_quit(pid, terminal):
-    os.write(terminal, b"e")
-    wait_for(terminal, "Exported")
-    os.write(terminal, b"q")
-    try:
-        while os.read(terminal, 1 << 16):
+    def press(self, keys):
+        os.write(self.terminal, keys.encode())
+
+    def wait_for(self, text):
+        started = time.monotonic()
+        while text not in self.screen.text():
+            has_output = select.select([self.terminal], [], [], PATIENCE_SECONDS)[0]
+            assert has_output, f"no {text!r} on the screen:\n{self.screen.text()}"
+            self.screen.push(os.read(self.terminal, 1 << 16))
+        return time.monotonic() - started
+
+    def export_and_quit(self):
+        self.press("e")
+        self.wait_for("Exported")
+        self.press("q")
+        try:
+            while os.read(self.terminal, 1 << 16):
+                pass
+        except OSError:  # The program has closed the terminal.
             pass
-    except OSError:  # The program has closed the terminal.
-        pass
-    assert os.waitpid(pid, 0)[1] == 0
-    with open("claim-tree.txt") as file:
-        return file.read()
+        assert os.waitpid(self.pid, 0)[1] == 0
+        with open("claim-tree.txt") as file:
+            return file.read()
 
 
 def check(name, count, citation_of, gaps_after_move):
-    pid, terminal = start(draft(count, citation_of))
-    wait_for(terminal, f"{count:,} claims, no gaps")
+    editor = Editor(draft(count, citation_of))
+    editor.wait_for(f"{count:,} claims, no gaps")
     typed = " the [lost]"
-    os.write(terminal, f"\x1b[F\r{typed}\r".encode())
-    seconds = wait_for(terminal, "'the lost'")
-    os.write(terminal, b"-")
-    wait_for(terminal, f"Gaps in claim {count - 1} ")
-    exported = export_and_quit(pid, terminal)
+    editor.press(f"\x1b[F\r{typed}\r")
+    seconds = editor.wait_for("'the lost'")
+    editor.press("-")
+    editor.wait_for(f"Gaps in claim {count - 1} ")
+    exported = editor.export_and_quit()
     assert exported.count("'the lost' hasn't been introduced") == 1
     assert exported.startswith(f"{count:,} claims, {gaps_after_move}.")
     print(f"{name}: {seconds / len(typed) * 1000:.0f} ms for each key")
@@ -73,12 +110,12 @@ def check_marking(name, count, phrases):
         pins = [f"[-pin {i}]" if i >= phrases - aside else f"pin {i}" for i in range(phrases)]
         return f"{n}. A [clamp], the " + ", the ".join(pins) + ".\n"
 
-    pid, terminal = start("\n".join(claim(n, 0) for n in range(1, count + 1)))
-    wait_for(terminal, f"{count * phrases:,} gaps")
+    editor = Editor("\n".join(claim(n, 0) for n in range(1, count + 1)))
+    editor.wait_for(f"{count * phrases:,} gaps")
     keys = "\t" * (phrases - 100) + "-" * 100
-    os.write(terminal, f"\x1b[Fm{keys}".encode())
-    seconds = wait_for(terminal, "Nothing more")
-    exported = export_and_quit(pid, terminal)
+    editor.press(f"\x1b[Fm{keys}")
+    seconds = editor.wait_for("Nothing more")
+    exported = editor.export_and_quit()
     assert exported.count("isn't marked") == count * phrases - 100
     assert exported.count(f"Claim {count}: pin ") == 100
     with open("large.txt") as file:
@@ -90,11 +127,11 @@ def check_doubts(count):
     """Tries a move under a citation that's followed by this many numbers, and as many lengths."""
     numbers = range(2, count + 2)
     later = "".join(f"; {n}; 1/{n} inch" for n in numbers)
-    pid, terminal = start(f"1. A [clamp].\n\n2. The [clamp] of claim 1{later}.\n")
-    seconds = wait_for(terminal, "2 claims, 1 gap")
-    os.write(terminal, b"+")
-    wait_for(terminal, "First")
-    exported = " ".join(export_and_quit(pid, terminal).split())
+    editor = Editor(f"1. A [clamp].\n\n2. The [clamp] of claim 1{later}.\n")
+    seconds = editor.wait_for("2 claims, 1 gap")
+    editor.press("+")
+    editor.wait_for("First")
+    exported = " ".join(editor.export_and_quit().split())
     assert f"Is {', '.join(map(str, numbers[:-1]))} or {numbers[-1]} a parent?" in exported
     print(f"{count:,} numbers in doubt: {seconds * 1000:.0f} ms to open")
 
