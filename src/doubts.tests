@@ -1,12 +1,9 @@
 // Numbers that may or may not be parents, from their gap to the keys that they hold up.
 import ./app { App }
 import ./draft { Draft }
-import ./driver { Driver, down, home }
+import ./driver { Driver, clamps, down, home }
 import ./gaps { Problem }
 import ./wordings { Closer, Filler, Link, Number, Opening, Stop, Wording }
-
-const clamps: List<Text> = driver.clamp_and_spring
-  + ["The [clamp] of claim 2, with a [pad].", "The [clamp] of claim 1, with a [pin]."]
 
 fn with_claim_5(text: Str) -> Driver { Driver.new(clamps + [Text(text)]) }
 
@@ -22,7 +19,8 @@ fn questions(editor: Driver) -> List<Text> {
 fn expect_refused(edit editor: Driver, number: Int, keys: Str) {
   before = editor.texts()
   press_on(edit editor, number, keys)
-  expect editor.texts() == before and editor.shows("which numbers in claim 5 are parents.")
+  expect editor.texts() == before
+    and editor.shows("First make it clear which numbers in claim 5 are parents.")
 }
 
 test "a list's label isn't a parent, and a move doesn't swap it with one" {
@@ -104,6 +102,36 @@ test "a plain quantity after a citation has no gap, and holds up no move" {
   number = each(1..5)
   press_on(edit editor, number, "+")
   expect editor.app.selected == number + 1
+}
+
+test "a number before 'adapted to' is a parent, but one before 'on' is in doubt" {
+  adapted = with_claim_5("The [clamp] of claim 1, 2 adapted to the jaw adapted to it.")
+  expect adapted.app.draft.parents(5) == [1, 2]
+  expect questions(adapted) == ["'the jaw adapted' isn't marked, so it wasn't checked."]
+
+  on = with_claim_5("The [clamp] of claim 1, 2 on the jaw on it.")
+  expect on.app.draft.parents(5) == [1]
+  expect questions(on) == ["Is 2 a parent", "'the jaw' isn't marked, so it wasn't checked."]
+}
+
+test "a number in doubt is named once, however often it's written" {
+  editor = with_claim_5("The [clamp] of claim 4; 4; 4 or 2.")
+  expect editor.app.draft.parents(5) == [4] and questions(editor) == ["Is 4 or 2 a parent"]
+}
+
+test "a label after 'any preceding claim' is asked about" {
+  editor = with_claim_5("The [clamp] of any preceding claim and 2) a [wrench].")
+  expect editor.app.draft.parents(5) == [1, 2, 3, 4] and questions(editor) == ["Is 2 a parent"]
+}
+
+test "the number of 'claim2' holds up a move, but one further on doesn't" {
+  text = "A [kit] of claim2 or 4."
+  var editor = with_claim_5(text)
+  expect editor.app.draft.parents(5) == []
+  expect questions(editor) == ["Name the parents by number, as in 'claim 1 or 2'."]
+  expect_refused(edit editor, 3, "-")
+  press_on(edit editor, 4, "-")
+  expect editor.texts()[2..] == [clamps[3], clamps[2], text]
 }
 
 type Reorder = move | add | delete

@@ -31,6 +31,9 @@ pub const clamp_and_spring: List<Text> = [
   "The [clamp] of claim 1, with a [spring].",
 ]
 
+pub const clamps: List<Text> = clamp_and_spring
+  + ["The [clamp] of claim 2, with a [pad].", "The [clamp] of claim 1, with a [pin]."]
+
 pub const on_any = "The [clamp] of any preceding claim, wherein the [base] is steel."
 
 pub const method =

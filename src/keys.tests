@@ -1,5 +1,6 @@
 import ./driver {
-  Driver, clamp, clamp_and_vise, combines, down, escape, half_marked, kit, left, unmarked, up,
+  Driver, clamp, clamp_and_vise, clamps, combines, down, escape, half_marked, kit, left, unmarked,
+  up,
 }
 import ./report
 import ./review { Review }
@@ -49,6 +50,22 @@ test "x deletes a claim, unless another builds on it" {
   expect editor.texts() == clamp[..1] and editor.shows("A draft needs at least one claim.")
 }
 
+test "Shift with an arrow moves a claim, as does =, and Ctrl-Z moves it back" {
+  (number, key) = each((4, "\x1b[1;2A"), (3, "\x1b[1;2B"), (3, "="))
+  var editor = Driver.new(clamps)
+  editor.press("{down.repeat(number - 1)}{key}")
+  expect editor.texts() == [clamps[0], clamps[1], clamps[3], clamps[2]]
+  editor.press("\x1a")
+  expect editor.texts() == clamps
+}
+
+test "x says which claim it deleted, and how to bring it back" {
+  var editor = Driver.new(clamps)
+  editor.press("{down.repeat(3)}x")
+  expect editor.texts() == clamps[..3]
+    and editor.shows("Deleted claim 4. Press u to bring it back.")
+}
+
 test "each visit to the editor is one step to undo" {
   var editor = Driver.new(["A"])
   editor.press("\r b c\r\r d\ru")
@@ -66,6 +83,14 @@ test "the help covers the keys until it's closed" {
   editor.press("q")
   expect not editor.shows("introduces a part") and not editor.session.has_quit()
   expect editor.app.selected == 1
+}
+
+test "Esc, Enter and ? each close the help, and don't start editing" {
+  var editor = Driver.new(clamps)
+  editor.press("?")
+  expect editor.shows("introduces a part")
+  editor.press(each(escape, "\r", "?"))
+  expect not editor.shows("introduces a part") and editor.app.is_browsing()
 }
 
 test "only a click on another claim takes the user away from editing" {
@@ -260,6 +285,13 @@ test "d says 'the invention' if its parent doesn't start with a part" {
   var editor = Driver.new([parent])
   editor.press("d")
   expect editor.texts()[1] == "The invention of claim 1, wherein "
+}
+
+test "the invention that d writes has a gap, as it isn't marked" {
+  var editor = Driver.new(["A clamp comprising a [base]."])
+  editor.press("d")
+  expect editor.app.selected_gaps().map(gap => gap.problem.message())
+    == ["'The invention' isn't marked, so it wasn't checked."]
 }
 
 // What can come before a claim's first mark.

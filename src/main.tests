@@ -40,6 +40,20 @@ test "a new draft is saved as it's typed, and is there the next time" with scena
   })
 }
 
+test "a new draft shows a hint, and makes no file if nothing is typed" with scenarios {
+  with_draft(() => {
+    editor = start("new.txt")
+    expect screen(editor).contains("Put part names in brackets:")
+    expect screen(editor).contains("The claim is empty.")
+    editor.type_text("q")
+    expect editor.wait_for_exit(1s) == 0 and read_file("new.txt") is none
+  })
+}
+
+test "it exits with 2 if no file is named" with scenarios {
+  with_draft(() => { expect run_command("").exit_code == 2 })
+}
+
 test "a mark is saved as typing is, and Ctrl-C quits while marking" with scenarios {
   with_draft(() => {
     write_file("clamp.txt", "1. A clamp with a jaw and a pad\n")

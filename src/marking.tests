@@ -151,6 +151,17 @@ test "other keys, a paste and the wheel do nothing while marking" {
     and not editor.app.wants_export
 }
 
+test "Page Down scrolls the panel while marking, and the offer stays" {
+  forty = List.filled_by(40, at => "a [part {at + 1}]").join(", ")
+  var editor = Driver.new(["A [clamp] with {forty}.", "The [clamp] of claim 1, with a pin."])
+  editor.press("m")
+  expect not editor.shows("✓ part 40")
+  editor.press("\x1b[6~".repeat(5))
+  expect editor.shows("✓ part 40") and editor.offered() == "pin"
+  editor.press(enter)
+  expect editor.texts()[1] == "The [clamp] of claim 1, with a [pin]."
+}
+
 test "Esc stops marking, and so does a click on another claim" {
   var editor = Driver.new(unmarked)
   editor.press("m{each(escape, "\x1b[<0;9;3M\x1b[<0;9;3m")}")

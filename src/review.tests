@@ -1,4 +1,4 @@
-import ./driver { clamp_and_spring, clamp_and_vise, combines, half_marked, kit, method }
+import ./driver { clamp_and_spring, clamp_and_vise, clamps, combines, half_marked, kit, method }
 import ./model { Model, Plan }
 import ./wordings { Bridge, Cite, Ending, Piece, Preceding }
 
@@ -215,6 +215,18 @@ test "a hyphen doesn't hide an ambiguity" {
   expect messages(["{bolts}, the [bolt] being steel."])
     == ["1: 'the bolt' is ambiguous: T-bolt (claim 1) or carriage bolt (claim 1)."]
   expect messages(["{bolts}, the [T-bolt] being steel."]) == []
+}
+
+test "an em dash makes a range of claims, but only an en dash makes a range of pins" {
+  ranged = clamps + ["The [clamp] of claims 2—4."]
+  expect Draft.of(ranged).parents(5) == [2, 3, 4] and messages(ranged) == []
+
+  pins = "The [clamp] of claim 1, with 2–4 [pins], the 2–4 [pins] being red."
+  expect messages(clamps + [pins]) == []
+  expect messages(clamps + [pins.replace("–", "—")]) == [
+    "5: 'the 2' isn't marked, so it wasn't checked.",
+    "5: Is [pins] new? Put 'a' or 'the' right before its bracket, or write [+pins] if it is.",
+  ]
 }
 
 test "one word can refer to a hyphenated name that ends with it" {
