@@ -62,16 +62,3 @@ fn numbers_before(number: Int) -> List<Int> {
   for earlier in 1..number { numbers.push(earlier) }
   numbers
 }
-
-// Returns what makes the wording at `span` name the `wanted` claims, once its own has `new_number`.
-// In claim 1 it names no claim, which numbers can't say, so it's left as it is.
-fn Preceding.renumbering(self, span: Span, new_number: Int, wanted: [Int]) -> List<Edit> {
-  if wanted == numbers_before(new_number) { return [] }
-  (some(first), some(last)) = (wanted.first(), wanted.last()) else return []
-  if first == last { return [Edit { span, text: "claim {first}" }] }
-
-  is_range = wanted.size > 2 and last - first == wanted.size - 1
-  numbers = if is_range { "{first} to {last}" } else { spell_out(wanted, "or") }
-  rest = Span { start: span.start + @opening_size, end: span.end }
-  [Edit { span: rest, text: "of claims {numbers}" }]
-}
