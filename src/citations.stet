@@ -6,7 +6,7 @@ import ./parts
 import ./rules
 import ./tokens { Span, Token, symbol_at, word_at }
 
-part citations_end, citations_later, citations_pairs, citations_preceding, citations_renumbering
+part citations_doubts, citations_pairs, citations_preceding, citations_renumbering, citations_run
 
 // What links a number to the one before it. The first has `alternative`. `addition` is "and".
 type Joiner = comma | alternative | slash | addition | range
@@ -72,19 +72,11 @@ pub fn find_citations(tokens: [Token], own_number: Int) -> List<Citation> {
       continue
     }
 
-    word = word_at(tokens, at)
-    if not is_claim_word(word) { continue }
+    if not is_claim_word(word_at(tokens, at)) { continue }
 
     // "Claim 1 to claim 3" is one citation, and so is "any preceding claim".
     if citations.last() is some(previous) and previous.goes_past(token) { continue }
-    (cited, doubts) = if word is "claim" | "claims" {
-      read_parents(tokens[at + 1..], is_plural: word == "claims", is_in_parens: open_parens > 0)
-    } else {
-      (List<Cited>(), numbers_in_doubt([], tokens[at..], is_plural: false))  // as in "claim2"
-    }
-
-    end = cited.last()?.span.end else token.span.end
-    citations.push(Citation { span: Span { start: token.span.start, end }, cited, doubts })
+    citations.push(read_citation(tokens, at, is_in_parens: open_parens > 0))
   }
 
   citations
@@ -98,6 +90,13 @@ fn is_claim_word(word: Str) -> Bool {
   word is "claim" | "claims" or split_at_digits(word).0 is "claim" | "claims"
 }
 
+// Returns what's before a word's first digits, those digits, and the rest.
+fn split_at_digits(word: Str) -> (Str, Str, Str) {
+  (before, rest) = unicode.split_prefix_where(word, char => not char.is_digit())
+  (digits, after) = unicode.split_prefix_where(rest, char => char.is_digit())
+  (before, digits, after)
+}
+
 fn Citation.goes_past(self, token: Token) -> Bool { @span.start < token.span.start < @span.end }
 
 // Whether each of these is one of the text's own numbers, and has its value.
@@ -109,79 +108,33 @@ spec fn are_written(cited: [Cited], tokens: [Token]) -> Bool {
   }
 }
 
-// Returns the numbers that these tokens start by citing, and those that are in doubt.
-fn read_parents(tokens: [Token], is_plural: Bool, is_in_parens: Bool) -> (List<Cited>, List<Int>) {
-  claim are_written(result.0, tokens)
+// Reads the citation that starts with the word here, which is "claim", "claims" or one such as
+// "claim2".
+fn read_citation(tokens: [Token], at: Size, is_in_parens: Bool) -> Citation {
+  require at < tokens.size
+  claim are_written(result.cited, tokens)
+  claim result.span.start == tokens[at].span.start and result.preceding is none
 
-  var (cited, doubts) = read_numbers(tokens, is_plural, is_in_parens)
-  if cited.last() is some(last) and last.ends_like_label and not last.is_named {
-    doubts.insert(0, last.number)
-    _ = cited.pop()
+  Token { text: word, span, .. } = tokens[at]
+  if word is not "claim" | "claims" {
+    return Citation { span, cited: [], doubts: doubts_with_no_parent(tokens[at..]) }
   }
 
-  end = cited.last()?.span.end else return (cited, doubts)
-  after = tokens[tokens.partition_point(token => token.span.start < end)..]
-  (cited, with_later_doubts(doubts, after))
-}
-
-// The same, but it takes a list's label for one more claim.
-fn read_numbers(
-  tokens: [Token],
-  is_plural: Bool,
-  is_in_parens: Bool = false,
-) -> (List<Cited>, List<Int>) {
-  claim are_written(result.0, tokens)
-
-  var cited = List<Cited>(), end = 0
-  loop {
-    (joiner, size) = if cited.is_empty() {
-      (Joiner.alternative, 0)
-    } else {
-      leading_joiner(tokens[end..]) else break
-    }
-
-    repeats_claim = joiner is :range and word_at(tokens, end + size) is "claim" | "claims"
-    at = end + size + if repeats_claim { 1 } else { 0 }
-    token = tokens.get(at) else break
-    if token.kind is not :number { break }
-    number = token.text.to_int() else return ([], [])
-    cited.push(Cited {
-      number,
-      joiner,
-      is_named: cited.is_empty() or repeats_claim,
-      ends_like_label: closes_label(tokens[at + 1..], is_in_parens),
-      span: token.span,
-    })
-
-    end = at + 1
-  }
-
-  doubts = numbers_in_doubt(cited, tokens[end..], is_plural)
-  if quantity_start(cited, tokens[end..], is_plural) is some(start) { cited.truncate(start) }
-
-  (cited, doubts)
-}
-
-// Returns the joiner that these tokens start with, and how many tokens it takes.
-fn leading_joiner(tokens: [Token]) -> (Joiner, Size)? {
-  match tokens.first_items(4).map(token => if token.kind is :mark { "" } else { token.text[..] }) {
-    [",", "and", "/", "or"] => (:alternative, 4)
-    ["and", "/", "or", ..] => (:alternative, 3)
-    [",", "or", ..] => (:alternative, 2)
-    [",", "and" | "&", ..] => (:addition, 2)
-    ["or", ..] => (:alternative, 1)
-    ["/", ..] => (:slash, 1)
-    ["and" | "&", ..] => (:addition, 1)
-    [",", ..] => (:comma, 1)
-    ["up" | "through", "to", ..] | ["-", "-", ..] => (:range, 2)
-    ["to" | "through" | "thru", ..] => (:range, 1)
-    [dash, ..] if dashes.has(dash) => (:range, 1)
-    else => none
+  lead: Lead = if word == "claims" { :plural } else { :singular }
+  run = read_run(tokens[at + 1..], lead, is_in_parens)
+    else return Citation { span, cited: [], doubts: [] }
+  cited = run.parents()
+  last = cited.last() else return Citation { span, cited, doubts: doubts_with_no_parent(run.after) }
+  Citation {
+    span: Span { start: span.start, end: last.span.end },
+    cited,
+    doubts: doubts_with_parents(run, rest: tokens_after(last.span, tokens)),
   }
 }
 
-// A word processor may have put any of these where a hyphen was typed.
-const dashes: List<Text> = ["-", "–", "—", "\u{2010}", "\u{2011}", "\u{2012}", "\u{2212}"]
+fn tokens_after(span: Span, tokens: [Token]) -> [Token] {
+  tokens[tokens.partition_point(token => token.span.start < span.end)..]
+}
 
 // Whether a citation names this number, in a draft of `count` claims. A range that runs outside the
 // draft is a slip, and names only its two ends.

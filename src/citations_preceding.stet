@@ -40,21 +40,9 @@ fn read_preceding(tokens: [Token], at: Size, own_number: Int) -> Citation? {
   Citation {
     span,
     cited: [],
-    doubts: with_later_doubts(doubts_after(tokens[end - 1], tokens[end..]), tokens[end..]),
+    doubts: doubts_after_wording(tokens[end..]),
     preceding: Preceding { own_number, opening_size: rest.span.start - span.start },
   }
-}
-
-// What follows the wording's `last` word is read as it would be after a number. A number that would
-// then be a parent, as in "any of the preceding claims, 2 or 3", may be meant to limit them.
-fn doubts_after(last: Token, after: [Token]) -> List<Int> {
-  // No number's reading goes past the next such wording, so no more than that is copied.
-  size = (after.find_where(token => token.text == "preceding") else after.size) + 1
-  stand_in: List<Token> = [Token { kind: :number, text: "1", span: last.span }]
-  (cited, doubts) = read_numbers(stand_in + after.first_items(size), is_plural: false)
-  next = cited.get(1) else return doubts
-  if next.is_named { return [] }  // It starts a citation of its own.
-  if doubts.is_empty() { cited[1..].map(each => each.number) } else { doubts }
 }
 
 fn numbers_before(number: Int) -> List<Int> {
