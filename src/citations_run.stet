@@ -55,13 +55,10 @@ fn leading_joiner(tokens: [Token]) -> (Joiner, Size)? {
     [",", ..] => (:comma, 1)
     ["up" | "through", "to", ..] | ["-", "-", ..] => (:range, 2)
     ["to" | "through" | "thru", ..] => (:range, 1)
-    [dash, ..] if dashes.has(dash) => (:range, 1)
+    [dash, ..] if dashes.is_dash(dash) => (:range, 1)
     else => none
   }
 }
-
-// A word processor may have put any of these where a hyphen was typed.
-const dashes: List<Text> = ["-", "–", "—", "\u{2010}", "\u{2011}", "\u{2012}", "\u{2212}"]
 
 // Returns the numbers that come before any label or quantity.
 fn Run.parents(self) -> [Cited] {

@@ -1,5 +1,6 @@
 // Finds the parts that a claim marks, as in "a [fixed jaw]" and "the [jaw]".
 import unicode
+import ./dashes
 import ./rules
 import ./tokens { Span, Token, word_at }
 
@@ -27,7 +28,7 @@ fn as_typed(label: Str) -> Text {
   var typed = ""
   for char in label.chars {
     match char {
-      '\u{2010}' | '\u{2011}' => typed.add("-")
+      _ if dashes.is_printed_hyphen(char) => typed.add("-")
       '\u{2019}' => typed.add("'")
       else => if not unicode.is_default_ignorable(char) { typed.push_char(char) }
     }
@@ -269,7 +270,8 @@ pub fn size_start(before: [Token]) -> Size {
 // The comma of "1,000" is inside a count, but not that of "claim 1, 2 [pins]".
 pub fn links_counts(link: Token, next: Token) -> Bool {
   if link.kind is :mark { return false }
-  link.text is "or" | "to" | "-" | "–" | "/"
+  link.text is "or" | "to" | "/"
+    or dashes.joins_counts(link.text)
     or (link.text == "," and link.span.end == next.span.start)
 }
 

@@ -1,6 +1,7 @@
 // Finds the words outside brackets that may name a part, as in "the swivel pad" and "two pins".
 import unicode
 import ./citations
+import ./dashes
 import ./parts { Mention }
 import ./rules
 import ./tokens { Span, Token, is_decimal, word_at }
@@ -165,7 +166,7 @@ fn stops_phrase(tokens: [Token], at: Size) -> Bool {
 fn word_end(tokens: [Token], start: Size) -> Size? {
   if not is_plain_word(tokens, start) { return none }
   var end = start + 1
-  while touches_previous(tokens, end) and continues_word(tokens, end) { end += 1 }
+  while touches_previous(tokens, end) and continues_pasted_word(tokens, end) { end += 1 }
   end
 }
 
@@ -178,9 +179,9 @@ fn touches_previous(tokens: [Token], at: Size) -> Bool {
 }
 
 // An accent, an invisible character and a word processor's hyphen are each a token of their own.
-fn continues_word(tokens: [Token], at: Size) -> Bool {
+fn continues_pasted_word(tokens: [Token], at: Size) -> Bool {
   if tokens[at].kind is not :symbol { return is_plain_word(tokens, at) }
-  if tokens[at].text is "\u{2010}" | "\u{2011}" {
+  if tokens[at].text.chars.any(dashes.is_printed_hyphen) {
     return touches_previous(tokens, at + 1) and is_plain_word(tokens, at + 1)
   }
 

@@ -55,13 +55,13 @@ fn word_size(rest: Str) -> Size {
   loop {
     (run, after) = unicode.split_prefix_where(rest[size..], is_alphanumeric)
     size += run.size
-    if not continues_word(run, after) { return size }
+    if not is_joined_to_more(run, after) { return size }
     size += 1
   }
 }
 
 // "Type-a", "3-jaw" and "2.5" are each one word, but "1-3" is two numbers and a dash.
-fn continues_word(run: Str, after: Str) -> Bool {
+fn is_joined_to_more(run: Str, after: Str) -> Bool {
   joiner = after.get(0) else return false
   if joiner is not '-' | '.' { return false }
   next = after[1..].chars.first() else return false
