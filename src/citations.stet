@@ -1,9 +1,9 @@
 // Reads a claim's parents from its own words, as in "of claim 2 or 3" and "of any of claims 1 to
 // 4".
 import unicode
-import ./dashes
 import ./edits { Edit }
 import ./parts
+import ./quantities
 import ./rules
 import ./tokens { Span, Token, symbol_at, word_at }
 

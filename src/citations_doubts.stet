@@ -101,8 +101,8 @@ fn number_run_into(word: Str) -> Int? {
 fn with_later_doubts(nearest: [Int], after: [Token]) -> List<Int> {
   var later = List<(Size, Int)>(), is_joined = not nearest.is_empty()
   for at, token in after {
-    if token.kind is :mark or units.has(token.text) {
-      start = amount_start(after[..at])
+    if token.kind is :mark or quantities.is_unit(token.text) {
+      start = quantities.measurement_start(after[..at])
       later.truncate(later.partition_point(((position, _)) => position < start))
     }
 
@@ -127,32 +127,4 @@ fn ends_stretch(after: [Token], at: Size) -> Bool {
 
 fn number_in(token: Token) -> Int? {
   if token.kind is :number { token.text.to_int() } else { number_run_into(token.text) }
-}
-
-// Returns where the quantity that ends these tokens starts, or their size if there's none. Besides
-// what can count parts, it can be a measurement such as "1 1/2" or "2 through 4.5".
-fn amount_start(before: [Token]) -> Size {
-  var start = before.size, end = before.size
-  loop {
-    first = if tokens.is_decimal(before, end - 1) {
-      end - 1
-    } else {
-      parts.quantity_start(before[..end])
-    }
-
-    if first == end { return start }
-    start = first
-    end = link_start(before, start) else return start
-  }
-}
-
-// Returns where the words start that would make one quantity of the number at `start` and one
-// before it. A fraction needs none, and nor does "up to 4".
-fn link_start(before: [Token], start: Size) -> Size? {
-  for at in max(start - 2, 0)..=start {
-    if leading_joiner(before[at..]) is some((:range, size)) and at + size >= start { return at }
-  }
-
-  if word_at(before, start - 1) == "or" { return start - 1 }
-  if symbol_at(before, start + 1) == "/" { start } else { none }
 }

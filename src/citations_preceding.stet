@@ -25,7 +25,10 @@ fn preceding_end(tokens: [Token], at: Size) -> Size? {
 
   // In "any of the preceding claims 2 to 3", the numbers name the parents.
   end = at + size
-  if tokens.get(end)?.kind is :number or parts.is_number_word(word_at(tokens, end)) { return none }
+  if tokens.get(end)?.kind is :number or quantities.is_number_word(word_at(tokens, end)) {
+    return none
+  }
+
   end
 }
 

@@ -53,10 +53,7 @@ fn leading_joiner(tokens: [Token]) -> (Joiner, Size)? {
     ["/", ..] => (:slash, 1)
     ["and" | "&", ..] => (:addition, 1)
     [",", ..] => (:comma, 1)
-    ["up" | "through", "to", ..] | ["-", "-", ..] => (:range, 2)
-    ["to" | "through" | "thru", ..] => (:range, 1)
-    [dash, ..] if dashes.is_dash(dash) => (:range, 1)
-    else => none
+    else => (:range, try quantities.range_link_size(tokens))
   }
 }
 
@@ -112,32 +109,13 @@ fn sequel_of(after: [Token]) -> Sequel {
   next = after.first() else return :uncounted
   match next.kind {
     :mark => if parts.has_plus(next.text) { :countable } else { :counted }
-    _ if units.has(next.text) => :counted
+    _ if quantities.is_unit(next.text) => :counted
     :number => :countable
     :word if can_be_counted(next.text, word_at(after, 1)) => :countable
     :symbol if next.text is not "," | "." | ";" | ":" | ")" => :unknown
     else => :uncounted
   }
 }
-
-const units: List<Text> = [
-  "mm",
-  "cm",
-  "inch",
-  "inches",
-  "degrees",
-  "percent",
-  "nm",
-  "psi",
-  "%",
-  "°",
-  "\"",
-  "'",
-  "\u{2019}",
-  "\u{201d}",
-  "\u{2032}",
-  "\u{2033}",
-]
 
 table can_be_counted(word: Str, next: Str) -> Bool {
   "or"                                    | "more" or "fewer" or "less" => true

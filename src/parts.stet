@@ -1,7 +1,7 @@
 // Finds the parts that a claim marks, as in "a [fixed jaw]" and "the [jaw]".
 import unicode
 import ./dashes
-import ./rules
+import ./quantities { is_count, quantity_start }
 import ./tokens { Span, Token, word_at }
 
 // The words of a part's name, folded so that case and spacing don't count.
@@ -136,14 +136,6 @@ table article_role(word: Str) -> Role? {
 
 pub fn is_article(word: Str) -> Bool { article_role(word) is not none }
 
-const number_words: List<Text> = [
-  "one", "two", "three", "four", "five", "six", "seven", "eight", "nine", "ten", "eleven", "twelve",
-]
-
-pub fn is_number_word(word: Str) -> Bool { number_words.has(word) }
-
-const group_words: List<Text> = ["plurality", "pair", "set", "series"]
-
 // A plus never hides a reference, as it would if "[+grease]" were copied to after "the".
 fn role_of(marked: Str, before: [Token]) -> Role {
   claim (result is :set_aside) == marked.starts_with("-")
@@ -225,67 +217,3 @@ const linking_words: List<Text> = [
   "defines", "defining", "against", "along", "around", "at", "between", "by", "for", "from", "in",
   "into", "on", "onto", "through", "to", "via", "with", "within",
 ]
-
-// Returns where the quantity that ends these tokens starts, or their size if there's none. A count
-// can be on either side of a group, as in "one set of [pins]" and "a set of two [pins]".
-pub fn quantity_start(before: [Token]) -> Size {
-  claim result <= before.size
-  claim every at in result..before.size { not rules.is_mark_or_article(before[at]) }
-  claim if word_at(before, before.size - 1) is "the" | "said" | "each" { result == before.size }
-
-  group_end = count_start(before)
-  if ends_with_group(before[..group_end]) {
-    count_start(before[..group_end - 2])
-  } else {
-    group_end
-  }
-}
-
-fn ends_with_group(before: [Token]) -> Bool {
-  word_at(before, before.size - 1) == "of" and group_words.has(word_at(before, before.size - 2))
-}
-
-// Returns where the count that ends these tokens starts, or their size if there's none. A count is
-// a phrase such as "two", "at least one", "one or more" or "2 to 4".
-fn count_start(before: [Token]) -> Size {
-  claim result <= before.size
-  claim every at in result..before.size { not rules.is_mark_or_article(before[at]) }
-
-  var start = before.size - if ends_with_words(before, "or", "more") { 3 } else { 1 }
-  if not is_count(before, start) { return before.size }
-  while is_count(before, start - 2) and links_counts(before[start - 1], before[start]) {
-    start -= 2
-  }
-
-  if is_bound(word_at(before, start - 2), word_at(before, start - 1)) { start - 2 } else { start }
-}
-
-// The same, for a count that may be a part's size, as it's all in digits and has no bound.
-pub fn size_start(before: [Token]) -> Size {
-  start = count_start(before)
-  has_words = before[start..].any(token => token.kind is :word and token.text is not "or" | "to")
-  if has_words { before.size } else { start }
-}
-
-// The comma of "1,000" is inside a count, but not that of "claim 1, 2 [pins]".
-pub fn links_counts(link: Token, next: Token) -> Bool {
-  if link.kind is :mark { return false }
-  link.text is "or" | "to" | "/"
-    or dashes.joins_counts(link.text)
-    or (link.text == "," and link.span.end == next.span.start)
-}
-
-table is_bound(first: Str, second: Str) -> Bool {
-  "at"                        | "least" or "most" => true
-  "more" or "fewer" or "less" | "than"            => true
-  "up"                        | "to"              => true
-  _                           | _                 => false
-}
-
-fn ends_with_words(before: [Token], first: Str, second: Str) -> Bool {
-  word_at(before, before.size - 2) == first and word_at(before, before.size - 1) == second
-}
-
-fn is_count(tokens: [Token], at: Int) -> Bool {
-  tokens.get(at)?.kind is :number or is_number_word(word_at(tokens, at))
-}

@@ -3,6 +3,7 @@ import unicode
 import ./citations
 import ./dashes
 import ./parts { Mention }
+import ./quantities
 import ./rules
 import ./tokens { Span, Token, is_decimal, word_at }
 
@@ -21,7 +22,7 @@ pub fn find_unmarked(tokens: [Token], mentions: [Mention]) -> List<Unmarked> {
         or rules.leads_to_claim(tokens, at)
         or (any mention in mentions { mention.role is :unclear })
         or any mark in at + 1..tokens.size {
-          tokens[mark].kind is :mark and parts.quantity_start(tokens[..mark]) == at + 1
+          tokens[mark].kind is :mark and quantities.quantity_start(tokens[..mark]) == at + 1
         }
     }
   }
@@ -56,7 +57,7 @@ pub fn Offer.add_word(edit self) {
 pub fn first_offer(tokens: [Token], mentions: [Mention], offset: Size) -> Offer? {
   for lead in 0..tokens.size {
     word = word_at(tokens, lead)
-    if not parts.is_article(word) and not parts.is_number_word(word) { continue }
+    if not parts.is_article(word) and not quantities.is_number_word(word) { continue }
     phrase = phrase_after(tokens, lead)
     if phrase.start == phrase.end { continue }
     sized = with_size(phrase, tokens)
@@ -69,18 +70,16 @@ pub fn first_offer(tokens: [Token], mentions: [Mention], offset: Size) -> Offer?
 
 // The digits of "a 1/4 inch bolt" read as a count, but they tell that bolt from others.
 fn with_size(phrase: Phrase, tokens: [Token]) -> Phrase {
-  start = parts.size_start(tokens[..phrase.start])
-  Phrase { ..phrase, start, end: phrase_end(tokens, first_word_end(tokens, start)) }
+  start = quantities.size_start(tokens[..phrase.start])
+  Phrase { ..phrase, start, end: phrase_end(tokens, shortest_name_end(tokens, start)) }
 }
 
-// Returns the position after any size that starts this phrase, and after one word if it has any.
-fn first_word_end(tokens: [Token], start: Size) -> Size {
+// Returns the position after the least that a mark at `start` can take in: all of any size, and one
+// word if the phrase has any.
+fn shortest_name_end(tokens: [Token], start: Size) -> Size {
   var at = start
   while tokens[at].kind is :number or is_decimal(tokens, at) {
-    if tokens.get(at + 2) is some(next)
-        and next.kind is not :mark
-        and next.text[0].is_digit()
-        and parts.links_counts(tokens[at + 1], next) {
+    if quantities.size_goes_on(tokens, at) {
       at += 2
     } else if phrase_word_end(tokens, at + 1) is not none {
       at += 1
@@ -93,7 +92,7 @@ fn first_word_end(tokens: [Token], start: Size) -> Size {
 }
 
 fn offer_of(phrase: Phrase, tokens: [Token]) -> Offer {
-  var end = first_word_end(tokens, phrase.start), word_count = 1
+  var end = shortest_name_end(tokens, phrase.start), word_count = 1
   var ends: List<Size> = [tokens[end - 1].span.end]
   while word_end(tokens, end) is some(next) {
     end = next
@@ -140,13 +139,15 @@ const longest_step = 3
 fn phrase_start(tokens: [Token], lead: Size) -> Size {
   require lead < tokens.size
   claim lead < result <= tokens.size
-  claim if rules.is_definite(tokens[lead]) { parts.quantity_start(tokens[..result]) == lead + 1 }
+  claim if rules.is_definite(tokens[lead]) {
+    quantities.quantity_start(tokens[..result]) == lead + 1
+  }
 
   follows_article = parts.is_article(word_at(tokens, lead))
   var start = lead + 1
   for end in lead + 2..tokens.size + 1 {
     if end > start + longest_step or tokens[end - 1].kind is :mark { break }
-    quantity = parts.quantity_start(tokens[..end])
+    quantity = quantities.quantity_start(tokens[..end])
     if quantity == lead + 1 and follows_article { start = end }
     if quantity <= lead and not follows_article { start = end }
   }

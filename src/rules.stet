@@ -3,6 +3,7 @@
 import ./chains { Outline, fitting, fitting_along, has_whole_chains, is_chain_to, parents_of }
 import ./gaps { Gap, Part }
 import ./parts { Mention, fits }
+import ./quantities
 import ./tokens { Span, Token }
 
 pub spec fn mentions_of(claims: [Outline], number: Int) -> [Mention] {
@@ -129,7 +130,7 @@ pub spec fn says_preceding(tokens: [Token], at: Int) -> Bool {
 
 spec fn is_number(tokens: [Token], at: Int) -> Bool {
   tokens.get(at) is some(token)
-    and (token.kind is :number or (token.kind is :word and parts.is_number_word(token.text)))
+    and (token.kind is :number or (token.kind is :word and quantities.is_number_word(token.text)))
 }
 
 spec fn is_word(tokens: [Token], at: Int, word: Str) -> Bool {
