@@ -2,6 +2,7 @@
 // 4".
 import unicode
 import ./edits { Edit }
+import ./linking
 import ./parts
 import ./quantities
 import ./rules

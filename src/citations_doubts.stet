@@ -73,24 +73,19 @@ fn is_inside_list(numbers: [Cited], at: Size) -> Bool {
 // Returns a number that may carry the citation on, as in "claims 1; 2" and "claim 1 (or 2)".
 fn stray_number(after: [Token]) -> Int? {
   at = try after.find_where(
-    token => token.kind is not :symbol and not joining_words.has(token.text)
+    token => token.kind is not :symbol and not linking.is_joining_word(token.text)
   )
   if after[at].kind is not :number { return number_run_into(word_at(after, at)) }
   if sequel_of(after[at + 1..]) is :counted { none } else { after[at].text.to_int() }
 }
 
-const joining_words: List<Text> = [
-  "or", "and", "to", "through", "thru", "up", "until", "of", "else", "also", "alternatively",
-  "except",
-]
-
 // Returns the number in a word that has lost a space, such as "claim2", "or2" or "2wherein".
 fn number_run_into(word: Str) -> Int? {
   (before, digits, after) = split_at_digits(word)
   is_slip = if before.is_empty() {
-    joining_words.has(after) or not can_be_counted(after, "")
+    linking.is_joining_word(after) or not linking.can_be_counted(after, "")
   } else {
-    joining_words.has(before) or before is "claim" | "claims"
+    linking.is_joining_word(before) or before is "claim" | "claims"
   }
 
   if is_slip { digits.to_int() } else { none }
@@ -122,7 +117,7 @@ fn ends_stretch(after: [Token], at: Size) -> Bool {
   parts.is_article(word)
     or starts_citation(after, at)
     or word == "about"
-    or (word is not "to" | "through" and parts.ends_phrase(after[..at + 1], at))
+    or (word is not "to" | "through" and linking.ends_phrase(after, at))
 }
 
 fn number_in(token: Token) -> Int? {

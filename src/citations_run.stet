@@ -111,21 +111,8 @@ fn sequel_of(after: [Token]) -> Sequel {
     :mark => if parts.has_plus(next.text) { :countable } else { :counted }
     _ if quantities.is_unit(next.text) => :counted
     :number => :countable
-    :word if can_be_counted(next.text, word_at(after, 1)) => :countable
+    :word if linking.can_be_counted(next.text, word_at(after, 1)) => :countable
     :symbol if next.text is not "," | "." | ";" | ":" | ")" => :unknown
     else => :uncounted
   }
-}
-
-table can_be_counted(word: Str, next: Str) -> Bool {
-  "or"                                    | "more" or "fewer" or "less" => true
-  "or" or "and" or "with"                 | _                           => false
-  "wherein" or "where" or "whereby" or "which" | _                      => false
-  "comprising" or "having" or "including" | _                           => false
-  "characterized" or "characterised"      | _                           => false
-  "further"                               | "comprising" or "having" or "including" or "the" => false
-  "adapted" or "arranged" or "configured" | "to" or "for"               => false
-  "when"                                  | _                           => false
-  "in"                                    | "which"                     => false
-  _                                       | _                           => true
 }

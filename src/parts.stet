@@ -1,6 +1,7 @@
 // Finds the parts that a claim marks, as in "a [fixed jaw]" and "the [jaw]".
 import unicode
 import ./dashes
+import ./linking
 import ./quantities { is_count, quantity_start }
 import ./tokens { Span, Token, word_at }
 
@@ -182,38 +183,22 @@ const lettered_words: List<Text> = [
   "class", "form", "grade", "model", "series", "size", "style", "type",
 ]
 
-const definite_words: List<Text> = ["the", "said", "these", "those", "this", "its", "their"]
-
 // Whether these tokens have a word such as "the" whose phrase isn't known to have ended.
 fn is_in_definite_phrase(before: [Token]) -> Bool {
   // A list goes on to its next item in "the base, and two", but not in "the one, two or three".
   last = before.find_last_where(token => token.text is not "," | "and" | "or") else return false
   if last < before.size - 1 and not is_count(before, last) { return false }
   for at in reverse 0..=last {
-    if definite_words.has(word_at(before, at)) { return true }
-    if ends_phrase(before, at) { return false }
+    if linking.is_definite_word(word_at(before, at)) { return true }
+    if ends_definite_phrase(before, at) { return false }
   }
 
   false
 }
 
-pub fn ends_phrase(tokens: [Token], at: Size) -> Bool {
-  if tokens[at].kind is :mark or tokens[at].text is ";" | ":" { return true }
-
-  // The "by" of "the 2 by 4" ends nothing, and nor does the "between" of "the between 2 and 4".
-  is_in_count =
-    is_count(tokens, at - 1) or (tokens[at].text == "between" and is_count(tokens, at + 1))
-  linking_words.has(word_at(tokens, at))
-    and not is_in_count
-    and not definite_words.has(word_at(tokens, at - 1))
+// The "between" of "the between 2 and 4 [pins]" is part of the count, so it ends nothing here.
+fn ends_definite_phrase(before: [Token], at: Size) -> Bool {
+  if before[at].kind is :mark or before[at].text is ";" | ":" { return true }
+  linking.ends_phrase(before, at)
+    and not (before[at].text == "between" and is_count(before, at + 1))
 }
-
-// Words that come between one part's phrase and the next. One that's missing here costs a needless
-// gap, but one that can also describe a part would hide a real one.
-const linking_words: List<Text> = [
-  "a", "an", "another", "each", "claim", "claims", "wherein", "where", "whereby", "which", "that",
-  "when", "is", "are", "be", "being", "has", "have", "having", "comprise", "comprises",
-  "comprising", "include", "includes", "including", "consist", "consists", "consisting", "define",
-  "defines", "defining", "against", "along", "around", "at", "between", "by", "for", "from", "in",
-  "into", "on", "onto", "through", "to", "via", "with", "within",
-]

@@ -2,6 +2,7 @@
 import unicode
 import ./citations
 import ./dashes
+import ./linking
 import ./parts { Mention }
 import ./quantities
 import ./rules
@@ -157,9 +158,7 @@ fn phrase_start(tokens: [Token], lead: Size) -> Size {
 
 fn stops_phrase(tokens: [Token], at: Size) -> Bool {
   word = word_at(tokens, at)
-
-  // A mark after "the gap between two" would be new, so what follows a word doesn't count here.
-  parts.is_article(word) or word is "of" | "and" | "or" or parts.ends_phrase(tokens[..at + 1], at)
+  parts.is_article(word) or word is "of" | "and" | "or" or linking.ends_phrase(tokens, at)
 }
 
 // Returns the position after the word or number that starts here, or none at punctuation, a bracket
