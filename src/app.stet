@@ -20,8 +20,8 @@ pub type App {
   // The words of the selected claim that are highlighted, for as long as the user is marking.
   pub readonly offer: Offer? = none,
   pub shows_help: Bool = false,
-  // What the last key did, or why it couldn't. It has a line for each thing that there is to tell.
-  pub notice: Text = "",
+  // What the last key did, or why it couldn't. Each starts a row of its own.
+  pub notices: List<Text> = [],
   // Why the draft isn't in its file, for as long as that lasts.
   pub save_trouble: Text? = none,
   // The user has asked for an export, which main hasn't written yet.
@@ -38,8 +38,8 @@ pub type App {
   // The gaps on the screen are never those of an earlier draft.
   claim identical(@review.value, Review.new(@draft.value))
 
-// What undoing or redoing a step leads to. `redo_notice` is told whenever that step is redone.
-data Version { draft: Frozen<Draft>, selected: Int, redo_notice: Text = "" }
+// What undoing or redoing a step leads to. `redo_notices` are told whenever that step is redone.
+data Version { draft: Frozen<Draft>, selected: Int, redo_notices: List<Text> = [] }
 
 pub fn App.new(take draft: Draft) -> App {
   App {
@@ -107,7 +107,7 @@ pub fn App.go_to_next_gap(edit self) {
 
   next = (@selected, @gaps_passed())
   (number, position) = all.first_where(each => each >= next) else all.first() else {
-    @notice = "There are no gaps."
+    @notices = ["There are no gaps."]
     return
   }
 
@@ -152,7 +152,7 @@ fn App.offer_from(edit self, first: Int, offset: Size) {
   }
 
   @stop_marking()
-  @notice = "Nothing more to mark."
+  @notices = ["Nothing more to mark."]
 }
 
 // The editor scrolls to its caret, so a caret at the end keeps all of the words in sight.
@@ -222,7 +222,7 @@ pub fn App.move_claim(edit self, is_down: Bool) {
   var changed = copy @draft.value
   changed.move_down(upper)
   @apply_order(changed, selected: target)
-  if @order_notice() is some(notice) { @tell(notice) }
+  if @order_notice() is some(notice) { @notices.push(notice) }
 }
 
 // The user may expect "any preceding claim" to stay, and the claims that lose it can be out of
@@ -233,14 +233,9 @@ fn App.apply_order(edit self, take draft: Draft, selected: Int) {
   reworded = before - @claims_on_preceding().size
   if reworded > 0 {
     notice = "To keep the same parents, numbers replaced 'preceding' in {reworded.with_noun("claim", "claims")}."
-    @tell(notice)
-    @past[@past.size - 1].redo_notice = notice
+    @notices.push(notice)
+    @past[@past.size - 1].redo_notices = [notice]
   }
-}
-
-fn App.tell(edit self, line: Str) {
-  if not @notice.is_empty() { @notice.add("\n") }
-  @notice.add(line)
 }
 
 // A move can leave some other claim pointing forward, and that one's gaps aren't on the screen.
@@ -258,17 +253,17 @@ pub fn App.delete_claim(edit self) {
   if not @can_renumber_from(number, leaving: number) { return }
   var changed = copy @draft.value
   changed.remove(number) catch refusal {
-    @notice = match refusal {
+    notice = match refusal {
       :only_claim => "A draft needs at least one claim."
       :has_dependents(others) => "Claim {number} stays, as it's a parent of {claim_list(others)}."
     }
 
-    return
+    return @notices.push(notice)
   }
 
   selected = min(number, changed.count())
   @apply(changed, selected)
-  @notice = "Deleted claim {number}. Press u to bring it back."
+  @notices = ["Deleted claim {number}. Press u to bring it back."]
 }
 
 // Renumbering on a guess could change a quantity or a parent, so this asks the user to settle it.
@@ -276,7 +271,7 @@ pub fn App.delete_claim(edit self) {
 fn App.can_renumber_from(edit self, number: Int, leaving: Int? = none) -> Bool {
   for at, cited in @review.citations {
     if leaving != at + 1 and cited.any(citation => citation.is_unsure_from(number)) {
-      @notice = "First make it clear which numbers in claim {at + 1} are parents."
+      @notices = ["First make it clear which numbers in claim {at + 1} are parents."]
       return false
     }
   }
@@ -287,7 +282,7 @@ fn App.can_renumber_from(edit self, number: Int, leaving: Int? = none) -> Bool {
 fn App.can_keep_parents(edit self, change: Change) -> Bool {
   number = @claims_on_preceding().first_where(each => not @draft.can_keep_parents(each, change))
     else return true
-  @notice = "First reword claim {number}, or its parents would change."
+  @notices = ["First reword claim {number}, or its parents would change."]
   false
 }
 
@@ -307,23 +302,23 @@ fn claim_list(numbers: [Int]) -> Text {
 
 pub fn App.undo(edit self) {
   version = @past.pop() else {
-    @notice = "There's nothing to undo."
+    @notices = ["There's nothing to undo."]
     return
   }
 
-  @future.push(Version { ..@version(), redo_notice: version.redo_notice })
+  @future.push(Version { ..@version(), redo_notices: version.redo_notices })
   @restore(version)
 }
 
 pub fn App.redo(edit self) {
   version = @future.pop() else {
-    @notice = "There's nothing to redo."
+    @notices = ["There's nothing to redo."]
     return
   }
 
-  @past.push(Version { ..@version(), redo_notice: version.redo_notice })
+  @past.push(Version { ..@version(), redo_notices: version.redo_notices })
   @restore(version)
-  @notice = version.redo_notice
+  @notices = version.redo_notices
 }
 
 fn App.version(self) -> Version { Version { draft: @draft, selected: @selected } }

@@ -73,7 +73,10 @@ fn run_on_screen(options: Options, edit state: State) -> ui.Ending {
       (edit next, edit provider) => with ui.View = edit provider {
         autosave(options.file.path(), edit next)
         if replace(edit next.app.wants_export, false) {
-          next.app.notice = export_tree(options, edit next) catch e { "Not exported: {e}" }
+          outcome = export_tree(options, edit next) catch e { "Not exported: {e}" }
+
+          // A file's name can have a line break.
+          next.app.notices = outcome.split('\n').map(line => Text(line))
         }
 
         view.show(edit next.app)

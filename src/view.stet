@@ -30,7 +30,7 @@ table mention_style(role: Role) -> Style {
 // This runs several times for each key, so it changes the state only inside a handler.
 pub fn show(edit app: App) {
   ui.intercept_keys(_ => {
-    app.notice.clear()
+    app.notices.clear()
     false
   })
 
@@ -217,9 +217,9 @@ fn wording(app: App, number: Int) {
 
 fn status_line(app: App) {
   if app.save_trouble is some(reason) { ui.text("NOT SAVED: {reason}", style: alarm) }
-  if app.notice.is_empty() { return ui.label(mode_of(app).help, style: muted) }
+  if app.notices.is_empty() { return ui.label(mode_of(app).help, style: muted) }
 
-  // One that has two things to tell takes as many rows as it needs to be read whole.
-  notice = Run { text: app.notice, style: Style { color: :yellow } }
-  ui.styled_text([notice], wraps: app.notice.has('\n'))
+  // One notice keeps to the bottom row. Several take as many rows as they need to be read whole.
+  told = Run { text: app.notices.join("\n"), style: Style { color: :yellow } }
+  ui.styled_text([told], wraps: app.notices.size > 1)
 }
