@@ -1,11 +1,11 @@
 // The state of the editor, and what the user can do to it. This knows nothing about the screen.
 import extra/tui { Editor, Event }
 import ./chains
-import ./citations
-import ./draft { Change, Draft }
+import ./draft { Draft }
 import ./gaps { Gap }
 import ./parts
 import ./phrases { Offer }
+import ./reordering { Request }
 import ./review { Review }
 import ./tokens
 
@@ -82,7 +82,7 @@ pub fn App.send_to_editor(edit self, event: Event) -> Bool {
   @visited_gap = none
   text = @editor.text()
   if text != @draft.text(@selected) {
-    if not @has_typed { @remember() }
+    if not @has_typed { @remember(@version()) }
     @has_typed = true
     var changed = copy @draft.value
     changed.set_text(@selected, text)
@@ -176,7 +176,8 @@ pub fn App.mark_offer(edit self, sets_aside: Bool) {
   words = @offer?.span() else return
   var changed = copy @draft.value
   changed.mark(@selected, words, sets_aside)
-  @apply(changed, @selected)
+  @remember(@version())
+  @restore(Version { draft: Frozen.of(changed), selected: @selected })
   @mark_starts.push(words.start)
   @editor.set_cursor(words.start)
   @offer_from(@selected, words.start + 1)
@@ -189,7 +190,7 @@ pub fn App.take_back_mark(edit self) {
 }
 
 // Starts an empty claim after the selected one.
-pub fn App.add_claim(edit self) { @insert(@selected + 1, "") }
+pub fn App.add_claim(edit self) { @reorder(:add(@selected + 1, "")) }
 
 // Starts a claim that builds on the selected one, after the others that do.
 pub fn App.add_dependent(edit self) {
@@ -202,102 +203,29 @@ pub fn App.add_dependent(edit self) {
 
   mentions = @review.outlines[@selected - 1].mentions
   subject = parts.subject(@draft.text(@selected), mentions) else "invention"
-  @insert(last + 1, "The {subject} of claim {@selected}, wherein ")
-}
-
-fn App.insert(edit self, number: Int, text: Str) {
-  if not @can_renumber_from(number) or not @can_keep_parents(:insert(number)) { return }
-  var changed = copy @draft.value
-  changed.insert(number)
-  changed.set_text(number, text)
-  @apply_order(changed, selected: number)
-  @start_editing()
+  @reorder(:add(last + 1, "The {subject} of claim {@selected}, wherein "))
 }
 
 pub fn App.move_claim(edit self, is_down: Bool) {
   target = if is_down { @selected + 1 } else { @selected - 1 }
-  if not 1 <= target <= @draft.count() { return }
-  upper = min(@selected, target)
-  if not @can_renumber_from(upper) or not @can_keep_parents(:swap(upper)) { return }
-  var changed = copy @draft.value
-  changed.move_down(upper)
-  @apply_order(changed, selected: target)
-  if @order_notice() is some(notice) { @notices.push(notice) }
+  if 1 <= target <= @draft.count() { @reorder(:move(@selected, target)) }
 }
 
-// The user may expect "any preceding claim" to stay, and the claims that lose it can be out of
-// sight.
-fn App.apply_order(edit self, take draft: Draft, selected: Int) {
-  before = @claims_on_preceding().size
-  @apply(draft, selected)
-  reworded = before - @claims_on_preceding().size
-  if reworded > 0 {
-    notice = "To keep the same parents, numbers replaced 'preceding' in {reworded.with_noun("claim", "claims")}."
-    @notices.push(notice)
-    @past[@past.size - 1].redo_notices = [notice]
-  }
-}
+pub fn App.delete_claim(edit self) { @reorder(:delete(@selected)) }
 
-// A move can leave some other claim pointing forward, and that one's gaps aren't on the screen.
-fn App.order_notice(self) -> Text? {
-  var numbers = List<Int>()
-  for at, found in @review.gaps {
-    if found.any(gap => gap.problem is :forward_parent(_)) { numbers.push(at + 1) }
+fn App.reorder(edit self, request: Request) {
+  changed = request.carry_out(@draft.value, @review.value) catch refusal {
+    @notices = [reordering.refusal_notice(refusal, @selected)]
+    return
   }
 
-  if numbers.is_empty() { none } else { "A parent now points forward in {claim_list(numbers)}." }
-}
-
-pub fn App.delete_claim(edit self) {
-  number = @selected
-  if not @can_renumber_from(number, leaving: number) { return }
-  var changed = copy @draft.value
-  changed.remove(number) catch refusal {
-    notice = match refusal {
-      :only_claim => "A draft needs at least one claim."
-      :has_dependents(others) => "Claim {number} stays, as it's a parent of {claim_list(others)}."
-    }
-
-    return @notices.push(notice)
-  }
-
-  selected = min(number, changed.count())
-  @apply(changed, selected)
-  @notices = ["Deleted claim {number}. Press u to bring it back."]
-}
-
-// Renumbering on a guess could change a quantity or a parent, so this asks the user to settle it.
-// `leaving` is a claim that's being deleted.
-fn App.can_renumber_from(edit self, number: Int, leaving: Int? = none) -> Bool {
-  for at, cited in @review.citations {
-    if leaving != at + 1 and cited.any(citation => citation.is_unsure_from(number)) {
-      @notices = ["First make it clear which numbers in claim {at + 1} are parents."]
-      return false
-    }
-  }
-
-  true
-}
-
-fn App.can_keep_parents(edit self, change: Change) -> Bool {
-  number = @claims_on_preceding().first_where(each => not @draft.can_keep_parents(each, change))
-    else return true
-  @notices = ["First reword claim {number}, or its parents would change."]
-  false
-}
-
-// Returns the claims that have a wording such as "any preceding claim".
-fn App.claims_on_preceding(self) -> List<Int> {
-  var numbers = List<Int>()
-  for at, cited in @review.citations {
-    if cited.any(citation => citation.says_preceding()) { numbers.push(at + 1) }
-  }
-
-  numbers
-}
-
-fn claim_list(numbers: [Int]) -> Text {
-  "{if numbers.size == 1 { "claim" } else { "claims" }} {citations.spell_out(numbers, "and")}"
+  (earlier, earlier_review) = (@version(), @review)
+  selected = request.selected_after(changed)
+  @restore(Version { draft: Frozen.of(changed), selected })
+  rewording = request.rewording_notices(earlier_review.value, @review.value)
+  @notices = rewording + request.outcome_notices(@review.value)
+  @remember(Version { ..earlier, redo_notices: rewording })
+  if request is :add(_, _) { @start_editing() }
 }
 
 pub fn App.undo(edit self) {
@@ -323,14 +251,10 @@ pub fn App.redo(edit self) {
 
 fn App.version(self) -> Version { Version { draft: @draft, selected: @selected } }
 
-fn App.remember(edit self) {
-  @past.push(@version())
+// Adds a step, which undoing takes back to this version.
+fn App.remember(edit self, take earlier: Version) {
+  @past.push(earlier)
   @future.clear()
-}
-
-fn App.apply(edit self, take draft: Draft, selected: Int) {
-  @remember()
-  @restore(Version { draft: Frozen.of(draft), selected })
 }
 
 fn App.restore(edit self, version: Version) {

@@ -73,7 +73,12 @@ pub fn Draft.move_down(edit self, number: Int) {
   @texts = texts
 }
 
-pub type Refusal = only_claim | has_dependents(List<Int>)
+// Why a change of order isn't made. The last two hold the claim that has to be reworded first.
+pub type Refusal =
+  | only_claim
+  | has_dependents(List<Int>)
+  | has_doubts(Int)
+  | cannot_keep_parents(Int)
 
 // A claim that others build on stays, since giving them another parent would change what they
 // cover.
