@@ -1,8 +1,9 @@
 // Numbers that may or may not be parents, from their gap to the keys that they hold up.
 import ./app { App }
 import ./draft { Draft }
-import ./driver { Driver, clamps, down, home }
+import ./driver { Driver, down, home }
 import ./gaps { Problem }
+import ./samples { clamps }
 import ./wordings { Closer, Filler, Link, Number, Opening, Stop, Wording }
 
 fn with_claim_5(text: Str) -> Driver { Driver.new(clamps + [Text(text)]) }

@@ -1,9 +1,9 @@
-import ./driver {
-  Driver, clamp, clamp_and_vise, clamps, combines, down, escape, half_marked, kit, left, unmarked,
-  up,
-}
+import ./driver { Driver, down, escape, left, up }
 import ./report
 import ./review { Review }
+import ./samples {
+  clamp, clamp_and_spring, clamp_and_vise, clamps, combines, half_marked, kit, on_any, unmarked,
+}
 import ./wordings { Ending, Preceding }
 
 test "d starts a dependent claim, after the others in its family" {
@@ -343,7 +343,7 @@ test "an unmarked phrase doesn't hold up renumbering, and has its gap for Tab an
 }
 
 test "a claim that's moved above a parent of 'any preceding claim' keeps it, and it's flagged" {
-  texts = driver.clamp_and_spring + [driver.on_any]
+  texts = clamp_and_spring + [on_any]
   var editor = Driver.new(texts)
   editor.press("{down}{down}-")
   expect editor.texts()[1] == "The [clamp] of any of claims 1 or 3, wherein the [base] is steel."
@@ -367,7 +367,7 @@ test "the user is told when 'any preceding claim' is given numbers" {
 }
 
 test "a move that points a parent forward and replaces 'any preceding claim' says both" {
-  texts = driver.clamp_and_spring + [
+  texts = clamp_and_spring + [
     "The [clamp] of any preceding claim, with a [pad].",
     "The [clamp] of any preceding claim, with a [pin].",
   ]

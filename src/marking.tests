@@ -1,6 +1,7 @@
 // Marking by m, from the keys to the screen.
 import unicode
-import ./driver { Driver, down, escape, home, left, right, unmarked, up }
+import ./driver { Driver, down, escape, home, left, right, up }
+import ./samples { unmarked }
 import ./wordings { Measure, Piece, Preceding }
 
 const enter = "\r"

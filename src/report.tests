@@ -1,4 +1,4 @@
-import ./driver { clamp, clamp_and_spring, method, on_any }
+import ./samples { clamp, clamp_and_spring, method, on_any }
 
 test "the export has the tree, the gaps and the claims" {
   expect write(Draft.of(clamp)) == """

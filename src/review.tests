@@ -1,5 +1,7 @@
-import ./driver { clamp_and_spring, clamp_and_vise, clamps, combines, half_marked, kit, method }
 import ./model { Model, Plan }
+import ./samples {
+  clamp, clamp_and_spring, clamp_and_vise, clamps, combines, half_marked, kit, method, on_any,
+}
 import ./wordings { Bridge, Cite, Ending, Piece, Preceding }
 
 fn messages(texts: List<Text>) -> List<Text> {
@@ -389,11 +391,7 @@ test "'any preceding claim' is checked along each chain" {
   text = "The [clamp] of {each(Preceding.all).text}, wherein the [spring] is steel."
   expect messages(clamp_and_spring + [text])
     == ["3: 'the spring' hasn't been introduced along claims 1 → 3."]
-  expect messages([
-    clamp_and_spring[0],
-    "The [clamp] of claim 1, with a [swivel base].",
-    driver.on_any,
-  ])
+  expect messages([clamp_and_spring[0], "The [clamp] of claim 1, with a [swivel base].", on_any])
     == [
       "3: 'the base' is ambiguous along claims 1 → 2 → 3: base (claim 1) or swivel base (claim 2).",
     ]
@@ -446,7 +444,7 @@ test "'any preceding claim' combines with another citation as one with numbers d
 
 test "'any preceding claim' has the gaps of a range, whatever follows it" {
   (wording, ending) = (each(Preceding.all).text, each(Ending.all).text)
-  earlier = driver.clamp + clamp_and_vise + [method]
+  earlier = clamp + clamp_and_vise + [method]
   opening = "The [clamp] with the [jaw] of"
   expect messages(earlier + ["{opening} {wording}{ending}"])
     == messages(earlier + ["{opening} any of claims 1 to 8{ending}"])

@@ -1,7 +1,6 @@
-import ./driver {
-  Driver, backspace, clamp, clamp_and_spring, down, escape, home, left, method, on_any, right, up,
-}
+import ./driver { Driver, backspace, down, escape, home, left, right, up }
 import ./model { Model, Noun, Plan }
+import ./samples { clamp, clamp_and_spring, method, on_any }
 
 test "a gap appears as it's typed, and goes when it's mended" {
   var editor = Driver.new([])
