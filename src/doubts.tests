@@ -1,8 +1,9 @@
 // Numbers that may or may not be parents, from their gap to the keys that they hold up.
 import ./app { App }
 import ./draft { Draft }
-import ./driver { Driver, down, home }
+import ./driver { Driver }
 import ./gaps { Problem }
+import ./inputs { down, home }
 import ./samples { clamps }
 import ./wordings { Closer, Filler, Link, Number, Opening, Stop, Wording }
 

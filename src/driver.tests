@@ -5,14 +5,6 @@ import ./app { App }
 import ./draft { Draft }
 import ./view
 
-pub const up = "\x1b[A"
-pub const down = "\x1b[B"
-pub const right = "\x1b[C"
-pub const left = "\x1b[D"
-pub const home = "\x1b[H"
-pub const escape = "\x1b"
-pub const backspace = "\x7f"
-
 pub data Driver { app: App, session: ui.Session }
 
 pub fn Driver.new(texts: [Text], size: (Int, Int) = (80, 24)) -> Driver {

@@ -1,4 +1,8 @@
-import ./driver { Driver, down, escape, left, up }
+import ./driver { Driver }
+import ./inputs {
+  backspace, click_on, control_z, down, escape, left, page_down, paste, shift_down, shift_up, up,
+  wheel_down,
+}
 import ./report
 import ./review { Review }
 import ./samples {
@@ -51,11 +55,11 @@ test "x deletes a claim, unless another builds on it" {
 }
 
 test "Shift with an arrow moves a claim, as does =, and Ctrl-Z moves it back" {
-  (number, key) = each((4, "\x1b[1;2A"), (3, "\x1b[1;2B"), (3, "="))
+  (number, key) = each((4, shift_up), (3, shift_down), (3, "="))
   var editor = Driver.new(clamps)
   editor.press("{down.repeat(number - 1)}{key}")
   expect editor.texts() == [clamps[0], clamps[1], clamps[3], clamps[2]]
-  editor.press("\x1a")
+  editor.press(control_z)
   expect editor.texts() == clamps
 }
 
@@ -95,10 +99,9 @@ test "Esc, Enter and ? each close the help, and don't start editing" {
 
 test "only a click on another claim takes the user away from editing" {
   var editor = Driver.new(["A", "B", "C"])
-  (page_down, wheel_down, click) = ("\x1b[6~", "\x1b[<65;9;3M", "\x1b[<0;9;4M\x1b[<0;9;4m")
   editor.press("\r{page_down}{wheel_down}x")
   expect editor.texts() == ["Ax", "B", "C"]
-  editor.press(click)
+  editor.press(click_on(3))
   expect editor.app.selected == 3 and not editor.app.is_editing
 }
 
@@ -108,7 +111,7 @@ table Press | keys: Str {
   go_up     | up
   go_down   | down
   go_left   | left
-  erase     | "\x7f"
+  erase     | backspace
   new_line  | "\n"
   new       | "n"
   dependent | "d"
@@ -118,15 +121,15 @@ table Press | keys: Str {
   undo      | "u"
   redo      | "r"
   mark      | "m"
-  control_z | "\x1a"
+  control_z | control_z
   digit     | "2"
   bracket   | "["
   accent    | "\u{301}"
-  cite      | "\x1b[200~ of claim 3\x1b[201~"
-  cite_all  | "\x1b[200~ of any preceding claim\x1b[201~"
-  refer     | "\x1b[200~ the [é 顎]\x1b[201~"
-  page_down | "\x1b[6~"
-  wheel     | "\x1b[<65;9;3M"
+  cite      | paste(" of claim 3")
+  cite_all  | paste(" of any preceding claim")
+  refer     | paste(" the [é 顎]")
+  page_down | page_down
+  wheel     | wheel_down
 }
 
 type Side = Int where 0 <= it <= 90
@@ -176,8 +179,7 @@ test "editing lasts until the user ends it, and each claim visited is a step to 
     }
   }
 
-  own_row = editor.app.selected + 1
-  editor.press("\x1b[<0;9;{own_row}M\x1b[<0;9;{own_row}m")
+  editor.press(click_on(editor.app.selected))
   expect editor.app.is_editing
 }
 

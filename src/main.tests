@@ -4,6 +4,7 @@ import server/scenarios {
   HostProcess, becomes_true, main_host, read_file, remove_file, run_command, start_command, wait,
   write_file,
 }
+import ./inputs { control_c, left }
 
 const first_draft = "1. A [clamp]\n"
 
@@ -60,7 +61,7 @@ test "a mark is saved as typing is, and Ctrl-C quits while marking" with scenari
     editor = start("clamp.txt")
     press(editor, "m\r", "[clamp]")
     expect becomes_true(1s, () => read_file("clamp.txt") == "1. A [clamp] with a jaw and a pad\n")
-    editor.type_text("-\x03")
+    editor.type_text("-{control_c}")
     expect editor.wait_for_exit(1s) == 130
     expect read_file("clamp.txt") == "1. A [clamp] with a [-jaw] and a pad\n"
   })
@@ -73,7 +74,7 @@ test "the last keys are saved, however the program is ended" with scenarios {
     exit_code = each(0, 130, 143, 129)
     match exit_code {
       0 => editor.type_text("q")
-      130 => editor.type_text("\x03")
+      130 => editor.type_text(control_c)
       143 => editor.signal(:term)
       else => editor.signal(:hup)
     }
@@ -259,7 +260,7 @@ test "a saved draft is written again if its file has been deleted" with scenario
 test "a draft that was only read is neither rescued nor written again" with scenarios {
   with_draft(() => {
     editor = start("clamp.txt")
-    editor.type_text("\x1b[D")
+    editor.type_text(left)
     is_replaced = each(true, false)
     if is_replaced { write_file("clamp.txt", thing) } else { remove_file("clamp.txt") }
     editor.type_text("q")
@@ -276,7 +277,7 @@ type Exit = quit | control_c | terminate | close_window | no_input | no_output
 fn end_by(exit: Exit, editor: HostProcess) {
   match exit {
     :quit => editor.type_text("q")
-    :control_c => editor.type_text("\x03")
+    :control_c => editor.type_text(control_c)
     :terminate => editor.signal(:term)
     :close_window => editor.signal(:hup)
     :no_input => editor.close_input()

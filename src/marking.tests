@@ -1,11 +1,13 @@
 // Marking by m, from the keys to the screen.
 import unicode
-import ./driver { Driver, down, escape, home, left, right, up }
+import ./driver { Driver }
+import ./inputs {
+  backspace, click_on, control_z, down, end_key, enter, escape, home, left, page_down, paste, right,
+  shift_down, tab, up, wheel_down,
+}
 import ./samples { unmarked }
 import ./wordings { Measure, Piece, Preceding }
 
-const enter = "\r"
-const tab = "\t"
 const finished = "Nothing more to mark."
 
 // Presses each key, and checks what's highlighted after it.
@@ -132,16 +134,16 @@ test "other keys, a paste and the wheel do nothing while marking" {
     "+",
     "[",
     " ",
-    "\x7f",
+    backspace,
     "\n",
-    "\x1a",
+    control_z,
     up,
     down,
     home,
-    "\x1b[F",
-    "\x1b[1;2B",
-    "\x1b[200~-\r\x1b[201~",
-    "\x1b[<65;9;3M",
+    end_key,
+    shift_down,
+    paste("-\r"),
+    wheel_down,
   ] {
     editor.press(keys)
     expect editor.frame().text() == screen and editor.offered() == "clamp"
@@ -157,7 +159,7 @@ test "Page Down scrolls the panel while marking, and the offer stays" {
   var editor = Driver.new(["A [clamp] with {forty}.", "The [clamp] of claim 1, with a pin."])
   editor.press("m")
   expect not editor.shows("✓ part 40")
-  editor.press("\x1b[6~".repeat(5))
+  editor.press(page_down.repeat(5))
   expect editor.shows("✓ part 40") and editor.offered() == "pin"
   editor.press(enter)
   expect editor.texts()[1] == "The [clamp] of claim 1, with a [pin]."
@@ -165,7 +167,7 @@ test "Page Down scrolls the panel while marking, and the offer stays" {
 
 test "Esc stops marking, and so does a click on another claim" {
   var editor = Driver.new(unmarked)
-  editor.press("m{each(escape, "\x1b[<0;9;3M\x1b[<0;9;3m")}")
+  editor.press("m{each(Text(escape), click_on(2))}")
   expect editor.offered() == ""
   editor.press("\rm")
   expect editor.app.is_editing and editor.offered() == ""

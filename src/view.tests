@@ -1,4 +1,7 @@
-import ./driver { Driver, backspace, down, escape, home, left, right, up }
+import ./driver { Driver }
+import ./inputs {
+  backspace, control_z, down, end_key, escape, home, left, page_down, page_up, paste, right, up,
+}
 import ./model { Model, Noun, Plan }
 import ./samples { clamp, clamp_and_spring, method, on_any }
 
@@ -26,13 +29,13 @@ test "the arrows choose a claim, or while editing a row" {
 
 test "Ctrl-Z undoes typing" {
   var editor = Driver.new(["A"])
-  editor.press("\rbc\x1a")
+  editor.press("\rbc{control_z}")
   expect editor.texts() == ["A"]
 }
 
 test "a paste's line breaks are plain ones" {
   var editor = Driver.new([])
-  editor.press("{each("", "\r")}\x1b[200~a\r\nb\rc\x1b[201~")
+  editor.press("{each("", "\r")}{paste("a\r\nb\rc")}")
   expect editor.texts() == ["a\nb\nc"]
 }
 
@@ -144,9 +147,9 @@ test "the panel pages through a long inheritance" {
   var editor = Driver.new([List.filled_by(40, i => "a [part{i}]").join(" "), "Of claim 1"])
   editor.press(down)
   expect not editor.shows("✓ part39")
-  editor.press("\x1b[6~".repeat(5))
+  editor.press(page_down.repeat(5))
   expect editor.shows("✓ part39") and editor.app.selected == 2
-  editor.press("\x1b[5~".repeat(5))
+  editor.press(page_up.repeat(5))
   expect editor.shows("✓ part0") and not editor.shows("✓ part39")
 }
 
@@ -172,7 +175,7 @@ test "the last of many gaps can be reached" {
   var editor = Driver.new([List.filled_by(150, i => "the [part{i}]").join(" ")])
   editor.press("\r{home}")
   expect editor.shows("'the part0' hasn't")
-  editor.press("\x1b[F")
+  editor.press(end_key)
   expect editor.shows("'the part149' hasn't")
 }
 
@@ -287,6 +290,6 @@ test "forty claims of 'any preceding claim' have no gaps, and the last can be ty
   texts = clamp_and_spring[..1] + List.filled(39, Text("The [clamp] of any preceding claim."))
   var editor = Driver.new(texts)
   expect editor.shows("40 claims, no gaps")
-  editor.press("\x1b[F\r the [pin]")
+  editor.press("{end_key}\r the [pin]")
   expect editor.shows("40 claims, 1 gap") and editor.shows("Gaps in claim 40")
 }
