@@ -13,9 +13,10 @@ fn press_on(edit editor: Driver, number: Int, keys: Str) {
   editor.press("{home}{down.repeat(number - 1)}{keys}")
 }
 
-// Returns the message of each gap in the draft, without any advice after its question.
-fn questions(editor: Driver) -> List<Text> {
-  editor.app.review.gaps.flat_map(found => found.map(gap => Text(gap.problem.message().cut('?').0)))
+// Returns claim 5's message about these numbers in doubt.
+fn asks_about(numbers: Str) -> Text {
+  "5: Is {numbers} a parent? Put 'claim' before a parent, "
+    + "and a word such as 'with' or 'about' before a quantity."
 }
 
 fn expect_refused(edit editor: Driver, number: Int, keys: Str) {
@@ -33,7 +34,7 @@ test "a list's label isn't a parent, and a move doesn't swap it with one" {
       "A [kit] comprising\n  1. the [clamp] of claim 4 and\n  2. a [wrench] for the [pin].",
     )
   )
-  expect editor.app.draft.parents(5) == [4] and questions(editor) == ["Is 2 a parent"]
+  expect editor.app.draft.parents(5) == [4] and editor.messages() == [asks_about("2")]
   expect_refused(edit editor, 4, "-")
   expect_refused(edit editor, 3, "n")
 }
@@ -45,7 +46,7 @@ test "a number that ends an aside or the claim is a parent, as is one before a l
     "A [kit] comprising a) the [clamp] of claim 4 and b) a [wrench].",
   )
   var editor = with_claim_5(text)
-  expect questions(editor) == []
+  expect editor.messages() == []
   press_on(edit editor, 4, "-")
   expect editor.texts()[4] == text.replace("4", "3")
 }
@@ -71,7 +72,7 @@ test "a number after an extra word is asked about, and its claim stays where it 
     ("claim 2 or any one of 3 to 4", "3 or 4"),
   ])
   var editor = with_claim_5("The [clamp] of {cited}, wherein the [base] is steel.")
-  expect questions(editor) == ["Is {asked} a parent"]
+  expect editor.messages() == [asks_about(asked)]
   expect_refused(edit editor, 4, "-")
   expect_refused(edit editor, 4, "x")
 }
@@ -79,7 +80,7 @@ test "a number after an extra word is asked about, and its claim stays where it 
 test "each of several numbers in doubt is asked about, and holds up a change" {
   cited = each("claims 1; 2; 4", "claim 1 (or 2 or 4)", "claim 1 (or 2 to 4)")
   var editor = with_claim_5("The [clamp] of {cited}, wherein the [base] is steel.")
-  expect questions(editor) == ["Is 2 or 4 a parent"]
+  expect editor.messages() == [asks_about("2 or 4")]
   expect_refused(edit editor, 4, "-")
   expect_refused(edit editor, 4, "x")
   expect_refused(edit editor, 3, "n")
@@ -100,7 +101,7 @@ test "a plain quantity after a citation has no gap, and holds up no move" {
     " or any one of claims 2 to 4",
   ])
   var editor = with_claim_5("The [clamp] of claim 1{rest}.")
-  expect questions(editor) == []
+  expect editor.messages() == []
   number = each(1..5)
   press_on(edit editor, number, "+")
   expect editor.app.selected == number + 1
@@ -109,28 +110,28 @@ test "a plain quantity after a citation has no gap, and holds up no move" {
 test "a number before 'adapted to' is a parent, but one before 'on' is in doubt" {
   adapted = with_claim_5("The [clamp] of claim 1, 2 adapted to the jaw adapted to it.")
   expect adapted.app.draft.parents(5) == [1, 2]
-  expect questions(adapted) == ["'the jaw adapted' isn't marked, so it wasn't checked."]
+  expect adapted.messages() == ["5: 'the jaw adapted' isn't marked, so it wasn't checked."]
 
   on = with_claim_5("The [clamp] of claim 1, 2 on the jaw on it.")
   expect on.app.draft.parents(5) == [1]
-  expect questions(on) == ["Is 2 a parent", "'the jaw' isn't marked, so it wasn't checked."]
+  expect on.messages() == [asks_about("2"), "5: 'the jaw' isn't marked, so it wasn't checked."]
 }
 
 test "a number in doubt is named once, however often it's written" {
   editor = with_claim_5("The [clamp] of claim 4; 4; 4 or 2.")
-  expect editor.app.draft.parents(5) == [4] and questions(editor) == ["Is 4 or 2 a parent"]
+  expect editor.app.draft.parents(5) == [4] and editor.messages() == [asks_about("4 or 2")]
 }
 
 test "a label after 'any preceding claim' is asked about" {
   editor = with_claim_5("The [clamp] of any preceding claim and 2) a [wrench].")
-  expect editor.app.draft.parents(5) == [1, 2, 3, 4] and questions(editor) == ["Is 2 a parent"]
+  expect editor.app.draft.parents(5) == [1, 2, 3, 4] and editor.messages() == [asks_about("2")]
 }
 
 test "the number of 'claim2' holds up a move, but one further on doesn't" {
   text = "A [kit] of claim2 or 4."
   var editor = with_claim_5(text)
   expect editor.app.draft.parents(5) == []
-  expect questions(editor) == ["Name the parents by number, as in 'claim 1 or 2'."]
+  expect editor.messages() == ["5: Name the parents by number, as in 'claim 1 or 2'."]
   expect_refused(edit editor, 3, "-")
   press_on(edit editor, 4, "-")
   expect editor.texts()[2..] == [clamps[3], clamps[2], text]

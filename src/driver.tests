@@ -3,6 +3,7 @@ import extra/term_ui as ui
 import extra/tui { Frame }
 import ./app { App }
 import ./draft { Draft }
+import ./listing { messages_in }
 import ./view
 
 pub data Driver { app: App, session: ui.Session }
@@ -29,3 +30,5 @@ pub fn Driver.offered(edit self) -> Text {
 }
 
 pub fn Driver.texts(self) -> List<Text> { @app.draft.texts }
+
+pub fn Driver.messages(self) -> List<Text> { messages_in(@app.review.value) }

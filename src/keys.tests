@@ -292,8 +292,7 @@ test "d says 'the invention' if its parent doesn't start with a part" {
 test "the invention that d writes has a gap, as it isn't marked" {
   var editor = Driver.new(["A clamp comprising a [base]."])
   editor.press("d")
-  expect editor.app.selected_gaps().map(gap => gap.problem.message())
-    == ["'The invention' isn't marked, so it wasn't checked."]
+  expect editor.messages() == ["2: 'The invention' isn't marked, so it wasn't checked."]
 }
 
 // What can come before a claim's first mark.

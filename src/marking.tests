@@ -36,8 +36,7 @@ test "m offers each phrase in turn, and Enter marks it" {
       "A [clamp] comprising a [fixed jaw] extending from a [base], and a plurality of [teeth] on the [fixed jaw].",
       "The [clamp] of claim 1, wherein the [swivel pad] is brass.",
     ]
-  expect editor.app.review.gaps.flat_map(found => found.map(gap => gap.problem.message()))
-    == ["'the swivel pad' hasn't been introduced along claims 1 → 2."]
+  expect editor.messages() == ["2: 'the swivel pad' hasn't been introduced along claims 1 → 2."]
 }
 
 test "m takes a size into a name, so a bolt of another size doesn't pass" {
@@ -50,8 +49,7 @@ test "m takes a size into a name, so a bolt of another size doesn't pass" {
     "A [clamp] with a [1/4 inch bolt], a [3 mm pin] and a [5 mm pin].",
     "The [clamp] of claim 1, wherein the [3/8 inch bolt] is steel and the [5 mm pin] is brass.",
   ]
-  expect editor.app.review.gaps.flat_map(found => found.map(gap => gap.problem.message()))
-    == ["'the 3/8 inch bolt' hasn't been introduced along claims 1 → 2."]
+  expect editor.messages() == ["2: 'the 3/8 inch bolt' hasn't been introduced along claims 1 → 2."]
 }
 
 test "m offers all of a fraction or a range, and Left keeps it and one word" {
@@ -226,10 +224,10 @@ test "once m has marked them, a reference passes only if a part of its size was 
     missing: List<Text> = if other == size {
       []
     } else {
-      ["'the {other.text} {noun}' hasn't been introduced."]
+      ["1: 'the {other.text} {noun}' hasn't been introduced."]
     }
 
-    expect (text, editor.app.selected_gaps().map(gap => gap.problem.message())) == (text, missing)
+    expect (text, editor.messages()) == (text, missing)
     expect editor.app.offer is none
   }
 }

@@ -1,17 +1,9 @@
+import ./listing { messages }
 import ./model { Model, Plan }
 import ./samples {
   clamp, clamp_and_spring, clamp_and_vise, clamps, combines, half_marked, kit, method, on_any,
 }
 import ./wordings { Bridge, Cite, Ending, Piece, Preceding }
-
-fn messages(texts: List<Text>) -> List<Text> {
-  var lines = List<Text>()
-  for at, found in Review.new(Draft.of(texts)).gaps {
-    for gap in found { lines.push("{at + 1}: {gap.problem.message()}") }
-  }
-
-  lines
-}
 
 test "a sound draft has no gaps" {
   expect messages([
