@@ -5,7 +5,7 @@ import ./driver { Driver }
 import ./gaps { Problem }
 import ./inputs { down, home }
 import ./samples { clamps }
-import ./wordings { Closer, Filler, Link, Number, Opening, Stop, Wording }
+import ./wordings { Closer, Filler, Link, Number, Opening, Stop, Wording, odd_endings, odd_links }
 
 fn with_claim_5(text: Str) -> Driver { Driver.new(clamps + [Text(text)]) }
 
@@ -135,6 +135,51 @@ test "the number of 'claim2' holds up a move, but one further on doesn't" {
   expect_refused(edit editor, 3, "-")
   press_on(edit editor, 4, "-")
   expect editor.texts()[2..] == [clamps[3], clamps[2], text]
+}
+
+test "adding a claim doesn't change how many pins a kit has" {
+  var editor = Driver.new(["A", "B", "A kit of the clamp of claim 1 and 2 pins"])
+  editor.press("n")
+  expect editor.texts().last() == "A kit of the clamp of claim 1 and 2 pins"
+}
+
+test "a citation is read and renumbered as it was meant, or else it's flagged and left alone" {
+  set_time_limit(120s)
+  (word, link) = (each("claim", "claims"), each(odd_links + [", ", " or ", " and ", " to "]))
+  is_range = link.contains("to") or link is "--" | "~"
+  meant: List<Int> = if is_range { [2, 3, 4, 5] } else { [2, 5] }
+  for ending in odd_endings {
+    text = "Of {word} 2{link}5{ending}"
+    var editor = Driver.new(["A", "B", "C", "D", "E", text])
+    is_flagged = not editor.app.review.gaps[5].is_empty()
+    if not is_flagged {
+      expect "{text}: {editor.app.draft.parents(6)}" == "{text}: {meant}"
+    }
+
+    editor.press("n")
+    if editor.texts().size == 7 {
+      expect editor.texts()[6] == "Of {word} 3{link}6{ending}"
+    } else {
+      expect is_flagged and editor.texts()[5] == text and editor.shows("claim 6")
+    }
+  }
+}
+
+test "a number in doubt holds up just the changes that could rewrite it" {
+  texts: List<Text> = ["A", "B", "C", "Of claim 1 and 3 pins"]
+  var editor = Driver.new(texts)
+  editor.press("{down}{each("n", "d", "x", "+", "-")}")
+  expect editor.texts() == texts and editor.shows("which numbers in claim 4 are parents.")
+  editor.press("\t")
+  expect editor.shows("Is 3 a parent?")
+  editor.press("nE\r")
+  expect editor.texts() == texts + ["E"]
+}
+
+test "a claim can be deleted though its own number is in doubt" {
+  var editor = Driver.new(["A", "Of claim 1 and 3 pins"])
+  editor.press("{down}x")
+  expect editor.texts() == ["A"]
 }
 
 type Reorder = move | add | delete

@@ -61,6 +61,33 @@ pub table Ending | text: Str {
   further_count  | ", 7 further pins being"
 }
 
+// Each is followed by a parent, or ends a range, but isn't a usual way to say so.
+pub const odd_links: List<Text> = [
+  "; ",
+  " ",
+  " (or ",
+  " or, alternatively, ",
+  " or else ",
+  " or of ",
+  " of ",
+  " or",
+  " or\u{200b} ",
+  " or claim",
+  "--",
+  "~",
+  " up to ",
+  " through to ",
+  " to claims ",
+  " up to claim ",
+]
+
+// None of these cites a claim, though it may look as if it does.
+pub const odd_endings: List<Text> = [
+  "", "wherein", " mounted on", " when closed", " (as above)", " and 3 pins", ", 3 pins",
+  " and 3 [pins]", ", 3 or 4 [pins]", ", 3, 4 or 5 pins", " to 3 turns", " to 1/4 inch",
+  ", 3,000 psi", ", 3 × 4 mm", ", 3-4.5 mm", ", 3 and 4 mm", " [+grease]",
+]
+
 pub data Wording { is_plural: Bool, first: Number, more: List<(Link, Number)>, ending: Ending }
 
 pub fn Wording.text(self) -> Text {
