@@ -1,55 +1,11 @@
+// The keys themselves: editing, undo, the help, the mouse, and any jumble of them.
 import ./driver { Driver }
 import ./inputs {
   backspace, click_on, control_z, down, escape, left, page_down, paste, shift_down, shift_up, up,
   wheel_down,
 }
-import ./report
 import ./review { Review }
-import ./samples { clamp, clamp_and_vise, clamps, combines, half_marked, kit, unmarked }
-
-test "d starts a dependent claim, after the others in its family" {
-  var editor = Driver.new(["A [clamp].", "Of claim 1.", "A [vise].", "Of claim 3."])
-  editor.press("dit is red.\r")
-  expect editor.texts() == [
-    "A [clamp].",
-    "Of claim 1.",
-    "The [clamp] of claim 1, wherein it is red.",
-    "A [vise].",
-    "Of claim 4.",
-  ]
-}
-
-test "n starts an empty claim after the selected one" {
-  var editor = Driver.new(["A", "B", "C of claim 2"])
-  editor.press("nNew\r")
-  expect editor.texts() == ["A", "New", "B", "C of claim 3"] and editor.app.selected == 2
-}
-
-test "a move says which claims now point forward" {
-  var editor = Driver.new(clamp)
-  editor.press("++")
-  expect editor.app.selected == 3 and editor.shows("A parent now points forward in claims 1 and 2.")
-  expect editor.texts()[3].starts_with("The [clamp] of claim 1 or 2,")
-  editor.press(up)
-  expect editor.shows("Its parent, claim 3, comes after it.")
-  editor.press("{down}---")
-  expect editor.texts() == clamp and not editor.shows("forward")
-}
-
-test "a move names a claim that points forward, whatever other gaps it has" {
-  var editor = Driver.new(["A", "The [lost] of claim 1"])
-  editor.press("+")
-  expect editor.shows("A parent now points forward in claim 1.")
-}
-
-test "x deletes a claim, unless another builds on it" {
-  var editor = Driver.new(clamp)
-  editor.press("x")
-  expect editor.texts() == clamp
-    and editor.shows("Claim 1 stays, as it's a parent of claims 2 and 3.")
-  editor.press("{down.repeat(3)}xxxx")
-  expect editor.texts() == clamp[..1] and editor.shows("A draft needs at least one claim.")
-}
+import ./samples { clamp, clamps, unmarked }
 
 test "Shift with an arrow moves a claim, as does =, and Ctrl-Z moves it back" {
   (number, key) = each((4, shift_up), (3, shift_down), (3, "="))
@@ -58,13 +14,6 @@ test "Shift with an arrow moves a claim, as does =, and Ctrl-Z moves it back" {
   expect editor.texts() == [clamps[0], clamps[1], clamps[3], clamps[2]]
   editor.press(control_z)
   expect editor.texts() == clamps
-}
-
-test "x says which claim it deleted, and how to bring it back" {
-  var editor = Driver.new(clamps)
-  editor.press("{down.repeat(3)}x")
-  expect editor.texts() == clamps[..3]
-    and editor.shows("Deleted claim 4. Press u to bring it back.")
 }
 
 test "each visit to the editor is one step to undo" {
@@ -178,92 +127,4 @@ test "editing lasts until the user ends it, and each claim visited is a step to 
 
   editor.press(click_on(editor.app.selected))
   expect editor.app.is_editing
-}
-
-test "a claim that combines two others is renumbered, and keeps its gap for Tab and the export" {
-  var editor = Driver.new(clamp_and_vise + [kit])
-  editor.press("{down}+\t")
-  expect editor.texts()[3] == kit.replace("claim 3", "claim 2")
-  expect editor.shows("4 claims, 1 gap") and editor.shows("It combines or limits its parents")
-  expect editor.app.selected == 4 and editor.app.editor.after_cursor.starts_with("claim 2")
-  expect report.write(editor.app.draft.value).contains("GAPS\n\nClaim 4: {combines}\n\n")
-}
-
-test "d names the part that its parent starts with" {
-  (parent, subject) = each([
-    ("A [clamp] with a [base].", "[clamp]"),
-    ("[+Apparatus] with a [base].", "[Apparatus]"),
-    ("A [+-5 V rail]", "[+-5 V rail]"),
-    ("A [++5 V rail].", "[++5 V rail]"),
-  ])
-  var editor = Driver.new([parent])
-  editor.press("d")
-  expect editor.texts()[1] == "The {subject} of claim 1, wherein "
-  expect editor.app.selected_gaps() == []
-}
-
-test "d says 'the invention' if its parent doesn't start with a part" {
-  parent = each(
-    "A clamp.",
-    "A clamp comprising a [base].",
-    "A [-method] of making a [clamp].",
-    "A [-kind] of [+clamp]",
-  )
-  var editor = Driver.new([parent])
-  editor.press("d")
-  expect editor.texts()[1] == "The invention of claim 1, wherein "
-}
-
-test "the invention that d writes has a gap, as it isn't marked" {
-  var editor = Driver.new(["A clamp comprising a [base]."])
-  editor.press("d")
-  expect editor.messages() == ["2: 'The invention' isn't marked, so it wasn't checked."]
-}
-
-// What can come before a claim's first mark.
-table Lead   | text: Str             | is_word: Bool {
-  article    | "A "                  | true
-  number     | "2 "                  | true
-  hyphenated | "Quick\u{2011}lock\n" | true
-  accented   | "Be\u{301}ton "       | true
-  possessive | "User's "             | true
-  signs      | "\" - "               | false
-  invisible  | "\u{200b} "           | false
-}
-
-table Sign  | text: Str {
-  plus      | "+"
-  minus     | "-"
-  space     | " "
-  invisible | "\u{200b}"
-}
-
-type Leads = List<Lead> where it.size <= 3
-
-test "whatever a claim starts with, d refers to that very part, or else to none" (
-  leads: Leads,
-  signs: List<Sign>,
-) {
-  mark = "[{signs.map(sign => sign.text).join("")}5 V rail]"
-  var editor = Driver.new(["{leads.map(lead => lead.text).join("")}{mark} on a [base]."])
-  editor.press("d")
-  [parent, dependent] = editor.app.review.outlines else panic("d adds a claim")
-  if leads.count(lead => lead.is_word) > 1 or signs.first() == :minus {
-    expect editor.texts()[1] == "The invention of claim 1, wherein "
-  } else {
-    expect dependent.mentions.map(each => (each.role, each.label))
-      == [(:reference, parent.mentions[0].label)]
-  }
-}
-
-test "an unmarked phrase doesn't hold up renumbering, and has its gap for Tab and the export" {
-  var editor = Driver.new(["A [vise].", half_marked])
-  editor.press("+")
-  expect editor.texts() == [half_marked, "A [vise]."] and editor.shows("2 claims, 2 gaps")
-  for words in ["the swivel pad", "said two pins"] {
-    editor.press("\t")
-    message = "'{words}' isn't marked"
-    expect editor.app.editor.after_cursor.starts_with(words) and editor.shows(message)
-    expect report.write(editor.app.draft.value).contains("\nClaim 1: {message}")
-  }
 }
