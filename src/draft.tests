@@ -1,4 +1,4 @@
-import ./wordings
+import ./wordings { Preceding, Wording }
 
 test "moving a claim keeps each claim's parents" {
   var draft = Draft.of(["A", "B of claim 1", "C of claim 2, with 2 pins", "D of claim 1 or 3"])
@@ -45,18 +45,21 @@ test "a claim is removed only if no other builds on it" {
 
 type Small = Int where 0 <= it <= 8
 
-table Link | text: Str {
-  comma    | ", "
-  or_      | " or "
-  comma_or | ", or "
-  to       | " to "
-  dash     | "-"
-  another  | " or claim "
-  plural   | " and claims "
-  count    | ", 2 pins "
+table RoughLink | text: Str {
+  comma         | ", "
+  or_           | " or "
+  comma_or      | ", or "
+  to            | " to "
+  dash          | "-"
+  another       | " or claim "
+  plural        | " and claims "
+  count         | ", 2 pins "
 }
 
-type Wording { first: Small, more: List<(Link, Small)>, ends_with_word: Bool }
+// Unlike a Wording, it can cite a claim that doesn't exist and have a count among its numbers, so
+// its parents aren't known until it's read.
+type RoughCitation { first: Small, more: List<(RoughLink, Small)>, ends_with_word: Bool }
+
 type Step = insert(u8) | move_down(u8) | remove(u8)
 
 // Each claim starts with a tag of its own, so that it can be recognized whatever its number is.
@@ -71,11 +74,11 @@ fn family(draft: Draft) -> Map<Text, List<Text>> {
 }
 
 test "whatever is moved, added or removed, each claim keeps its parents and its other words" (
-  wordings: [Wording; 6],
+  citing: [RoughCitation; 6],
   steps: List<Step>,
 ) {
   var draft = Draft.of(List.filled_by(6, i => {
-    Wording { first, more, ends_with_word } = wordings[i]
+    RoughCitation { first, more, ends_with_word } = citing[i]
     cited = more.map(((link, number)) => "{link.text}{number}").join("")
     "old{i}: 3 jaws of claim {first}{cited}{if ends_with_word { " with" } else { "," }} just 4 pins"
   }))
@@ -111,7 +114,7 @@ test "whatever is moved, added or removed, each claim keeps its parents and its 
 const rich_words = " 3 Pins, the  [pins] and\n2.5 é jaws or 4 to 6 springs, "
 
 // A claim as it was first written. `words` go before, between and after its citations.
-type Written { citations: [wordings.Wording; 2], words: [Text; 3] }
+type Written { citations: [Wording; 2], words: [Text; 3] }
 
 // The sign § sets the citations apart, and can't be taken for a part of one.
 fn Written.text(self) -> Text {
@@ -242,7 +245,7 @@ test "adding a claim doesn't change a measurement" {
 }
 
 test "'any preceding claim' stays for as long as the same claims come before it" {
-  text = "D of {each(wordings.Preceding.all).text}."
+  text = "D of {each(Preceding.all).text}."
   var draft = Draft.of(["A", "B", "C", text, "E"])
   draft.move_down(1)
   draft.insert(5)
@@ -270,7 +273,7 @@ test "'any preceding claim' keeps its opening words, unless it has just one pare
     ("at least one of the preceding claims", "at least one of claims 1 or 2"),
     ("Any one of the preceding claims", "Any one of claims 1 or 2"),
   ])
-  var draft = Draft.of(["A", "B of {each(wordings.Preceding.all).text}.", "C of {wording}."])
+  var draft = Draft.of(["A", "B of {each(Preceding.all).text}.", "C of {wording}."])
   draft.insert(3)
   expect draft.text(4) == "C of {spelled}."
   draft.move_down(1)
