@@ -45,24 +45,6 @@ test "claims in a circle are set apart" {
     """)
 }
 
-type Parent = Int where 0 <= it <= 7
-
-test "whatever the parents are, the export has every claim and every gap" (
-  parents: [List<Parent>; 6],
-) {
-  draft = Draft.of(List.filled_by(6, at => {
-    "Number{at + 1}, the [pin]{parents[at].map(parent => " of claim {parent}").join("")}"
-  }))
-
-  exported = write(draft)
-  (drawing, _) = exported.cut_text("GAPS")
-  for at, found in Review.new(draft).gaps {
-    expect drawing.count("{at + 1}. Number{at + 1},") == 1
-    expect found.all(gap => exported.contains("\nClaim {at + 1}: {gap.problem.message()}\n"))
-    expect exported.contains("\n{at + 1}. {draft.texts[at].replace("[pin]", "pin")}\n")
-  }
-}
-
 // Returns what's between two headings of an export.
 fn section(exported: Str, heading: Str, next: Str) -> Str {
   rest = exported.cut_text("\n{heading}\n\n").1 else panic("it has that heading")
@@ -96,8 +78,11 @@ fn expect_whole_export(parents: [List<Int>]) {
   })
 
   exported = write(Draft.of(texts))
+  drawing = section(exported, "CLAIM TREE", "GAPS")
   var links = List<(Int, Int)>(), gap_lines = List<Text>()
   for at, found in Review.new(Draft.of(texts)).gaps {
+    expect drawing.count("{at + 1}. Number{at + 1},") == 1
+    expect exported.contains("\n{at + 1}. {texts[at].replace("[pin]", "pin")}\n")
     if parents[at].is_empty() { links.push((at + 1, 0)) }
     for parent in 1..=parents.size {
       if parents[at].has(parent) { links.push((at + 1, parent)) }
@@ -106,14 +91,16 @@ fn expect_whole_export(parents: [List<Int>]) {
     gap_lines += found.map(gap => "Claim {at + 1}: {gap.problem.message()}\n")
   }
 
-  expect drawn_links(section(exported, "CLAIM TREE", "GAPS")) == links
+  expect drawn_links(drawing) == links
   expect section(exported, "GAPS", "CLAIMS") == gap_lines.join("")
   expect exported.starts_with("{parents.size} claims, {gap_lines.size.with_commas()} gaps.")
   expect draft_file.read(section(exported, "CLAIMS", "nothing")).texts
     == texts.map(text => text.replace("[pin]", "pin"))
 }
 
-test "each claim hangs under each of its parents and no others, and each gap is listed once" (
+type Parent = Int where 0 <= it <= 7
+
+test "each claim hangs under each of its parents and no others, and each title and gap is there once" (
   parents: [List<Parent>; 6],
 ) {
   expect_whole_export(List.filled_by(6, at => parents[at].map(parent => Int(parent))))
