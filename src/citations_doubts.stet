@@ -1,5 +1,5 @@
 // Decides which numbers are in doubt, as they may or may not be parents. From a citation's last
-// parent on, they are:
+// parent on, there are four kinds:
 // 1. A number that was taken for a list's label: "claim 4 and 2) a [wrench]".
 // 2. Numbers of the run that could be parents or a quantity: "claim 1 and 4 pins".
 // 3. A stray number just after the run: "claims 1; 2".
@@ -31,8 +31,8 @@ fn listed(number: Int?) -> List<Int> {
   if number is some(only) { [only] } else { [] }
 }
 
-// Returns the numbers that another fair reading would treat differently from `before_quantity`'s,
-// and then any stray number.
+// Kinds 2 and 3: returns the numbers that another fair reading would treat differently from
+// `before_quantity`'s, and then any stray number.
 fn doubts_at_end(run: Run) -> List<Int> {
   size = run.numbers.size
   past_named = if run.numbers.find_last_where(each => each.is_named) is some(at) {
@@ -91,33 +91,33 @@ fn number_run_into(word: Str) -> Int? {
   if is_slip { digits.to_int() } else { none }
 }
 
-// Returns the `nearest` numbers in doubt and then the later ones, each once. `after` is all that
-// follows the last parent.
-fn with_later_doubts(nearest: [Int], after: [Token]) -> List<Int> {
+// Kind 4: returns the `nearest` numbers in doubt and then the later ones, each once. `rest` is all
+// that follows the last parent.
+fn with_later_doubts(nearest: [Int], rest: [Token]) -> List<Int> {
   var later = List<(Size, Int)>(), is_joined = not nearest.is_empty()
-  for at, token in after {
+  for at, token in rest {
     if token.kind is :mark or quantities.is_unit(token.text) {
-      start = quantities.measurement_start(after[..at])
+      start = quantities.measurement_start(rest[..at])
       later.truncate(later.partition_point(((position, _)) => position < start))
     }
 
-    if ends_stretch(after, at) { break }
-    if split_at_digits(word_at(after, at)).0 is "or" | "and" { is_joined = true }
+    if ends_stretch(rest, at) { break }
+    if split_at_digits(word_at(rest, at)).0 is "or" | "and" { is_joined = true }
     if is_joined and number_in(token) is some(number) { later.push((at, number)) }
   }
 
   Set.of(nearest + later.map(((_, number)) => number)).keys()
 }
 
-// The parent isn't in `after`, so it isn't taken for a count that the "with" of "claim 1 with"
+// The parent isn't in `rest`, so it isn't taken for a count that the "with" of "claim 1 with"
 // follows.
-fn ends_stretch(after: [Token], at: Size) -> Bool {
-  if after[at].kind is not :word { return after[at].kind is :mark | :stray_bracket }
-  word = after[at].text
+fn ends_stretch(rest: [Token], at: Size) -> Bool {
+  if rest[at].kind is not :word { return rest[at].kind is :mark | :stray_bracket }
+  word = rest[at].text
   parts.is_article(word)
-    or starts_citation(after, at)
+    or starts_citation(rest, at)
     or word == "about"
-    or (word is not "to" | "through" and linking.ends_phrase(after, at))
+    or (word is not "to" | "through" and linking.ends_phrase(rest, at))
 }
 
 fn number_in(token: Token) -> Int? {

@@ -54,9 +54,9 @@ pub fn Draft.insert(edit self, number: Int) {
   require 1 <= number <= @texts.size + 1
   claim @texts.size == old @texts.size + 1 and @texts[number - 1] == ""
   claim keeps_parents(old @texts, @texts, :insert(number))
-  claim keeps_words(old @texts, @texts, :insert(number))
+  claim keeps_text_outside_citations(old @texts, @texts, :insert(number))
 
-  var texts = renumbered(@texts, :insert(number))
+  var texts = with_citations_rewritten(@texts, :insert(number))
   texts.insert(number - 1, "")
   @texts = texts
 }
@@ -66,9 +66,9 @@ pub fn Draft.move_down(edit self, number: Int) {
   require 1 <= number < @texts.size
   claim @texts.size == old @texts.size
   claim keeps_parents(old @texts, @texts, :swap(number))
-  claim keeps_words(old @texts, @texts, :swap(number))
+  claim keeps_text_outside_citations(old @texts, @texts, :swap(number))
 
-  var texts = renumbered(@texts, :swap(number))
+  var texts = with_citations_rewritten(@texts, :swap(number))
   texts.swap(number - 1, number)
   @texts = texts
 }
@@ -91,12 +91,14 @@ pub fn Draft.remove(edit self, number: Int) {
     @texts.size == old @texts.size - 1 and keeps_parents(old @texts, @texts, :remove(number))
   }
 
-  claim if succeeds { keeps_words(old @texts, @texts, :remove(number)) }
+  claim if succeeds {
+    keeps_text_outside_citations(old @texts, @texts, :remove(number))
+  }
 
   if @texts.size == 1 { fail Refusal.only_claim }
   dependents = @dependents(number)
   if not dependents.is_empty() { fail Refusal.has_dependents(dependents) }
-  var texts = renumbered(@texts, :remove(number))
+  var texts = with_citations_rewritten(@texts, :remove(number))
   _ = texts.remove(number - 1)
   @texts = texts
 }
@@ -176,16 +178,22 @@ spec fn keeps_parents(before: List<Text>, after: List<Text>, change: Change) -> 
   }
 }
 
-// Whether each claim is at its new number, with only its cited numbers rewritten.
-spec fn keeps_words(before: List<Text>, after: List<Text>, change: Change) -> Bool {
+// Whether each claim is at its new number, and has changed only inside its citations. There, a
+// range can be spelled out, and numbers can replace a wording such as "any preceding claim".
+spec fn keeps_text_outside_citations(
+  before: List<Text>,
+  after: List<Text>,
+  change: Change,
+) -> Bool {
   every number in 1..=before.size {
     change == :remove(number)
       or changes_only_citations(before[number - 1], number, after[change.new_number(number) - 1])
   }
 }
 
-// Returns the texts in their old order, with the numbers that they cite brought up to date.
-fn renumbered(texts: [Text], change: Change) -> List<Text> {
+// Returns the texts in their old order, with each citation renumbered, or reworded if that's what
+// it takes to keep its parents.
+fn with_citations_rewritten(texts: [Text], change: Change) -> List<Text> {
   claim result.size == texts.size
   claim every i in 0..texts.size { changes_only_citations(texts[i], i + 1, result[i]) }
   claim every i in 0..texts.size {

@@ -16,7 +16,7 @@ pub type Role = introduction | reference | unclear | set_aside
 pub data Mention { role: Role, name: Name, label: Text, span: Span }
 
 // Returns what's between its brackets in the claim's `text`, with its spacing and without its sign.
-pub fn Mention.unmarked(self, text: Str) -> Str {
+pub fn Mention.without_brackets(self, text: Str) -> Str {
   without_sign(text[@span.start + 1..@span.end - 1])
 }
 

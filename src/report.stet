@@ -28,7 +28,10 @@ pub fn write(draft: Draft) -> Text {
 }
 
 fn without_marks(text: Str, mentions: [Mention]) -> Text {
-  edits.apply(text, mentions.map(each => Edit { span: each.span, text: each.unmarked(text) }))
+  edits.apply(text, mentions.map(each => Edit {
+    span: each.span,
+    text: each.without_brackets(text),
+  }))
 }
 
 fn gap_list(checked: Review) -> Text {

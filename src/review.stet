@@ -84,7 +84,8 @@ pub fn Review.summary(self) -> Text {
 // parents, and `parts` is what those introduce, followed by what this claim has so far.
 pub data Inheritance { place: Place, lineage: List<Int>, parts: List<Part> }
 
-// `caret` is an offset in the claim's text. It's none if one of the claim's chains is broken.
+// Returns what the claim inherits at the offset `caret` in its text, or none if one of its chains
+// is broken.
 pub fn Review.inherited(self, number: Int, caret: Size) -> Inheritance? {
   require 1 <= number <= @outlines.size
   spec own = @outlines[number - 1].mentions

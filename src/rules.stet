@@ -1,5 +1,6 @@
-// What a claim's gaps and its inheritance have to be, given each claim's parents and marks. Only
-// claims use these. They list every chain, which the code never does.
+// What the rules in NOTES.md require of a claim's gaps and its inheritance. Most start from each
+// claim's parents and marks, and list every chain, which the code never does. Rules 10 and 12 start
+// from the claim's words. Only claims use these.
 import ./chains { Outline, fitting, fitting_along, has_whole_chains, is_chain_to, parents_of }
 import ./gaps { Gap, Part }
 import ./parts { Mention, fits }
