@@ -1,36 +1,67 @@
 # Patent Claim Drafter
 
-A full-screen editor for patent claims. It follows every chain of parents, and finds parts that are
-called "the" before they've been introduced, or that could mean two different things. It shows what
-the claim inherits at the caret, and exports a claim tree with the gaps listed.
+This is a full-screen terminal editor for drafting patent claims before you take them to an
+attorney. A claim can build on other claims, which are its parents, and a part has to be introduced
+with "a" before it's called "the". The editor follows every chain of parents, and finds parts that
+haven't been introduced or that could mean two different things. It calls each such problem a gap.
+It also shows what a claim inherits at the caret, and exports a claim tree with the gaps listed.
 
-    stet build
-    tmp/main clamp.txt                      # e exports to claim-tree.txt
-    tmp/main clamp.txt --export tree.txt
+## From a draft to its export
+Run these commands in the project's folder. They build the editor, write a draft of four claims and
+open it. Each part's name is in square brackets, since only those names are checked.
 
-The draft is plain text. It's created if it's missing, and saved as you type. If you've changed it,
-the file is checked again when the program ends. One that has been deleted is written again. One
-that another program has changed is left alone, and your draft goes to unsaved-claims.txt. SIGKILL
-or a power cut leaves no time for that check.
-
-## Writing claims
-Put each part's name in square brackets, and name a claim's parents as you would on paper. Only the
-names in brackets are checked, so a "the" or "said" that leads to no brackets is a gap. Save this as
-clamp.txt to try it:
-
-```text
+```sh
+stet build
+cat > tmp/clamp.txt <<'END'
 1. A [clamp] comprising a [frame] and a [fixed jaw] on the [frame].
 2. The [clamp] of claim 1, with a [spring].
 3. The [clamp] of claim 1, with a [movable jaw].
 4. The [clamp] of claim 2 or 3, wherein the [spring] presses the [jaw].
+END
+tmp/main tmp/clamp.txt --export tmp/tree.txt
 ```
 
-Tab then takes you to claim 4, which has two gaps:
+The screen says "4 claims, 2 gaps". Press Tab to go to claim 4 and read its gaps:
 
 ```text
 'the spring' hasn't been introduced along claims 1 → 3 → 4.
 'the jaw' is ambiguous along claims 1 → 3 → 4: fixed jaw (claim 1) or movable jaw (claim 3).
 ```
+
+Press e to export, and then q to quit. The file tmp/tree.txt now holds this:
+
+```text
+4 claims, 2 gaps. Only the parts that the draft marks were checked.
+
+CLAIM TREE
+
+1. A clamp comprising a frame and a fixed jaw on the frame.
+├─ 2. The clamp of claim 1, with a spring.
+│  └─ 4. The clamp of claim 2 or 3, wherein the spring presses the j…  ✗ 2 gaps
+└─ 3. The clamp of claim 1, with a movable jaw.
+   └─ 4. (see above)
+
+GAPS
+
+Claim 4: 'the spring' hasn't been introduced along claims 1 → 3 → 4.
+Claim 4: 'the jaw' is ambiguous along claims 1 → 3 → 4: fixed jaw (claim 1) or movable jaw (claim 3).
+
+CLAIMS
+
+1. A clamp comprising a frame and a fixed jaw on the frame.
+
+2. The clamp of claim 1, with a spring.
+
+3. The clamp of claim 1, with a movable jaw.
+
+4. The clamp of claim 2 or 3, wherein the spring presses the jaw.
+```
+
+To mend the gaps, open the draft again, go to claim 4 and press Enter to edit it. Change
+`claim 2 or 3` to `claim 2`, and the screen says "4 claims, no gaps".
+
+## Writing claims
+Put each part's name in brackets, and name a claim's parents as you would on paper.
 
 | Write | To |
 |-|-|
@@ -42,86 +73,19 @@ Tab then takes you to claim 4, which has two gaps:
 | `of claim 1`, `of claim 2 or 3`, `of any of claims 1 to 3` | name the parent, or alternative parents |
 | `of any preceding claim`, `of any of the preceding claims`, `of one of the preceding claims` | name every claim before this one as an alternative parent |
 
-Words that are set aside neither introduce nor refer, and are never a gap. So that your attorney
-sees them, they're counted, as in "3 claims, no gaps, 2 set aside", and the export lists them under
-SET ASIDE.
+A "the" or "said" that leads to no brackets is a gap, such as "'the swivel pad' isn't marked, so it
+wasn't checked." If the words name no part, set them aside. They then neither introduce nor refer,
+and are never a gap. So that your attorney sees them, they're counted, as in "3 claims, no gaps, 2
+set aside", and the export lists them under SET ASIDE.
 
 In claim 9, `any preceding claim` is checked as `any of claims 1 to 8` is. In claim 1 it's a gap. If
 numbers come straight after, as in `any of the preceding claims 2 to 3`, they name the parents. Any
-other "claim" with no number, as in `the preceding claim`, is a gap.
+other "claim" with no number, as in `the preceding claim`, names no parent and is a gap.
 
-A change of order never changes a claim's parents. So if you add a claim above one that says `any
-preceding claim`, or move one past it, those words are replaced by its parents' numbers, as in `any
-of claims 1, 2 or 4`, and the screen says so. Type them again to take in the new claim.
-
-A number that could be a parent or a quantity, as in `of claim 1 and 4 pins`, is a gap. Until you
-write `and claim 4` or `and four pins`, a change of order that could rewrite it, or change which
-claim it means, is refused. These are in doubt too:
-- A citation's later number that could be a list's label, as in `claim 4 and 2) a [wrench]`. That's
-  one before a ")" that closes no "(", or before a period with more words after it.
-- A number further on, as in `claim 2 or preferably 4` and `claims 1; 2; 4`. A citation is read on
-  from its last parent to the next square bracket, article, citation, "about", or linking word other
-  than "to" and "through". There, each number in digits that comes after "or", "and" or another
-  number in doubt is in doubt, unless it's part of a quantity before a unit or a marked part.
-
-Both are simple rules, which know no grammar:
-- A parent is missed, with no gap, if it's in words (`claim 2 or four`), comes after a linking word
-  (`claim 2 or in particular 4`), or has no "or" or "and" before it (`claim 2, preferably 4`). So is
-  one that looks like a quantity (`or preferably "4"`), or is part of a word (`or claim-4`).
-- A label is taken for a parent if it has another sign (`and 2: a`), if a "(" is still open, or if
-  it comes straight after "claim".
-- A parent that ends a sentence is asked about (`claim 2 or 4. It's red`). Write `or claim 4`.
-- So are some quantities (`claim 1 and weighing 2 kg`, and the 2 of `and measuring 2 x 4 mm`). Write
-  `about 2`. The only units are mm, cm, inch, inches, degrees, percent, Nm, psi, %, °, and the signs
-  for feet and inches.
-
-Every cited claim is checked as an alternative, so a claim can't build on two at once, or leave one
-out. `a clamp of claim 1 and a vise of claim 3` and `claims 1 to 3 except claim 2` each get a gap
-that tells you to check the claim by hand. That goes by the words between two citations of different
-claims. There's no such gap if the first of them is "or", or if they're only "and" and "or", so
-`a kit of claim 1 and claim 3` passes as alternatives.
-
-## Parts that you haven't marked
-A phrase follows each article (a, an, another, the, said, each) and each count in words, outside
-brackets. It starts after any count or group, as in "the two pins" and "a plurality of teeth". It
-stops before punctuation, a bracket, a citation, an article, "of", "and", "or" or a common linking
-word, such as "is" or "with". Each "the" or "said" that isn't a mark's article gets a gap:
-
-```text
-'the swivel pad' isn't marked, so it wasn't checked.
-```
-
-The exceptions are "the claim", "the preceding claim" and their plurals, and a phrase that runs into
-a mark that's already flagged as unclear, as in `the upper [jaw]`.
-
-Press m to be offered each phrase in turn, from the start of the selected claim to the end of the
-draft. It passes over those exceptions, and empty phrases.
-
-Digits may be a size, so a count in digits is offered with the phrase that follows it, as in
-`a [1/4 inch bolt]` and `a [2 to 4 mm gap]`. Left keeps that count and at least one word. A count
-with a bound stays outside, as in `the at least 2 [pins]`.
-
-| While marking | What it does |
-|-|-|
-| Enter | put the highlighted words in brackets, and go on |
-| - | set them aside, and go on |
-| Tab | leave them, and go on |
-| Left, Right | drop the last word, or add the next |
-| u | take back the last mark since m, and offer its phrase again |
-| Esc | stop |
-
-This is a simple rule, which knows no grammar:
-- A phrase can run long, as "the jaw grips" does. So does "the jaw 12 is steel", since a linking
-  word straight after a number, a count or "the" doesn't stop it. Left shortens it.
-- It can stop short, as in "an axis of rotation". Right lengthens it, but never past punctuation, so
-  type the brackets of "the user's hand" yourself.
-- It can't tell a size from a count. So "the 2 pins" becomes `the [2 pins]`, which doesn't fit
-  `two [pins]`, and "an up to 4 mm gap" loses its size. Type those brackets yourself.
-- A size is just more words of a name, so `the [1/2 inch bolt]` fits `a [1 1/2 inch bolt]`.
-- An empty phrase, as in "the (upper) jaw", "a through hole", "a 30° chamfer", "a 1/4-inch bolt" and
-  "the set of claim 1", isn't offered. Nor are words with no article, as in "with grease" and "its
-  end", or after just a count in digits or above twelve, as in "2 pins".
-- Only "the" and "said" get the gap. An unmarked "each pin" or "its end" passes unchecked.
+A number that may or may not be a parent is in doubt, which is a gap too. It could be a quantity, as
+in `of claim 1 and 4 pins`, or a list's label, as in `claim 4 and 2) a [wrench]`. Or it could be one
+more parent, as in `claim 2 or preferably 4` and `claims 1; 2; 4`. To settle it, write `and claim 4`
+for a parent, and `and four pins` or `and about 4 pins` for a quantity.
 
 ## Keys
 | Key | What it does |
@@ -142,14 +106,106 @@ d starts the new claim with its parent's first mark, as in `The [clamp] of claim
 word comes before that mark and it isn't set aside. Otherwise it starts `The invention of claim 1`,
 as it does after `An improved [+clamp]`.
 
-## How sure it is
-The proofs start from the parents and the marked parts that were read from each claim, and most of
-that reading is only tested. A parent can be missed with no gap, as the 4 is in `claim 2,
-preferably 4`. Its chains then aren't checked, and a change of order doesn't keep it. So make sure
-that each parent's number is colored. The limits above, NOTES.md and REVIEWS.md have the known
-misreadings.
+### Changing the order
+Moving, adding or deleting a claim never changes another claim's parents. A parent that now comes
+later is flagged. You can't delete a claim that's a parent, and a change that could rewrite a number
+in doubt, or change which claim it means, is refused until you settle that number.
 
-**Proved, given what was read:**
+If you add a claim above one that says `any preceding claim`, or move one past it, those words are
+replaced by its parents' numbers, as in `any of claims 1, 2 or 4`, and the screen says so. Type them
+again to take in the new claim.
+
+### Marking a draft that has no brackets
+Press m, and the editor highlights each phrase that may name a part, from the start of the selected
+claim to the end of the draft. A phrase follows an article or a count in words. It takes in a size,
+as in `a [1/4 inch bolt]` and `a [2 to 4 mm gap]`.
+
+| While marking | What it does |
+|-|-|
+| Enter | put the highlighted words in brackets, and go on |
+| - | set them aside, and go on |
+| Tab | leave them, and go on |
+| Left, Right | drop the last word, or add the next |
+| u | take back the last mark since m, and offer its phrase again |
+| Esc | stop |
+
+## Files
+The draft is plain text, and is saved as you type. If its file is missing, the first save creates
+it. The export goes to claim-tree.txt, unless you name a file with `--export`.
+
+If you've changed the draft, its file is checked again when the program ends. One that has been
+deleted is written again. One that another program has changed is left alone, and your draft goes to
+unsaved-claims.txt.
+
+## Limits
+The editor reads by simple rules, which NOTES.md gives, and knows no grammar. So "no gaps" doesn't
+mean that a draft is sound.
+
+### Parents
+Make sure that each parent's number is colored. If one is missed, its chains aren't checked, and a
+change of order doesn't keep it.
+- A parent is missed, with no gap, if it's in words (`claim 2 or four`), comes after a linking word
+  (`claim 2 or in particular 4`), or has no "or" or "and" before it (`claim 2, preferably 4`). So is
+  one that looks like a quantity (`or preferably "4"`), or is part of a word (`or claim-4`).
+- `claims 2 et seq.` and `claims 2 onward` name just claim 2, with no gap.
+- A limit in words is ignored, with no gap, as in `any preceding claim other than 2`, `all but one
+  of the preceding claims` and `any of the preceding claims from 1 to 2`. Such numbers aren't
+  renumbered.
+- Every cited claim is checked as an alternative, so a claim can't build on two at once, or leave
+  one out. `a clamp of claim 1 and a vise of claim 3` and `claims 1 to 3 except claim 2` each get a
+  gap that tells you to check the claim by hand, but `a kit of claim 1 and claim 3` passes.
+- A label is taken for a parent if it has another sign (`and 2: a`), if a "(" is still open, or if
+  it comes straight after "claim".
+- A parent that ends a sentence is asked about (`claim 2 or 4. It's red`). Write `or claim 4`.
+- Some quantities are asked about too (`claim 1 and weighing 2 kg`, and the 2 of `and measuring 2 x
+  4 mm`), as few units are known. Write `about 2`.
+- `claim four` and `claim no. 4` are gaps, but they don't hold up moving or deleting claim 4, and
+  they aren't renumbered. Nor does `claims 2 to 6` protect claim 4, in a draft of five. So mend such
+  gaps before you change the order.
+- A move keeps cited numbers in rising order, so `claims 3 and 4 respectively` stays as it is when
+  those two claims swap.
+
+### Parts
+- Of the words outside brackets, only "the" and "said" get a gap. So `each pin`, `aforesaid pin`,
+  `its end`, the pin of `a [pad on the pin]` and the spring of `the [base] and spring` all pass
+  unchecked.
+- Counts aren't compared, so `the three [pins]` passes after `two [pins]`. `all four [legs]` and
+  `each of two [pins]` are taken as introductions.
+- Singular and plural are different names. `The [jaws]` doesn't fit two single jaws, and
+  `each [tooth]` doesn't fit `a plurality of [teeth]`.
+- `A [clamp] according to claim 1` makes a second clamp, so write `The [clamp]`.
+- A numeral inside brackets is part of the name, and can hide an ambiguity: `the [jaw]` passes after
+  `a [jaw]` and `a [movable jaw (14)]`. Put the numeral outside.
+- `The invention`, which d may write, has a gap until you reword it or set it aside.
+
+### Marking
+- A phrase can run long, as "the jaw grips" and "the jaw 12 is steel" do. Left shortens it.
+- It can stop short, as in "an axis of rotation". Right lengthens it, but never past punctuation, so
+  type the brackets of "the user's hand" yourself.
+- A size can't be told from a count. So "the 2 pins" becomes `the [2 pins]`, which doesn't fit
+  `two [pins]`, and "an up to 4 mm gap" loses its size. Type those brackets yourself.
+- A size is just more words of a name, so `the [1/2 inch bolt]` fits `a [1 1/2 inch bolt]`.
+- An empty phrase, as in "the (upper) jaw", "a through hole", "a 30° chamfer", "a 1/4-inch bolt" and
+  "the set of claim 1", isn't offered. Nor are words with no article, as in "with grease" and "its
+  end", or after just a count in digits or above twelve, as in "2 pins".
+
+### Files and the export
+- A name's own first sign is lost from the export, with no gap, so `a [+5° face]` becomes "a 5°
+  face". Write `a [++5° face]` to keep it.
+- An export replaces any file but the open draft without asking, even another draft. It can take the
+  open draft's place too, if that's a link to a file that isn't there yet. What you typed then goes
+  to unsaved-claims.txt.
+- A new export may be readable by everyone, even if only you can read the draft.
+- In a file, a last claim that starts with `2)`, or has a page break before its `2.`, is read as
+  more of the claim above, with no gap.
+- SIGKILL or a power cut leaves no time for the last save, or the last check of the file.
+
+## What's proved and what's only tested
+`stet prove` checks the proofs, and `stet test --scripts` runs the tests. The proofs start from the
+parents and the marked parts that were read from each claim. Most of that reading is only tested, so
+the limits above apply to them too.
+
+**These are proved, given what was read:**
 - A reference has no gap only if exactly one fitting part is introduced before it along every chain.
   The exception is a claim with a chain that loops or reaches a missing claim. Exactly those claims
   get a gap that says that they weren't checked.
@@ -170,7 +226,7 @@ misreadings.
   but a citation's numbers, the words between them, and a wording such as "any preceding claim".
   Telling those from a quantity or a label, and where that wording starts and ends, is only tested.
 
-**Proved of reading,** once the text is split into words:
+**These are proved of reading,** once the text is split into words:
 - A name in brackets straight after "the", "said" or "each" is a reference, unless a minus sets it
   aside.
 - Each "claim" or "claims" outside brackets is read as part of a citation, and each number that's
@@ -184,10 +240,11 @@ misreadings.
   and their plurals. It's only tested that nothing but a count or a group comes between, as in "the
   two [pins]".
 
-**Proved of marking:** a mark adds its two brackets and any minus around the span that it's given,
-and changes nothing else in any claim. That this span is the highlighted words is only tested.
+**This is proved of marking:** a mark adds its two brackets and any minus around the span that it's
+given, and changes nothing else in any claim. That this span is the highlighted words is only
+tested.
 
-**Proved of files:**
+**These are proved of files:**
 - A save replaces only a file that's missing, or that holds what the editor remembers reading or
   writing. It writes only the draft, and counts as done only if the write succeeded.
 - An export is written only after a check that its path isn't the draft's. That check misses a draft
@@ -201,26 +258,25 @@ and changes nothing else in any claim. That this span is the highlighted words i
 These stop at the calls to the system. Another program's write in the instant between the last check
 and the save could still be lost. And no proof says that the program never panics.
 
-**Checked on every move, addition and deletion:** each claim still cites the same claims, by their
-new numbers. If that check ever failed, the change wouldn't be made. It reads both texts as the rest
-of the program does, so it can't notice a misreading. Each mark is checked in the same way, to leave
-its claim's parents as they were.
+**This is checked on every move, addition and deletion:** each claim still cites the same claims, by
+their new numbers. If that check ever failed, the change wouldn't be made. It reads both texts as
+the rest of the program does, so it can't notice a misreading. Each mark is checked in the same way,
+to leave its claim's parents as they were.
 
-**Only tested:**
-- The rest of reading: splitting the text, folding names, the counts and articles before a mark, and
-  which numbers after "claim" are parents. The tests build wordings from pieces whose meaning they
-  know.
-- Where a phrase starts and stops, which ones m offers and with what size, and that no other "the"
-  gets a gap.
-- Flagging a number that's in doubt, and refusing a move, an addition or a deletion that could touch
-  it.
-- Drawing the panel, its ticks, and which of the claim's own parts come before the caret, against a
-  model that lists every chain.
-- Drawing the tree and writing the rest of the export, such as its list of what's set aside. The
-  tests read it back.
-- The numbers that replace "any preceding claim", that you're told of them, and that it's left alone
-  if they aren't needed.
-- The other kinds of gap, the words of each message, the subject that d starts with, undo, the keys
-  and the rest of the screen.
-- The file's format, knowing whether the draft has changed, and saving through crashes, signals, a
-  full disk, two editors on one file, and a file that's replaced or deleted.
+**These are only tested:**
+- The rest of reading is only tested: splitting the text, folding names, the counts and articles
+  before a mark, which words are numbers, and which numbers after "claim" are parents. The tests
+  build wordings from pieces whose meaning they know.
+- Tests check where a phrase starts and stops, which ones m offers and with what size, and that no
+  other "the" gets a gap.
+- They check that a number in doubt is flagged, and that a move, an addition or a deletion that
+  could touch it is refused.
+- They compare the panel, its ticks, and which of the claim's own parts come before the caret, with
+  a model that lists every chain.
+- They read back the tree and the rest of the export, such as its list of what's set aside.
+- They check the numbers that replace "any preceding claim", that you're told of them, and that it's
+  left alone if they aren't needed.
+- They cover the other kinds of gap, the words of each message, the subject that d starts with,
+  undo, what each key does and the rest of the screen.
+- They cover the file's format, knowing whether the draft has changed, and saving through crashes,
+  signals, a full disk, two editors on one file, and a file that's replaced or deleted.
